@@ -1,0 +1,139 @@
+// The air in the mattress, counted in whole units. Other files can read it, but they can move it
+// only by `share`, `leak` and `pump`, and each of those claims which way it goes.
+
+pub const chamber_count = 12
+
+// Opening n joins chamber n to the one on its right.
+pub const opening_count = chamber_count - 1
+
+// The pump's hose goes into this chamber.
+pub const inlet = 0
+
+// Pressures are measured from the bedroom's, which is 0.
+pub const pump_pressure = 1500
+
+// It takes this much difference in pressure to send one unit through each kind of gap.
+const opening_resistance = 3
+const hose_resistance = 24
+const hole_resistance = 120
+
+pub type Units = Int where it >= 0
+pub type ChamberIndex = Int where 0 <= it < chamber_count
+pub type OpeningIndex = Int where 0 <= it < opening_count
+pub type Seal = whole | holed | patched
+
+// `space` is how many units would fit in the chamber's present shape without being squeezed.
+pub data Chamber { units: Units, space: Units, seal: Seal = :whole }
+
+// A chamber with space to spare goes limp, so its pressure is never below the bedroom's.
+pub fn Chamber.pressure(self) -> Units { max(@units - @space, 0) }
+
+pub type Air {
+  pub readonly chambers: List<Chamber>,
+  pub readonly pumped: Units,
+  pub readonly escaped: Units,
+}
+  claim @chambers.size == chamber_count
+  // What's inside always equals what was pumped in minus what escaped.
+  claim @chambers.sum(chamber => chamber.units) == @pumped - @escaped
+
+// A mattress that was pumped up before bedtime, with the same amount in every chamber.
+pub fn Air.new(units_each: u16) -> Air {
+  chambers = List.filled(chamber_count, Chamber { units: units_each, space: units_each })
+  Air { chambers, pumped: Int(units_each) * chamber_count, escaped: 0 }
+}
+
+pub fn Air.inside(self) -> Int {
+  claim result == @pumped - @escaped
+
+  @chambers.sum(chamber => chamber.units)
+}
+
+pub fn Air.pressure(self, index: ChamberIndex) -> Units { @chambers[index].pressure() }
+
+// Squeezes a chamber or lets it swell. That changes its pressure, but moves no air.
+pub fn Air.reshape(edit self, index: ChamberIndex, space: Units) {
+  claim every i in 0..chamber_count { gain(old self, self, i) == 0 }
+  claim @pumped == old @pumped and @escaped == old @escaped
+
+  @chambers[index].space = space
+}
+
+// Lets some air through an opening. Returns how much went to the right, which is negative if it
+// went to the left.
+pub fn Air.share(edit self, opening: OpeningIndex) -> Int {
+  spec drop_before = old @pressure(opening) - old @pressure(opening + 1)
+
+  // Air goes only toward the lower pressure, and never so much that the two change places.
+  claim if result > 0 {
+    drop_before > 0 and @pressure(opening) >= @pressure(opening + 1)
+  }
+
+  claim if result < 0 {
+    drop_before < 0 and @pressure(opening) <= @pressure(opening + 1)
+  }
+
+  claim if result == 0 { -3 < drop_before < 3 }
+  claim gain(old self, self, opening) == -result and gain(old self, self, opening + 1) == result
+  claim every i in 0..chamber_count {
+    i == opening or i == opening + 1 or gain(old self, self, i) == 0
+  }
+
+  claim @pumped == old @pumped and @escaped == old @escaped
+
+  moved = (@pressure(opening) - @pressure(opening + 1)) / opening_resistance
+  @chambers[opening].units -= moved
+  @chambers[opening + 1].units += moved
+  moved
+}
+
+// Lets a second's worth of air out of a chamber, if it has a hole.
+pub fn Air.leak(edit self, index: ChamberIndex) {
+  spec is_leaking = old @chambers[index].seal == :holed and old @pressure(index) > 0
+  claim if is_leaking { @escaped > old @escaped } else { @escaped == old @escaped }
+
+  // Only the air that's under pressure can leave.
+  claim @escaped - old @escaped <= old @pressure(index)
+  claim every i in 0..chamber_count { i == index or gain(old self, self, i) == 0 }
+  claim @pumped == old @pumped
+
+  if @chambers[index].seal != :holed { return }
+  lost = @pressure(index).ceil_div(hole_resistance)
+  @chambers[index].units -= lost
+  @escaped += lost
+}
+
+// Opens the hose to the pump for a moment. A valve stops air from going back up it.
+pub fn Air.pump(edit self) {
+  spec is_pump_higher = pump_pressure > old @pressure(inlet)
+  claim if is_pump_higher { @pumped > old @pumped } else { @pumped == old @pumped }
+  claim if is_pump_higher { @pressure(inlet) <= pump_pressure }
+  claim every i in 0..chamber_count { i == inlet or gain(old self, self, i) == 0 }
+  claim @escaped == old @escaped
+
+  added = max(pump_pressure - @pressure(inlet), 0).ceil_div(hose_resistance)
+  @chambers[inlet].units += added
+  @pumped += added
+}
+
+// A pin goes through a patch too. Returns false if the chamber has a hole already.
+pub fn Air.prick(edit self, index: ChamberIndex) -> Bool {
+  claim every i in 0..chamber_count { gain(old self, self, i) == 0 }
+  claim @chambers[index].seal == :holed and @escaped == old @escaped
+
+  replace(edit @chambers[index].seal, :holed) != :holed
+}
+
+// Returns false if there was no hole to patch.
+pub fn Air.patch(edit self, index: ChamberIndex) -> Bool {
+  claim every i in 0..chamber_count { gain(old self, self, i) == 0 }
+  claim @chambers[index].seal != :holed and @escaped == old @escaped
+
+  if @chambers[index].seal != :holed { return false }
+  @chambers[index].seal = :patched
+  true
+}
+
+spec fn gain(before: Air, after: Air, index: ChamberIndex) -> Int {
+  after.chambers[index].units - before.chambers[index].units
+}
