@@ -1,0 +1,117 @@
+// The mattress in cross section: a skin that the air holds up. Distances are the picture's units,
+// with x measured from the mattress's left end and heights from the floor. Forces are on the same
+// scale as pressures.
+import ./air { Air, ChamberIndex, chamber_count, opening_count }
+
+pub const width = 840.0
+pub const full_height = 130.0
+pub const chamber_width = width / F64(chamber_count)
+
+// The time that one step covers. The skin is stiff, and would shake apart with much longer ones.
+pub const step_seconds = 1.0 / 480.0
+
+// The skin is a row of points that move only up and down, each in the middle of its own strip.
+const points_per_chamber = 4
+pub const point_count = chamber_count * points_per_chamber
+pub const point_spacing = width / F64(point_count)
+
+// A chamber at its full height has this much space, and holds this much more air than fits.
+const full_space = 10_000
+pub const full_pressure = 700
+
+const point_mass = 0.02
+const point_damping = 0.9
+const tension = 70.0
+const skin_weight = 40.0
+
+// Years of guests have worn out the middle, so that's the first part to sag.
+const wear = 190.0
+
+pub data Point { height: F64 = full_height, speed: F64 = 0.0, load: F64 = 0.0 }
+
+pub type Mattress {
+  pub air: Air,
+  pub readonly points: List<Point>,
+
+  // How much air went through each opening in the last step, toward the right.
+  pub readonly flows: List<Int>,
+}
+
+pub fn Mattress.new() -> Mattress {
+  Mattress {
+    air: Air(full_space + full_pressure),
+    points: List.filled(point_count, Point {}),
+    flows: List.filled(opening_count, 0),
+  }
+}
+
+pub fn point_x(index: Int) -> F64 { (F64(index) + 0.5) * point_spacing }
+
+// These give the nearest point or chamber, if x is past an end.
+pub fn point_at(x: F64) -> Int {
+  (x / point_spacing).floor().to_int_clamped(0, point_count - 1)
+}
+
+pub fn chamber_at(x: F64) -> ChamberIndex { point_at(x) / points_per_chamber }
+
+pub fn chamber_middle(index: Int) -> F64 { (F64(index) + 0.5) * chamber_width }
+
+pub fn Mattress.height_at(self, x: F64) -> F64 {
+  left = point_at(x - point_spacing / 2.0)
+  right = min(left + 1, point_count - 1)
+  along = ((x - point_x(left)) / point_spacing).clamp(0.0, 1.0)
+  @points[left].height * (1.0 - along) + @points[right].height * along
+}
+
+// Presses on a point, for the next step only.
+pub fn Mattress.bear(edit self, index: Int, force: F64) { @points[index].load += force }
+
+pub fn Mattress.step(edit self) {
+  for index in 0..point_count {
+    @points[index].speed += @lift(index) / point_mass * step_seconds
+  }
+
+  for edit point in @points { point.move() }
+  for index in 0..chamber_count { @air.reshape(index, @space_in(index)) }
+
+  // Going from left to right would let air cross the bed in one step, but only in that direction.
+  for first in [0, 1] {
+    for opening in first..opening_count by 2 { @flows[opening] = @air.share(opening) }
+  }
+}
+
+// The sum of the upward forces on a point.
+fn Mattress.lift(self, index: Int) -> F64 {
+  point = @points[index]
+  left = @points[max(index - 1, 0)].height
+  right = @points[min(index + 1, point_count - 1)].height
+  pull = tension * (left + right - 2.0 * point.height)
+  pressure = F64(@air.pressure(index / points_per_chamber))
+  pressure + pull - restraint(index, point.height) - point.load - point_damping * point.speed
+}
+
+// How hard the fabric holds a point down. It's slack when it's low, and stiffens as it fills.
+fn restraint(index: Int, height: F64) -> F64 {
+  fullness = height / full_height
+  tautness = fullness * fullness * fullness
+  nearness_to_middle = 1.0 - (2.0 * point_x(index) / width - 1.0).abs()
+  sag = skin_weight + wear * nearness_to_middle * max(1.0 - tautness, 0.0)
+  sag + (F64(full_pressure) - skin_weight) * tautness
+}
+
+fn Point.move(edit self) {
+  @load = 0.0
+  @height += @speed * step_seconds
+  if @height < 0.0 {
+    @height = 0.0
+    @speed = 0.0
+  }
+}
+
+fn Mattress.space_in(self, chamber: Int) -> air.Units {
+  first = chamber * points_per_chamber
+  var total = 0.0
+  for index in first..first + points_per_chamber { total += @points[index].height }
+  fullness = total / F64(points_per_chamber) / full_height
+  (fullness * F64(full_space)).round().to_int_clamped(low: 0)
+}
