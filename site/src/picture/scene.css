@@ -1,0 +1,9 @@
+svg {
+  display: block;
+  width: 100%;
+  font-family: var(--font-heading);
+  stroke-linecap: round;
+  stroke-linejoin: round;
+  user-select: none;
+  -webkit-user-select: none;
+}
