@@ -1,8 +1,49 @@
-import test_tabs { css, open_tab }
+import test_tabs { css, wait }
+import ./helpers { chamber_height, open_page, point_at_chamber }
 
 with test_tabs
 
 test "the mattress has twelve chambers" {
-  tab = open_tab("/")
+  tab = open_page()
   expect tab.count(css("#scene .face")) == 12
+}
+
+test "a press sends air away on both sides, and it comes back afterward" {
+  tab = open_page()
+  far_end = chamber_height(tab, 11)
+  point_at_chamber(tab, 5)
+  tab.pointer_down()
+  wait(400ms)
+  expect tab.count(css("#opening-3 .leftward, #opening-7 .rightward")) == 2
+  wait(2s)
+  expect chamber_height(tab, 5) < 50.0
+  expect chamber_height(tab, 11) > far_end + 10.0
+
+  tab.pointer_up()
+  wait(400ms)
+  expect tab.count(css("#opening-3 .rightward, #opening-7 .leftward")) == 2
+  wait(3s)
+  expect chamber_height(tab, 5) > 100.0
+  expect tab.count(css("#fist")) == 0
+}
+
+test "the dent follows the pointer" {
+  tab = open_page()
+  point_at_chamber(tab, 5)
+  tab.pointer_down()
+  point_at_chamber(tab, 10)
+  wait(3s)
+  expect chamber_height(tab, 10) < 50.0 and chamber_height(tab, 5) > 100.0
+}
+
+test "a second finger can't end a press, but an interruption does" {
+  tab = open_page()
+  tab.finger_down(css("#scene"), 565.0, 620.0)
+  tab.finger_down(css("#scene"), 900.0, 620.0, finger: 2)
+  tab.finger_up(finger: 2)
+  wait(2s)
+  expect tab.count(css("#fist")) == 1 and chamber_height(tab, 5) < 50.0
+  tab.cancel_touch()
+  wait(1s)
+  expect tab.count(css("#fist")) == 0
 }

@@ -1,4 +1,53 @@
 // The page's state, and all the ways that a person can change it.
-import ./mattress { Mattress }
+import ./body { Vector }
+import ./night { Night, ticks_per_second }
 
-pub var bed = Mattress()
+pub var tonight = Night()
+
+// The pointer that's holding something. Any other finger is ignored until it lets go.
+var holder: Int? = none
+
+task keep_time {
+  var last_frame = await Window.next_frame()
+  var ticks_due = 0.0
+  loop {
+    now = await Window.next_frame()
+
+    // A hidden tab gets no frames, and the night waits for it.
+    ticks_due += min(now - last_frame, 250.0) / 1000.0 * F64(ticks_per_second)
+    last_frame = now
+
+    // Rounding keeps a screen that runs at the same rate to one tick a frame, despite its jitter.
+    while ticks_due >= 0.5 {
+      @tonight.tick()
+      ticks_due -= 1.0
+    }
+  }
+}
+
+// A button or a key that's let go in another window is never reported.
+task let_go_on_blur {
+  loop {
+    await Window.wait_for(["blur"])
+    let_go()
+  }
+}
+
+pub fn touch_mattress(pointer: Int, at: Vector) {
+  if @holder is not none { return }
+  @holder = pointer
+  @tonight.press(at.x)
+}
+
+pub fn move_pointer(pointer: Int, to: Vector) {
+  if @holder == pointer { @tonight.slide_hand(to.x) }
+}
+
+pub fn lift_pointer(pointer: Int) {
+  if @holder == pointer { let_go() }
+}
+
+fn let_go() {
+  @holder = none
+  @tonight.let_go()
+}

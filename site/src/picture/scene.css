@@ -4,6 +4,7 @@ svg {
   font-family: var(--font-heading);
   stroke-linecap: round;
   stroke-linejoin: round;
+  touch-action: none;
   user-select: none;
   -webkit-user-select: none;
 }

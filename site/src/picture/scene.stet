@@ -1,6 +1,7 @@
 // The whole picture, from back to front.
 import ../play
 import ./cutaway { Cutaway, MattressTop }
+import ./fist { Fist }
 import ./room { Room }
 import ./stage
 
@@ -10,9 +11,14 @@ pub view Scene() {
     viewBox="0 0 {stage.width} {stage.height}"
     role="group"
     aria-label="An air mattress in a spare room, cut open to show its chambers"
+    on.pointerdown={if event.button == 0 { play.touch_mattress(event.id, stage.locate(event)) }}
+    on.pointermove={play.move_pointer(event.id, stage.locate(event))}
+    on.pointerup={play.lift_pointer(event.id)}
+    on.pointercancel={play.lift_pointer(event.id)}
   >
     <g aria-hidden="true"><Room/></g>
-    <MattressTop bed={play.bed}/>
-    <Cutaway bed={play.bed} seconds={0.0}/>
+    <MattressTop bed={play.tonight.bed}/>
+    <Cutaway bed={play.tonight.bed} seconds={play.tonight.real_seconds()}/>
+    if play.tonight.hand is some(hand) { <Fist hand={hand}/> }
   </svg>
 }

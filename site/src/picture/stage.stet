@@ -1,4 +1,6 @@
 // Where things go in the picture, which looks at the bed from its foot.
+import vectors { vec2 }
+import ../body { Vector }
 import ../mattress
 
 pub const width = 1200.0
@@ -24,6 +26,12 @@ pub fn scale_at(depth: F64) -> F64 { 1.0 - 0.2 * depth }
 
 pub fn place(x: F64, above_floor: F64, depth: F64 = 0.0) -> Spot {
   vanishing.mix(Spot { x: bed_left + x, y: floor - above_floor }, scale_at(depth))
+}
+
+// Where a pointer is, from the mattress's left end and the floor. The picture may be any size.
+pub fn locate(event: PointerEvent) -> Vector {
+  scale = width / event.width
+  vec2(event.x * scale - bed_left, floor - event.y * scale)
 }
 
 // The part of a path that follows these spots with its corners rounded. It needs an M or an L

@@ -1,0 +1,39 @@
+// The fist that comes down to press on the mattress.
+import vectors { vec2 }
+import ./body { Body }
+import ./mattress { Mattress, step_seconds }
+
+const radius = 62.0
+const strength = 9000.0
+
+// Even the quickest click presses for this long, so that there's something to see.
+const shortest_press_seconds = 0.4
+
+// By this height, a hand that's been let go has left the picture.
+const out_of_sight = 720.0
+
+pub type Hand {
+  pub readonly body: Body,
+  pub target_x: F64,
+  is_held: Bool = true,
+  seconds: F64 = 0.0,
+}
+
+pub fn Hand.new(x: F64, bed: Mattress) -> Hand {
+  position = vec2(x, bed.height_at(x) + radius + 30.0)
+  Hand { body: Body { position, radius, weight: 1000.0 }, target_x: x }
+}
+
+pub fn Hand.let_go(edit self) { @is_held = false }
+
+pub fn Hand.has_left(self) -> Bool { @body.position.y > out_of_sight }
+
+pub fn Hand.step(edit self, edit bed: Mattress) {
+  @seconds += step_seconds
+  is_pressing = @is_held or @seconds < shortest_press_seconds
+  @body.pull_toward(
+    vec2(@target_x, if is_pressing { radius } else { out_of_sight + 50.0 }),
+    strength,
+  )
+  @body.step(edit bed)
+}

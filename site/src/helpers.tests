@@ -1,0 +1,27 @@
+// Steps and readings that the page tests share. Places are in the picture's own units.
+import test_tabs { BrowserTab, css, open_tab }
+
+// The night runs in fixed ticks, so a low frame rate only makes the tests quicker.
+pub fn open_page() -> BrowserTab {
+  tab = open_tab("/")
+  tab.set_frame_rate(5)
+  tab
+}
+
+pub fn point(tab: BrowserTab, x: F64, y: F64) { tab.point_at(css("#scene"), x, y) }
+
+// Chambers are numbered from 0 here, as they are in the code.
+pub fn point_at_chamber(tab: BrowserTab, chamber: Int) {
+  point(tab, 215.0 + 70.0 * F64(chamber), 636.0)
+}
+
+pub fn numbers_in(tab: BrowserTab, selector: Str, attribute: Str) -> List<F64> {
+  text = tab.attribute(css(selector), attribute) else panic("there's no such attribute")
+  text.replace("(", " ").replace(")", " ").words().list().filter_map(word => word.to_float())
+}
+
+// How far above the floor a chamber's outline reaches.
+pub fn chamber_height(tab: BrowserTab, chamber: Int) -> F64 {
+  numbers = numbers_in(tab, "#chamber-{chamber} .face", "d")
+  640.0 - (numbers.chunks(2).map(pair => pair[1]).min() else panic("the outline is empty"))
+}
