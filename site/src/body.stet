@@ -6,6 +6,8 @@ import ./mattress { Mattress, point_at, point_x, step_seconds }
 const gravity = 1500.0
 const air_drag = 0.5
 const skin_stiffness = 120.0
+const bedding_stiffness = 260.0
+const bedding_damping = 10.0
 
 // This much of the weight on the fabric resists rolling, so a body stays put on a firm bed.
 const rolling_friction = 0.035
@@ -18,12 +20,24 @@ pub fn Body.clearance(self) -> F64 { @position.y - @radius }
 
 fn Body.mass(self) -> F64 { @weight / gravity }
 
-fn Body.push(edit self, force: Vector) { @velocity += force * (step_seconds / @mass()) }
+pub fn Body.push(edit self, force: Vector) { @velocity += force * (step_seconds / @mass()) }
 
 // Draws the body toward a place, as an arm of the given strength would.
 pub fn Body.pull_toward(edit self, target: Vector, strength: F64) {
   wanted = ((target - @position) * 500.0 - @velocity * 42.0) * @mass() + vec2(0.0, @weight)
   @push(wanted.map(part => part.clamp(-strength, strength)))
+}
+
+// The force with which another body shoves this one aside.
+pub fn Body.shove_from(self, other: Body) -> Vector {
+  apart = @position - other.position
+  overlap = @radius + other.radius - apart.length()
+  if overlap <= 0.0 { return vec2(0.0, 0.0) }
+
+  // The small offset stops one body from balancing exactly on top of another.
+  away = (apart + vec2(0.5, 0.0)).normalize() else vec2(0.0, 1.0)
+  closing_speed = (other.velocity - @velocity).dot(away)
+  away * max(bedding_stiffness * overlap + bedding_damping * closing_speed, 0.0)
 }
 
 pub fn Body.step(edit self, edit bed: Mattress) {

@@ -3,8 +3,8 @@ import vectors { vec2 }
 import ./body { Body }
 import ./mattress { Mattress, step_seconds }
 
-const radius = 62.0
-const strength = 9000.0
+const radius = 84.0
+const strength = 15_000.0
 
 // Even the quickest click presses for this long, so that there's something to see.
 const shortest_press_seconds = 0.4
@@ -21,7 +21,7 @@ pub type Hand {
 
 pub fn Hand.new(x: F64, bed: Mattress) -> Hand {
   position = vec2(x, bed.height_at(x) + radius + 30.0)
-  Hand { body: Body { position, radius, weight: 1000.0 }, target_x: x }
+  Hand { body: Body { position, radius, weight: 2400.0 }, target_x: x }
 }
 
 pub fn Hand.let_go(edit self) { @is_held = false }

@@ -21,7 +21,7 @@ pub const full_pressure = 700
 
 const point_mass = 0.02
 const point_damping = 0.9
-const tension = 70.0
+const tension = 110.0
 const skin_weight = 40.0
 
 // Years of guests have worn out the middle, so that's the first part to sag.

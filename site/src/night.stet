@@ -1,25 +1,40 @@
 // Everything in the room that moves. A night goes forward in fixed ticks, so it plays out the same
 // way on any screen.
+import ./guest { Guest }
 import ./hand { Hand }
 import ./mattress { Mattress }
+import ./sleeper { Sleeper }
 
 pub const ticks_per_second = 60
 const steps_per_tick = 8
 
 pub type Night {
   pub readonly bed: Mattress,
+  pub readonly sleepers: List<Sleeper> = [],
   pub readonly hand: Hand? = none,
   pub readonly ticks: Int = 0,
 }
 
-pub fn Night.new() -> Night {
+// A night begins with these guests already settled.
+pub fn Night.new(guests: [Guest]) -> Night {
   var night = Night { bed: Mattress() }
-  night.step()
+  for guest in guests { night.drop_in(guest) }
+  for _ in 0..4 * ticks_per_second * steps_per_tick { night.step() }
   night
 }
 
 // How long the person has been watching.
 pub fn Night.real_seconds(self) -> F64 { F64(@ticks) / F64(ticks_per_second) }
+
+pub fn Night.has(self, guest: Guest) -> Bool { @sleepers.any(sleeper => sleeper.guest == guest) }
+
+pub fn Night.drop_in(edit self, guest: Guest) {
+  if not @has(guest) { @sleepers.push(Sleeper(guest)) }
+}
+
+pub fn Night.send_off(edit self, guest: Guest) {
+  @sleepers.retain(sleeper => sleeper.guest != guest)
+}
 
 pub fn Night.press(edit self, x: F64) { @hand = Hand(x, @bed) }
 
@@ -42,5 +57,17 @@ fn Night.step(edit self) {
     if hand.has_left() { @hand = none }
   }
 
+  @jostle()
+  for edit sleeper in @sleepers { sleeper.step(edit @bed) }
   @bed.step()
+}
+
+fn Night.jostle(edit self) {
+  for later in 0..@sleepers.size {
+    for earlier in 0..later {
+      shove = @sleepers[later].body.shove_from(@sleepers[earlier].body)
+      @sleepers[later].body.push(shove)
+      @sleepers[earlier].body.push(-shove)
+    }
+  }
 }

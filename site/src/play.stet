@@ -2,7 +2,7 @@
 import ./body { Vector }
 import ./night { Night, ticks_per_second }
 
-pub var tonight = Night()
+pub var tonight = Night([])
 
 // The pointer that's holding something. Any other finger is ignored until it lets go.
 var holder: Int? = none

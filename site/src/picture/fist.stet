@@ -5,7 +5,12 @@ import ./stage { place }
 pub view Fist(hand: Hand) {
   spot = place(hand.body.position.x, hand.body.position.y)
 
-  <g id="fist" transform="translate({spot.pair()})" stroke="#8f5741" stroke-width="3">
+  <g
+    id="fist"
+    transform="translate({spot.pair()}) scale({hand.body.radius / 68.0}) translate(0 8)"
+    stroke="#8f5741"
+    stroke-width="3"
+  >
     <path d="M -34 -90 V -52 Q -58 -30 -58 14 H 58 Q 58 -30 34 -52 V -90 Z" fill="#e9ae88"/>
     for finger, length in [48, 61, 62, 52] key finger {
       <path d="M {finger * 29 - 58} 8 v {length - 22} a 14.5 14 0 0 0 29 0 V 8" fill="#e9ae88"/>

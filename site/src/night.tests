@@ -1,0 +1,46 @@
+fn Night.run(edit self, seconds: Int) {
+  for _ in 0..seconds * ticks_per_second { @tick() }
+}
+
+fn Night.sleeper(self, guest: Guest) -> Sleeper {
+  @sleepers.first_where(sleeper => sleeper.guest == guest) else panic("they aren't in bed")
+}
+
+fn Night.clearance(self, guest: Guest) -> F64 { @sleeper(guest).body.clearance() }
+fn Night.x(self, guest: Guest) -> F64 { @sleeper(guest).body.position.x }
+
+test "on a firm bed, sleepers stay where they were put, and the heavier lies lower" {
+  var night = Night([:gus, :mabel])
+  night.run(20)
+  expect night.x(:gus).is_near(185.0, 8.0) and night.x(:mabel).is_near(665.0, 8.0)
+  expect 70.0 < night.clearance(:gus) < night.clearance(:mabel) < 130.0
+}
+
+test "Gus's arrival lifts Mabel" {
+  var night = Night([:mabel])
+  alone = night.clearance(:mabel)
+  night.drop_in(:gus)
+  night.run(3)
+  expect night.clearance(:mabel) > alone + 5.0
+}
+
+test "a press between two sleepers lifts them both" {
+  var night = Night([:gus, :mabel])
+  (gus, mabel) = (night.clearance(:gus), night.clearance(:mabel))
+  night.press(430.0)
+  night.run(1)
+  expect night.clearance(:gus) > gus + 15.0 and night.clearance(:mabel) > mabel + 15.0
+}
+
+test "nobody is in bed twice, or inside anyone else" {
+  var night = Night(Guest.all)
+  night.drop_in(:pip)
+  night.press(420.0)
+  night.run(6)
+  expect night.sleepers.size == 4
+  for later, a in night.sleepers {
+    for b in night.sleepers[..later] {
+      expect (a.body.position - b.body.position).length() > a.body.radius + b.body.radius - 15.0
+    }
+  }
+}

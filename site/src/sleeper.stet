@@ -1,0 +1,42 @@
+// A guest who is on the mattress, or on their way down to it.
+import vectors { vec2 }
+import ./body { Body }
+import ./guest { Guest }
+import ./mattress { Mattress, step_seconds }
+import ./rest { Rest }
+
+const drop_height = 400.0
+
+// Rolling tips a sleeper by at most this many radians, so it's never mistaken for turning over.
+const steepest_lean = 0.6
+
+pub data Sleeper {
+  key guest: Guest,
+  body: Body,
+  rest: Rest,
+
+  // How far the bedding has rolled, and how far the sleeper leans inside it, in radians clockwise.
+  roll: F64 = 0.0,
+  lean: F64 = 0.0,
+}
+
+pub fn Sleeper.new(guest: Guest) -> Sleeper {
+  body = Body {
+    position: vec2(guest.spot, drop_height),
+    radius: guest.radius,
+    weight: guest.weight,
+  }
+
+  Sleeper {
+    guest,
+    body,
+    rest: Rest(if guest.spot < mattress.width / 2.0 { :left } else { :right }),
+  }
+}
+
+pub fn Sleeper.step(edit self, edit bed: Mattress) {
+  @body.step(edit bed)
+  rolled = @body.velocity.x * step_seconds / @body.radius
+  @roll += rolled
+  @lean = (@lean * (1.0 - 0.08 * step_seconds) + rolled * 0.4).clamp(-steepest_lean, steepest_lean)
+}
