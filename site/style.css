@@ -38,4 +38,5 @@ main > header {
 h1 { font-size: clamp(1.6rem, 4vw, 2.2rem); color: var(--lamp) }
 main > header p { font: italic 1.1rem var(--font-heading); color: var(--soft-ink) }
 
+.bedroom { display: grid; gap: 0.6rem; align-content: start }
 .stage { position: relative; overflow: hidden; border-radius: 14px }

@@ -1,3 +1,4 @@
+import ./panels/controls { Controls }
 import ./picture/scene { Scene }
 
 view Page() {
@@ -6,6 +7,9 @@ view Page() {
       <h1>"The Sinking Air Mattress"</h1>
       <p>"“It’s really very comfortable,” said your hosts."</p>
     </header>
-    <div class="stage"><Scene/></div>
+    <div class="bedroom">
+      <div class="stage"><Scene/></div>
+      <Controls/>
+    </div>
   </main>
 }

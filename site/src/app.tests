@@ -1,5 +1,5 @@
 import test_tabs { css, wait }
-import ./helpers { chamber_height, open_page, point_at_chamber }
+import ./helpers { chamber_height, gap_under, open_page, point_at_chamber }
 
 with test_tabs
 
@@ -46,4 +46,23 @@ test "a second finger can't end a press, but an interruption does" {
   tab.cancel_touch()
   wait(1s)
   expect tab.count(css("#fist")) == 0
+}
+
+test "a guest's button drops them on the bed, and takes them off again" {
+  tab = open_page()
+  expect tab.count(css(".sleeper")) == 2
+  tab.click("Biscuit")
+  expect tab.attribute("Biscuit", "aria-pressed") == "true" and gap_under(tab, "biscuit") > 250.0
+  wait(3s)
+  expect 90.0 < gap_under(tab, "biscuit") < 130.0
+  tab.click("Biscuit")
+  expect tab.attribute("Biscuit", "aria-pressed") == "false" and tab.count(css(".sleeper")) == 2
+}
+
+test "Mabel sinks when Gus gets up" {
+  tab = open_page()
+  beside_gus = gap_under(tab, "mabel")
+  tab.click("Gus")
+  wait(3s)
+  expect gap_under(tab, "mabel") < beside_gus - 5.0
 }

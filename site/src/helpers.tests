@@ -25,3 +25,14 @@ pub fn chamber_height(tab: BrowserTab, chamber: Int) -> F64 {
   numbers = numbers_in(tab, "#chamber-{chamber} .face", "d")
   640.0 - (numbers.chunks(2).map(pair => pair[1]).min() else panic("the outline is empty"))
 }
+
+// The center of a sleeper's nearest end.
+pub fn spot_of(tab: BrowserTab, name: Str) -> (F64, F64) {
+  numbers = numbers_in(tab, "#{name} .body", "transform")
+  (numbers[0], numbers[1])
+}
+
+// The gap that's drawn between a sleeper and the floor.
+pub fn gap_under(tab: BrowserTab, name: Str) -> F64 {
+  640.0 - spot_of(tab, name).1 - numbers_in(tab, "#{name} .outline", "r")[0]
+}

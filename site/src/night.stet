@@ -29,7 +29,11 @@ pub fn Night.real_seconds(self) -> F64 { F64(@ticks) / F64(ticks_per_second) }
 pub fn Night.has(self, guest: Guest) -> Bool { @sleepers.any(sleeper => sleeper.guest == guest) }
 
 pub fn Night.drop_in(edit self, guest: Guest) {
-  if not @has(guest) { @sleepers.push(Sleeper(guest)) }
+  if @has(guest) { return }
+  @sleepers.push(Sleeper(guest))
+
+  // They're drawn in this order, so a large guest never hides a small one.
+  @sleepers.sort_by(sleeper => Int(sleeper.guest))
 }
 
 pub fn Night.send_off(edit self, guest: Guest) {

@@ -1,8 +1,9 @@
 // The page's state, and all the ways that a person can change it.
 import ./body { Vector }
+import ./guest { Guest }
 import ./night { Night, ticks_per_second }
 
-pub var tonight = Night([])
+pub var tonight = Night([:gus, :mabel])
 
 // The pointer that's holding something. Any other finger is ignored until it lets go.
 var holder: Int? = none
@@ -31,6 +32,10 @@ task let_go_on_blur {
     await Window.wait_for(["blur"])
     let_go()
   }
+}
+
+pub fn toggle_guest(guest: Guest) {
+  if @tonight.has(guest) { @tonight.send_off(guest) } else { @tonight.drop_in(guest) }
 }
 
 pub fn touch_mattress(pointer: Int, at: Vector) {

@@ -10,6 +10,11 @@ const drop_height = 400.0
 // Rolling tips a sleeper by at most this many radians, so it's never mistaken for turning over.
 const steepest_lean = 0.6
 
+// Anyone who is moving faster than this wakes up.
+const startling_speed = 130.0
+
+pub type Mood = asleep | startled | sore
+
 pub data Sleeper {
   key guest: Guest,
   body: Body,
@@ -32,6 +37,15 @@ pub fn Sleeper.new(guest: Guest) -> Sleeper {
     body,
     rest: Rest(if guest.spot < mattress.width / 2.0 { :left } else { :right }),
   }
+}
+
+pub fn Sleeper.mood(self) -> Mood {
+  if @body.velocity.length() > startling_speed { :startled } else { :asleep }
+}
+
+// This is -1 for a sleeper who faces left, and 1 for one who faces right.
+pub fn Sleeper.facing(self) -> F64 {
+  if @rest.side == :left { -1.0 } else { 1.0 }
 }
 
 pub fn Sleeper.step(edit self, edit bed: Mattress) {

@@ -10,7 +10,7 @@ import ./stage { place }
 const pressure_colors = [rgb(40, 38, 88), rgb(160, 62, 120), rgb(240, 120, 84), rgb(255, 208, 104)]
 
 pub view MattressTop(bed: Mattress) {
-  <path d="M 150 648 L 246 456 H 954 L 1050 648 Q 600 668 150 648" fill="#0d0a1f" opacity="0.4"/>
+  <path d="M 150 648 L 268 412 H 932 L 1050 648 Q 600 668 150 648" fill="#0d0a1f" opacity="0.4"/>
   for chamber in 0..chamber_count {
     lightness = 37.0 + (shapes.slope(bed, chamber) * 11.0).clamp(-12.0, 9.0)
     <path

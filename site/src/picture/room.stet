@@ -16,23 +16,23 @@ pub view Room() {
   <rect width="1200" height="440" fill="url(#wallpaper)"/>
   <Floorboards/>
   <Sampler/>
-  <Boxes/>
+  <g transform="translate(-10 -44)"><Boxes/></g>
 }
 
 view Floorboards() {
-  <rect y="436" width="1200" height="264" fill="#4a3345"/>
+  <rect y="396" width="1200" height="304" fill="#4a3345"/>
   for board in -9..=9 {
-    <path d="M {600 + board * 67} 436 L {600 + board * 92} 700" stroke="#35233a" stroke-width="2"/>
-    joint = 470 + (board * 83).floor_mod(220)
-    board_width = 67.0 + F64(joint - 436) * 25.0 / 264.0
+    <path d="M {600 + board * 63} 396 L {600 + board * 92} 700" stroke="#35233a" stroke-width="2"/>
+    joint = 430 + (board * 83).floor_mod(260)
+    board_width = 63.0 + F64(joint - 396) * 29.0 / 304.0
     <path d="M {600.0 + F64(board) * board_width} {joint} h {board_width}" stroke="#35233a"/>
   }
-  <rect y="414" width="1200" height="24" fill="#45406f"/>
-  <rect y="414" width="1200" height="4" fill="#59538a"/>
+  <rect y="374" width="1200" height="24" fill="#45406f"/>
+  <rect y="374" width="1200" height="4" fill="#59538a"/>
 }
 
 view Sampler() {
-  <g transform="translate(268 128) rotate(-4)" text-anchor="middle">
+  <g transform="translate(290 118) rotate(-4)" text-anchor="middle">
     <path d="M -40 -48 L 0 -74 L 40 -48" fill="none" stroke="#8d84ad" stroke-width="2"/>
     <rect x="-68" y="-50" width="136" height="100" rx="4" fill="#7a5148"/>
     <rect x="-59" y="-41" width="118" height="82" fill="#c2b2b0"/>

@@ -1,6 +1,7 @@
 // The whole picture, from back to front.
 import ../play
 import ./cutaway { Cutaway, MattressTop }
+import ./figures { Figure, Snore }
 import ./fist { Fist }
 import ./room { Room }
 import ./stage
@@ -19,6 +20,12 @@ pub view Scene() {
     <g aria-hidden="true"><Room/></g>
     <MattressTop bed={play.tonight.bed}/>
     <Cutaway bed={play.tonight.bed} seconds={play.tonight.real_seconds()}/>
+    for sleeper in play.tonight.sleepers {
+      <g id={sleeper.guest.name} class="sleeper"><Figure sleeper={sleeper}/></g>
+    }
+    for sleeper in play.tonight.sleepers {
+      if sleeper.mood() == :asleep { <Snore sleeper={sleeper}/> }
+    }
     if play.tonight.hand is some(hand) { <Fist hand={hand}/> }
   </svg>
 }

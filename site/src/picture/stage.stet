@@ -22,7 +22,7 @@ pub fn Spot.mix(self, other: Spot, along: F64) -> Spot {
 }
 
 // Depth runs from 0 at the cut to 1 at the head of the bed.
-pub fn scale_at(depth: F64) -> F64 { 1.0 - 0.2 * depth }
+pub fn scale_at(depth: F64) -> F64 { 1.0 - 0.25 * depth }
 
 pub fn place(x: F64, above_floor: F64, depth: F64 = 0.0) -> Spot {
   vanishing.mix(Spot { x: bed_left + x, y: floor - above_floor }, scale_at(depth))
@@ -48,4 +48,4 @@ pub fn curve(spots: [Spot]) -> Text {
 }
 
 expect place(0.0, 130.0).pair() == "180.0 510.0"
-expect place(0.0, 0.0, depth: 1.0).pair() == "264.0 460.0"
+expect place(0.0, 0.0, depth: 1.0).pair() == "285.0 415.0"

@@ -1,0 +1,23 @@
+.controls { display: flex; flex-wrap: wrap; gap: 0.6rem 1.4rem }
+
+fieldset { display: flex; flex: auto; flex-direction: row; gap: 0.4rem; margin: 0; padding: 0; border: 0 }
+legend { margin-bottom: 0.3rem; padding: 0; font: italic 1rem var(--font-heading); color: var(--soft-ink) }
+
+button {
+  flex: 1 0 4.2rem;
+  flex-direction: column;
+  justify-content: end;
+  gap: 0.1rem;
+  height: 4.3rem;
+  padding: 0.3rem 0.4rem;
+  border: 1px solid var(--line);
+  background: var(--panel);
+  color: var(--ink);
+  white-space: nowrap;
+  touch-action: manipulation;
+}
+
+button:hover:enabled { border-color: var(--soft-ink) }
+button[aria-pressed="true"]:enabled { border-color: var(--lamp); background: #3d3350; color: var(--lamp) }
+button :global(svg) { flex: none; width: 1.6rem; height: 2.4rem }
+button :global(.portrait) { width: 2.6rem }

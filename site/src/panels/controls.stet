@@ -1,0 +1,23 @@
+// The buttons under the picture.
+import ../guest { Guest }
+import ../picture/faces { Portrait }
+import ../play
+
+pub view Controls() {
+  <div class="controls">
+    <Guests/>
+  </div>
+}
+
+view Guests() {
+  <fieldset>
+    <legend>"Who’s in bed"</legend>
+    for guest in Guest.all {
+      is_in_bed = play.tonight.has(guest)
+      <button aria-pressed={is_in_bed} on.click={play.toggle_guest(guest)}>
+        <Portrait guest={guest} mood={if is_in_bed { :asleep } else { :startled }}/>
+        {guest.title}
+      </button>
+    }
+  </fieldset>
+}
