@@ -1,5 +1,5 @@
 import test_tabs { css, wait }
-import ./helpers { chamber_height, gap_under, open_page, point_at_chamber }
+import ./helpers { chamber_height, gap_under, open_page, point, point_at_chamber, spot_of }
 
 with test_tabs
 
@@ -65,4 +65,50 @@ test "Mabel sinks when Gus gets up" {
   tab.click("Gus")
   wait(3s)
   expect gap_under(tab, "mabel") < beside_gus - 5.0
+}
+
+test "a sleeper can be carried across the bed and dropped" {
+  tab = open_page()
+  (x, y) = spot_of(tab, "mabel")
+  point(tab, x, y)
+  tab.pointer_down()
+  point(tab, 680.0, 270.0)
+  wait(2s)
+  expect spot_of(tab, "mabel").1.is_near(270.0, 3.0) and tab.count(css("#fist")) == 0
+  tab.pointer_up()
+  wait(3s)
+  expect spot_of(tab, "mabel").0.is_near(680.0, 15.0) and gap_under(tab, "mabel") < 130.0
+}
+
+test "pushing one sleeper toward the floor lifts the other" {
+  tab = open_page()
+  before = gap_under(tab, "mabel")
+  (x, y) = spot_of(tab, "gus")
+  point(tab, x, y)
+  tab.pointer_down()
+  point(tab, x, 690.0)
+  wait(2s)
+  expect gap_under(tab, "gus") < 10.0 and gap_under(tab, "mabel") > before + 20.0
+}
+
+test "a sleeper who is dragged off the end lands on the bed" {
+  tab = open_page()
+  (x, y) = spot_of(tab, "gus")
+  point(tab, x, y)
+  tab.pointer_down()
+  point(tab, -10.0, -50.0)
+  wait(2s)
+  tab.pointer_up()
+  wait(3s)
+  expect spot_of(tab, "gus").0 >= 258.0 and 50.0 < gap_under(tab, "gus") < 130.0
+}
+
+test "a press on the wall or with the other button does nothing" {
+  tab = open_page()
+  point(tab, 420.0, 30.0)
+  tab.pointer_down()
+  tab.pointer_up()
+  point_at_chamber(tab, 5)
+  tab.right_click(css("#scene"))
+  expect tab.count(css("#fist")) == 0
 }

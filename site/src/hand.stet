@@ -12,16 +12,15 @@ const shortest_press_seconds = 0.4
 // By this height, a hand that's been let go has left the picture.
 const out_of_sight = 720.0
 
-pub type Hand {
-  pub readonly body: Body,
-  pub target_x: F64,
-  is_held: Bool = true,
-  seconds: F64 = 0.0,
-}
+pub type Hand { pub readonly body: Body, target_x: F64, is_held: Bool = true, seconds: F64 = 0.0 }
 
 pub fn Hand.new(x: F64, bed: Mattress) -> Hand {
   position = vec2(x, bed.height_at(x) + radius + 30.0)
   Hand { body: Body { position, radius, weight: 2400.0 }, target_x: x }
+}
+
+pub fn Hand.slide(edit self, distance: F64) {
+  if @is_held { @target_x += distance }
 }
 
 pub fn Hand.let_go(edit self) { @is_held = false }

@@ -1,5 +1,6 @@
 // Everything in the room that moves. A night goes forward in fixed ticks, so it plays out the same
 // way on any screen.
+import ./body { Vector }
 import ./guest { Guest }
 import ./hand { Hand }
 import ./mattress { Mattress }
@@ -42,12 +43,23 @@ pub fn Night.send_off(edit self, guest: Guest) {
 
 pub fn Night.press(edit self, x: F64) { @hand = Hand(x, @bed) }
 
-pub fn Night.slide_hand(edit self, x: F64) {
-  if edit @hand is some(hand) { hand.target_x = x }
+pub fn Night.pick_up(edit self, guest: Guest) {
+  for edit sleeper in @sleepers {
+    if sleeper.guest == guest { sleeper.carried_to = sleeper.body.position }
+  }
+}
+
+// Moves whatever the person is holding, which is the hand or a sleeper.
+pub fn Night.drag(edit self, distance: Vector) {
+  if edit @hand is some(hand) { hand.slide(distance.x) }
+  for edit sleeper in @sleepers {
+    sleeper.carried_to = sleeper.carried_to.map(to => to + distance)
+  }
 }
 
 pub fn Night.let_go(edit self) {
   if edit @hand is some(hand) { hand.let_go() }
+  for edit sleeper in @sleepers { sleeper.carried_to = none }
 }
 
 pub fn Night.tick(edit self) {

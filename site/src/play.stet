@@ -3,10 +3,12 @@ import ./body { Vector }
 import ./guest { Guest }
 import ./night { Night, ticks_per_second }
 
+pub data Pointer { id: Int, at: Vector }
+
 pub var tonight = Night([:gus, :mabel])
 
 // The pointer that's holding something. Any other finger is ignored until it lets go.
-var holder: Int? = none
+var holder: Pointer? = none
 
 task keep_time {
   var last_frame = await Window.next_frame()
@@ -38,18 +40,29 @@ pub fn toggle_guest(guest: Guest) {
   if @tonight.has(guest) { @tonight.send_off(guest) } else { @tonight.drop_in(guest) }
 }
 
-pub fn touch_mattress(pointer: Int, at: Vector) {
-  if @holder is not none { return }
+pub fn touch_mattress(pointer: Pointer, x: F64) {
+  if take_hold(pointer) { @tonight.press(x) }
+}
+
+pub fn touch_sleeper(pointer: Pointer, guest: Guest) {
+  if take_hold(pointer) { @tonight.pick_up(guest) }
+}
+
+pub fn move_pointer(pointer: Pointer) {
+  if @holder is some(holder) and holder.id == pointer.id {
+    @tonight.drag(pointer.at - holder.at)
+    @holder = pointer
+  }
+}
+
+pub fn lift_pointer(id: Int) {
+  if @holder?.id == id { let_go() }
+}
+
+fn take_hold(pointer: Pointer) -> Bool {
+  if @holder is not none { return false }
   @holder = pointer
-  @tonight.press(at.x)
-}
-
-pub fn move_pointer(pointer: Int, to: Vector) {
-  if @holder == pointer { @tonight.slide_hand(to.x) }
-}
-
-pub fn lift_pointer(pointer: Int) {
-  if @holder == pointer { let_go() }
+  true
 }
 
 fn let_go() {

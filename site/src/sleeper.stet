@@ -1,11 +1,14 @@
 // A guest who is on the mattress, or on their way down to it.
 import vectors { vec2 }
-import ./body { Body }
+import ./body { Body, Vector }
 import ./guest { Guest }
 import ./mattress { Mattress, step_seconds }
 import ./rest { Rest }
 
 const drop_height = 400.0
+
+// This is enough to lift Gus, or to push him through a full mattress.
+const carrying_strength = 16_000.0
 
 // Rolling tips a sleeper by at most this many radians, so it's never mistaken for turning over.
 const steepest_lean = 0.6
@@ -19,6 +22,9 @@ pub data Sleeper {
   key guest: Guest,
   body: Body,
   rest: Rest,
+
+  // Where the person is dragging this sleeper to, if they are.
+  carried_to: Vector? = none,
 
   // How far the bedding has rolled, and how far the sleeper leans inside it, in radians clockwise.
   roll: F64 = 0.0,
@@ -40,7 +46,11 @@ pub fn Sleeper.new(guest: Guest) -> Sleeper {
 }
 
 pub fn Sleeper.mood(self) -> Mood {
-  if @body.velocity.length() > startling_speed { :startled } else { :asleep }
+  if @carried_to is not none or @body.velocity.length() > startling_speed {
+    :startled
+  } else {
+    :asleep
+  }
 }
 
 // This is -1 for a sleeper who faces left, and 1 for one who faces right.
@@ -49,6 +59,10 @@ pub fn Sleeper.facing(self) -> F64 {
 }
 
 pub fn Sleeper.step(edit self, edit bed: Mattress) {
+  if @carried_to is some(to) {
+    @body.pull_toward(vec2(to.x, min(to.y, drop_height)), carrying_strength)
+  }
+
   @body.step(edit bed)
   rolled = @body.velocity.x * step_seconds / @body.radius
   @roll += rolled

@@ -8,3 +8,5 @@ svg {
   user-select: none;
   -webkit-user-select: none;
 }
+
+.sleeper { cursor: grab }

@@ -1,7 +1,7 @@
 // Where things go in the picture, which looks at the bed from its foot.
 import vectors { vec2 }
 import ../body { Vector }
-import ../mattress
+import ../mattress { Mattress }
 
 pub const width = 1200.0
 pub const height = 700.0
@@ -34,6 +34,21 @@ pub fn locate(event: PointerEvent) -> Vector {
   vec2(event.x * scale - bed_left, floor - event.y * scale)
 }
 
+// Follows the line of sight through a place in the picture, and returns how far along the mattress
+// it lands. A near miss counts, since a flat mattress is a thin thing to hit.
+pub fn x_on_mattress(bed: Mattress, at: Vector) -> F64? {
+  seen = place(at.x, at.y)
+  for step in 0..=20 {
+    spot = vanishing.mix(seen, 1.0 / scale_at(F64(step) / 20.0))
+    (x, above_floor) = (spot.x - bed_left, floor - spot.y)
+    if -25.0 <= x <= mattress.width + 25.0 and -25.0 <= above_floor <= bed.height_at(x) + 5.0 {
+      return x
+    }
+  }
+
+  none
+}
+
 // The part of a path that follows these spots with its corners rounded. It needs an M or an L
 // first.
 pub fn curve(spots: [Spot]) -> Text {
@@ -49,3 +64,11 @@ pub fn curve(spots: [Spot]) -> Text {
 
 expect place(0.0, 130.0).pair() == "180.0 510.0"
 expect place(0.0, 0.0, depth: 1.0).pair() == "285.0 415.0"
+
+test "the far end of a rib belongs to the same chamber as its near end" {
+  // The middle of chamber 1 is 105 from the left end, but nine tenths of the way back it's seen
+  // at 176.
+  expect x_on_mattress(Mattress(), vec2(176.0, 303.0)).map(mattress.chamber_at) == 1
+  expect x_on_mattress(Mattress(), vec2(176.0, 60.0)).map(mattress.chamber_at) == 2
+  expect x_on_mattress(Mattress(), vec2(176.0, 400.0)) is none
+}
