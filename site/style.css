@@ -40,3 +40,15 @@ main > header p { font: italic 1.1rem var(--font-heading); color: var(--soft-ink
 
 .bedroom { display: grid; gap: 0.6rem; align-content: start }
 .stage { position: relative; overflow: hidden; border-radius: 14px }
+
+/* The picture sets the height of the row, and the panels fit beside it. */
+aside { display: flex; flex-direction: column; gap: 0.8rem; contain: size }
+
+.panel { padding: 0.8rem 1rem; border-radius: 14px; background: var(--panel) }
+.panel h2 { display: flex; justify-content: space-between; align-items: baseline; margin-bottom: 0.4rem; font-size: 1.25rem }
+.panel h2 small { font: italic 1rem var(--font-heading); color: var(--soft-ink) }
+
+@media (width < 62rem) {
+  main { grid-template-columns: minmax(0, 1fr) }
+  aside { contain: none }
+}

@@ -14,7 +14,7 @@ pub const pump_pressure = 1500
 
 // It takes this much difference in pressure to send one unit through each kind of gap.
 const opening_resistance = 3
-const hose_resistance = 24
+const hose_resistance = 14
 const hole_resistance = 120
 
 pub type Units = Int where it >= 0

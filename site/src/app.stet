@@ -1,5 +1,7 @@
 import ./panels/controls { Controls }
+import ./panels/ledger { Ledger }
 import ./picture/scene { Scene }
+import ./play
 
 view Page() {
   <main class="dark">
@@ -11,5 +13,8 @@ view Page() {
       <div class="stage"><Scene/></div>
       <Controls/>
     </div>
+    <aside>
+      <Ledger counted={play.tonight.bed.air}/>
+    </aside>
   </main>
 }

@@ -1,5 +1,5 @@
 import test_tabs { css, wait }
-import ./helpers { chamber_height, gap_under, open_page, point, point_at_chamber, spot_of }
+import ./helpers { chamber_height, figure, gap_under, open_page, point, point_at_chamber, spot_of }
 
 with test_tabs
 
@@ -111,4 +111,32 @@ test "a press on the wall or with the other button does nothing" {
   point_at_chamber(tab, 5)
   tab.right_click(css("#scene"))
   expect tab.count(css("#fist")) == 0
+}
+
+test "a stroke of the pump adds air to the ledger, and lifts the sleepers" {
+  tab = open_page()
+  expect tab.texts(css("#pumped")) == ["128,400"]
+  before = gap_under(tab, "gus")
+  tab.click("Pump")
+  wait(3s)
+  pumped = figure(tab, "pumped")
+  expect pumped > 130_000 and gap_under(tab, "gus") > before + 1.0
+  expect figure(tab, "inside") == pumped - figure(tab, "escaped")
+  wait(2s)
+  expect figure(tab, "pumped") == pumped
+}
+
+test "the pump in the picture works for as long as it's held" {
+  tab = open_page()
+  point(tab, 70.0, 600.0)
+  tab.pointer_down()
+  wait(2s)
+  early = figure(tab, "pumped")
+  wait(1s)
+  expect figure(tab, "pumped") > early
+  tab.pointer_up()
+  wait(1s)
+  late = figure(tab, "pumped")
+  wait(2s)
+  expect figure(tab, "pumped") == late
 }

@@ -36,3 +36,8 @@ pub fn spot_of(tab: BrowserTab, name: Str) -> (F64, F64) {
 pub fn gap_under(tab: BrowserTab, name: Str) -> F64 {
   640.0 - spot_of(tab, name).1 - numbers_in(tab, "#{name} .outline", "r")[0]
 }
+
+// One of the ledger's figures: "pumped", "escaped" or "inside".
+pub fn figure(tab: BrowserTab, line: Str) -> Int {
+  tab.texts(css("#{line}"))[0].replace(",", "").to_int() else panic("that isn't a whole number")
+}

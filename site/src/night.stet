@@ -4,6 +4,7 @@ import ./body { Vector }
 import ./guest { Guest }
 import ./hand { Hand }
 import ./mattress { Mattress }
+import ./pump { Pump }
 import ./sleeper { Sleeper }
 
 pub const ticks_per_second = 60
@@ -13,6 +14,7 @@ pub type Night {
   pub readonly bed: Mattress,
   pub readonly sleepers: List<Sleeper> = [],
   pub readonly hand: Hand? = none,
+  pub readonly pump: Pump = Pump(),
   pub readonly ticks: Int = 0,
 }
 
@@ -41,6 +43,13 @@ pub fn Night.send_off(edit self, guest: Guest) {
   @sleepers.retain(sleeper => sleeper.guest != guest)
 }
 
+pub fn Night.work_pump(edit self) { @pump.ask_for_stroke() }
+
+pub fn Night.hold_pump(edit self) {
+  @pump.ask_for_stroke()
+  @pump.is_held = true
+}
+
 pub fn Night.press(edit self, x: F64) { @hand = Hand(x, @bed) }
 
 pub fn Night.pick_up(edit self, guest: Guest) {
@@ -58,12 +67,14 @@ pub fn Night.drag(edit self, distance: Vector) {
 }
 
 pub fn Night.let_go(edit self) {
+  @pump.is_held = false
   if edit @hand is some(hand) { hand.let_go() }
   for edit sleeper in @sleepers { sleeper.carried_to = none }
 }
 
 pub fn Night.tick(edit self) {
   @ticks += 1
+  @pump.tick()
   for _ in 0..steps_per_tick { @step() }
 }
 
@@ -75,6 +86,7 @@ fn Night.step(edit self) {
 
   @jostle()
   for edit sleeper in @sleepers { sleeper.step(edit @bed) }
+  if @pump.is_blowing() { @bed.air.pump() }
   @bed.step()
 }
 

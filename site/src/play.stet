@@ -40,6 +40,12 @@ pub fn toggle_guest(guest: Guest) {
   if @tonight.has(guest) { @tonight.send_off(guest) } else { @tonight.drop_in(guest) }
 }
 
+pub fn work_pump() { @tonight.work_pump() }
+
+pub fn touch_pump(pointer: Pointer) {
+  if take_hold(pointer) { @tonight.hold_pump() }
+}
+
 pub fn touch_mattress(pointer: Pointer, x: F64) {
   if take_hold(pointer) { @tonight.press(x) }
 }

@@ -1,4 +1,5 @@
 // The buttons under the picture.
+import icons { Icon }
 import ../guest { Guest }
 import ../picture/faces { Portrait }
 import ../play
@@ -6,6 +7,10 @@ import ../play
 pub view Controls() {
   <div class="controls">
     <Guests/>
+    <fieldset>
+      <legend>"Through the night"</legend>
+      <button on.click={play.work_pump()}><Icon name={icons.wind}/>"Pump"</button>
+    </fieldset>
   </div>
 }
 

@@ -10,3 +10,4 @@ svg {
 }
 
 .sleeper { cursor: grab }
+#pump { cursor: pointer }

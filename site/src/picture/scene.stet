@@ -4,22 +4,28 @@ import ../play { Pointer }
 import ./cutaway { Cutaway, MattressTop }
 import ./figures { Figure, Snore }
 import ./fist { Fist }
+import ./hand_pump { HandPump }
 import ./room { Room }
 import ./stage
+
+type Thing = sleeper(Guest) | pump
 
 fn pointer_of(event: PointerEvent) -> Pointer { Pointer { id: event.id, at: stage.locate(event) } }
 
 pub view Scene() {
-  // A press on a sleeper reaches them first, and then the picture, which knows where it was.
-  var touched: Guest? = none
+  // A press reaches the thing that it's on first, and then the picture, which knows where it was.
+  var touched: Thing? = none
 
   fn touch(event: PointerEvent) {
-    (pointer, sleeper) = (pointer_of(event), @touched.take())
+    (pointer, thing) = (pointer_of(event), @touched.take())
     if event.button != 0 { return }
-    if sleeper is some(guest) {
-      play.touch_sleeper(pointer, guest)
-    } else if stage.x_on_mattress(play.tonight.bed, pointer.at) is some(x) {
-      play.touch_mattress(pointer, x)
+    match thing {
+      some(:sleeper(guest)) => play.touch_sleeper(pointer, guest)
+      some(:pump) => play.touch_pump(pointer)
+      none => {
+        x = stage.x_on_mattress(play.tonight.bed, pointer.at) else return
+        play.touch_mattress(pointer, x)
+      }
     }
   }
 
@@ -35,9 +41,16 @@ pub view Scene() {
   >
     <g aria-hidden="true"><Room/></g>
     <MattressTop bed={play.tonight.bed}/>
+    <g id="pump" aria-hidden="true" on.pointerdown={@touched = :pump}>
+      <HandPump pump={play.tonight.pump} bed={play.tonight.bed}/>
+    </g>
     <Cutaway bed={play.tonight.bed} seconds={play.tonight.real_seconds()}/>
     for sleeper in play.tonight.sleepers {
-      <g id={sleeper.guest.name} class="sleeper" on.pointerdown={@touched = sleeper.guest}>
+      <g
+        id={sleeper.guest.name}
+        class="sleeper"
+        on.pointerdown={@touched = :sleeper(sleeper.guest)}
+      >
         <Figure sleeper={sleeper}/>
       </g>
     }
