@@ -41,6 +41,20 @@ main > header p { font: italic 1.1rem var(--font-heading); color: var(--soft-ink
 .bedroom { display: grid; gap: 0.6rem; align-content: start }
 .stage { position: relative; overflow: hidden; border-radius: 14px }
 
+.caption {
+  position: absolute;
+  inset: auto 0 0;
+  display: flex;
+  flex-wrap: wrap;
+  justify-content: space-between;
+  gap: 0 1rem;
+  padding: 0.35rem 1rem 0.35rem 15%;
+  font-variant-numeric: tabular-nums;
+  pointer-events: none;
+}
+
+#reading { color: var(--lamp) }
+
 /* The picture sets the height of the row, and the panels fit beside it. */
 aside { display: flex; flex-direction: column; gap: 0.8rem; contain: size }
 
@@ -51,4 +65,8 @@ aside { display: flex; flex-direction: column; gap: 0.8rem; contain: size }
 @media (width < 62rem) {
   main { grid-template-columns: minmax(0, 1fr) }
   aside { contain: none }
+  .caption { position: static; padding-left: 1rem; background: #35233a }
+
+  /* There is room for one line, and a second would move the buttons. */
+  .caption p:has(+ p) { display: none }
 }

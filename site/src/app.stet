@@ -1,3 +1,4 @@
+import widgets/toasts
 import ./panels/controls { Controls }
 import ./panels/ledger { Ledger }
 import ./picture/scene { Scene }
@@ -10,11 +11,24 @@ view Page() {
       <p>"“It’s really very comfortable,” said your hosts."</p>
     </header>
     <div class="bedroom">
-      <div class="stage"><Scene/></div>
+      <div class="stage"><Scene/><Caption/></div>
       <Controls/>
     </div>
     <aside>
       <Ledger counted={play.tonight.bed.air}/>
     </aside>
+    <toasts.ToastList/>
   </main>
+}
+
+view Caption() {
+  <div class="caption">
+    <p>{play.tool.hint}</p>
+    if play.aimed is some(index) {
+      chamber = play.tonight.bed.air.chambers[index]
+      <p id="reading">
+        "Chamber {index + 1}: {chamber.units.with_commas()} units, pressure {chamber.pressure().with_commas()}"
+      </p>
+    }
+  </div>
 }

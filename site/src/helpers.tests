@@ -41,3 +41,9 @@ pub fn gap_under(tab: BrowserTab, name: Str) -> F64 {
 pub fn figure(tab: BrowserTab, line: Str) -> Int {
   tab.texts(css("#{line}"))[0].replace(",", "").to_int() else panic("that isn't a whole number")
 }
+
+pub fn click_chamber(tab: BrowserTab, chamber: Int) {
+  point_at_chamber(tab, chamber)
+  tab.pointer_down()
+  tab.pointer_up()
+}

@@ -63,6 +63,13 @@ pub fn Mattress.height_at(self, x: F64) -> F64 {
   @points[left].height * (1.0 - along) + @points[right].height * along
 }
 
+// The nearest hole in the chamber at x, or in one beside it.
+pub fn Mattress.hole_near(self, x: F64) -> ChamberIndex? {
+  nearby = [x, x - chamber_width, x + chamber_width].map(chamber_at)
+  holed = nearby.filter(index => @air.chambers[index].seal == :holed)
+  holed.min_by(index => (chamber_middle(index) - x).abs())
+}
+
 // Presses on a point, for the next step only.
 pub fn Mattress.bear(edit self, index: Int, force: F64) { @points[index].load += force }
 

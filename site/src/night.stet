@@ -1,5 +1,6 @@
 // Everything in the room that moves. A night goes forward in fixed ticks, so it plays out the same
 // way on any screen.
+import ./air { ChamberIndex, chamber_count }
 import ./body { Vector }
 import ./guest { Guest }
 import ./hand { Hand }
@@ -43,6 +44,10 @@ pub fn Night.send_off(edit self, guest: Guest) {
   @sleepers.retain(sleeper => sleeper.guest != guest)
 }
 
+pub fn Night.prick(edit self, chamber: ChamberIndex) -> Bool { @bed.air.prick(chamber) }
+
+pub fn Night.patch(edit self, chamber: ChamberIndex) -> Bool { @bed.air.patch(chamber) }
+
 pub fn Night.work_pump(edit self) { @pump.ask_for_stroke() }
 
 pub fn Night.hold_pump(edit self) {
@@ -76,6 +81,7 @@ pub fn Night.tick(edit self) {
   @ticks += 1
   @pump.tick()
   for _ in 0..steps_per_tick { @step() }
+  for chamber in 0..chamber_count { @bed.air.leak(chamber) }
 }
 
 fn Night.step(edit self) {

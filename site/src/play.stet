@@ -1,14 +1,34 @@
 // The page's state, and all the ways that a person can change it.
+import widgets/toasts
+import ./air { ChamberIndex }
 import ./body { Vector }
 import ./guest { Guest }
+import ./mattress { chamber_at }
 import ./night { Night, ticks_per_second }
 
 pub data Pointer { id: Int, at: Vector }
 
-pub var tonight = Night([:gus, :mabel])
+pub table Tool | label: Str | hint: Str {
+  hand         | "Hand"     | "Press and hold the mattress, or drag a sleeper about."
+  pin          | "Pin"      | "Pick a chamber to prick."
+  patch        | "Patch"    | "Pick a hissing chamber to patch."
+}
+
+pub var tonight = bedtime()
+pub var tool = Tool.hand
+
+// The chamber that the tool is over.
+pub var aimed: ChamberIndex? = none
 
 // The pointer that's holding something. Any other finger is ignored until it lets go.
 var holder: Pointer? = none
+pub live is_holding = @holder is not none
+
+fn bedtime() -> Night {
+  var fresh = Night([:gus, :mabel])
+  _ = fresh.prick(6)
+  fresh
+}
 
 task keep_time {
   var last_frame = await Window.next_frame()
@@ -46,8 +66,26 @@ pub fn touch_pump(pointer: Pointer) {
   if take_hold(pointer) { @tonight.hold_pump() }
 }
 
+pub fn choose(chosen: Tool) { @tool = chosen }
+
+pub fn aim(x: F64?) { @aimed = x.map(along => target_at(along)) }
+
+// A chamber is narrow on a phone, so a patch that just misses a hole goes on it.
+fn target_at(x: F64) -> ChamberIndex {
+  if @tool == :patch and @tonight.bed.hole_near(x) is some(hole) { hole } else { chamber_at(x) }
+}
+
 pub fn touch_mattress(pointer: Pointer, x: F64) {
-  if take_hold(pointer) { @tonight.press(x) }
+  chamber = target_at(x)
+  match @tool {
+    :hand => if take_hold(pointer) { @tonight.press(x) }
+    :pin => if not @tonight.prick(chamber) {
+      toasts.show("Chamber {chamber + 1} has a hole already.")
+    }
+    :patch => if not @tonight.patch(chamber) {
+      toasts.show("Chamber {chamber + 1} has no hole to patch.")
+    }
+  }
 }
 
 pub fn touch_sleeper(pointer: Pointer, guest: Guest) {

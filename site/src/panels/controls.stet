@@ -2,16 +2,35 @@
 import icons { Icon }
 import ../guest { Guest }
 import ../picture/faces { Portrait }
-import ../play
+import ../play { Tool }
 
 pub view Controls() {
   <div class="controls">
+    <Tools/>
     <Guests/>
     <fieldset>
       <legend>"Through the night"</legend>
       <button on.click={play.work_pump()}><Icon name={icons.wind}/>"Pump"</button>
     </fieldset>
   </div>
+}
+
+view Tools() {
+  <fieldset>
+    <legend>"Your tool"</legend>
+    for tool in Tool.all {
+      <button aria-pressed={play.tool == tool} on.click={play.choose(tool)}>
+        <Icon name={icon_of(tool)}/>
+        {tool.label}
+      </button>
+    }
+  </fieldset>
+}
+
+table icon_of(tool: Tool) -> icons.Drawing {
+  :hand  => icons.hand
+  :pin   => icons.pin
+  :patch => icons.bandage
 }
 
 view Guests() {

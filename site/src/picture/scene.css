@@ -10,4 +10,6 @@ svg {
 }
 
 .sleeper { cursor: grab }
-#pump { cursor: pointer }
+#pump, .aiming { cursor: pointer }
+.holding, .holding .sleeper { cursor: grabbing }
+.untouchable { pointer-events: none }

@@ -1,62 +1,88 @@
-// The whole picture, from back to front.
+// The whole picture, from back to front, and what a pointer can do in it.
 import ../guest { Guest }
 import ../play { Pointer }
 import ./cutaway { Cutaway, MattressTop }
 import ./figures { Figure, Snore }
 import ./fist { Fist }
 import ./hand_pump { HandPump }
+import ./punctures { Aim, Jets, Punctures }
 import ./room { Room }
-import ./stage
+import ./stage { x_on_mattress }
 
 type Thing = sleeper(Guest) | pump
 
+// A pointer's event reaches the thing that it's on first, and then the picture, which knows where
+// it was. This carries the one to the other.
+var under_pointer: Thing? = none
+
 fn pointer_of(event: PointerEvent) -> Pointer { Pointer { id: event.id, at: stage.locate(event) } }
 
-pub view Scene() {
-  // A press reaches the thing that it's on first, and then the picture, which knows where it was.
-  var touched: Thing? = none
-
-  fn touch(event: PointerEvent) {
-    (pointer, thing) = (pointer_of(event), @touched.take())
-    if event.button != 0 { return }
-    match thing {
-      some(:sleeper(guest)) => play.touch_sleeper(pointer, guest)
-      some(:pump) => play.touch_pump(pointer)
-      none => {
-        x = stage.x_on_mattress(play.tonight.bed, pointer.at) else return
-        play.touch_mattress(pointer, x)
-      }
+fn touch(event: PointerEvent) {
+  (pointer, thing) = (pointer_of(event), @under_pointer.take())
+  if event.button != 0 { return }
+  match thing {
+    some(:sleeper(guest)) => play.touch_sleeper(pointer, guest)
+    some(:pump) => play.touch_pump(pointer)
+    none => if x_on_mattress(play.tonight.bed, pointer.at) is some(x) {
+      play.touch_mattress(pointer, x)
     }
   }
+}
+
+fn move(event: PointerEvent) {
+  (pointer, thing) = (pointer_of(event), @under_pointer.take())
+  play.move_pointer(pointer)
+  play.aim(if thing is none { x_on_mattress(play.tonight.bed, pointer.at) } else { none })
+}
+
+pub view Scene() {
+  bed = play.tonight.bed
 
   <svg
     id="scene"
+    class.aiming={play.aimed is not none}
+    class.holding={play.is_holding}
     viewBox="0 0 {stage.width} {stage.height}"
     role="group"
     aria-label="An air mattress in a spare room, cut open to show its chambers"
     on.pointerdown={touch(event)}
-    on.pointermove={play.move_pointer(pointer_of(event))}
+    on.pointermove={move(event)}
     on.pointerup={play.lift_pointer(event.id)}
     on.pointercancel={play.lift_pointer(event.id)}
+    on.pointerleave={play.aim(none)}
   >
     <g aria-hidden="true"><Room/></g>
-    <MattressTop bed={play.tonight.bed}/>
-    <g id="pump" aria-hidden="true" on.pointerdown={@touched = :pump}>
-      <HandPump pump={play.tonight.pump} bed={play.tonight.bed}/>
+    <MattressTop bed={bed}/>
+    <Punctures bed={bed}/>
+    <g id="pump" aria-hidden="true" on.pointerdown={@under_pointer = :pump}>
+      <HandPump pump={play.tonight.pump} bed={bed}/>
     </g>
-    <Cutaway bed={play.tonight.bed} seconds={play.tonight.real_seconds()}/>
-    for sleeper in play.tonight.sleepers {
-      <g
-        id={sleeper.guest.name}
-        class="sleeper"
-        on.pointerdown={@touched = :sleeper(sleeper.guest)}
-      >
-        <Figure sleeper={sleeper}/>
-      </g>
-    }
-    for sleeper in play.tonight.sleepers {
-      if sleeper.mood() == :asleep { <Snore sleeper={sleeper}/> }
-    }
-    if play.tonight.hand is some(hand) { <Fist hand={hand}/> }
+    <Cutaway bed={bed} seconds={play.tonight.real_seconds()}/>
+    <Sleepers/>
+    <g class="untouchable" aria-hidden="true">
+      <Jets bed={bed}/>
+      if play.aimed is some(chamber) and not play.is_holding {
+        <Aim bed={bed} chamber={chamber} tool={play.tool}/>
+      }
+      if play.tonight.hand is some(hand) { <Fist hand={hand}/> }
+    </g>
   </svg>
+}
+
+// A pin or a patch goes past the sleepers, to the mattress under them.
+view Sleepers() {
+  for sleeper in play.tonight.sleepers {
+    <g
+      id={sleeper.guest.name}
+      class="sleeper"
+      class.untouchable={play.tool != :hand}
+      on.pointerdown={@under_pointer = :sleeper(sleeper.guest)}
+      on.pointermove={@under_pointer = :sleeper(sleeper.guest)}
+    >
+      <Figure sleeper={sleeper}/>
+    </g>
+  }
+  for sleeper in play.tonight.sleepers {
+    if sleeper.mood() == :asleep { <Snore sleeper={sleeper}/> }
+  }
 }

@@ -1,0 +1,86 @@
+// Holes and patches, which sit on top of their chambers just behind the cut.
+import ../air { ChamberIndex, chamber_count }
+import ../mattress { Mattress, chamber_middle }
+import ../play { Tool }
+import ./shapes
+import ./stage { Spot, place }
+
+fn top_of(bed: Mattress, chamber: Int) -> Spot {
+  x = chamber_middle(chamber)
+  place(x, bed.height_at(x), depth: 0.11)
+}
+
+fn onto_top(bed: Mattress, chamber: Int) -> Text {
+  tilt = -shapes.slope(bed, chamber).atan().to_degrees()
+  "translate({top_of(bed, chamber).pair()}) skewY({tilt.to_fixed(1)})"
+}
+
+pub view Punctures(bed: Mattress) {
+  for chamber in 0..chamber_count {
+    match bed.air.chambers[chamber].seal {
+      :whole => {}
+      :holed => <g id="hole-{chamber}" class="hole" transform={onto_top(bed, chamber)}><Hole/></g>
+      :patched => <g id="patch-{chamber}" transform={onto_top(bed, chamber)}><Patch/></g>
+    }
+  }
+}
+
+view Hole() {
+  <path
+    d="M -12 0 l 7 -2 l 1 -6 l 5 4 l 8 -2 l -2 5 l 6 4 l -9 1 l -4 4 l -3 -5 Z"
+    fill="#0d0a1f"
+    stroke="#d5ecf7"
+    stroke-width="2"
+  />
+}
+
+view Patch() {
+  for angle in [-24, 24] {
+    <rect
+      x="-26"
+      y="-7"
+      width="52"
+      height="14"
+      rx="4"
+      fill="#ffe08a"
+      stroke="#a9782f"
+      stroke-width="1.5"
+      transform="rotate({angle})"
+    />
+  }
+}
+
+// The jets are drawn in front of the sleepers, so a hole can be found even if someone lies on it.
+pub view Jets(bed: Mattress) {
+  for chamber in 0..chamber_count {
+    pressure = bed.air.pressure(chamber)
+    if bed.air.chambers[chamber].seal != :holed or pressure == 0 { continue }
+    size = 0.4 + F64(pressure).sqrt() / 40.0
+    <g class="jet" transform="translate({top_of(bed, chamber).pair()}) scale({size.to_fixed(2)})">
+      <path d="M 0 -4 V -84 M -3 -4 Q -6 -44 -24 -70 M 3 -4 Q 6 -44 24 -70"/>
+      <text y="-94">"psss"</text>
+    </g>
+  }
+}
+
+// Outlines the chamber that a tool would be used on, and holds the tool over it.
+pub view Aim(bed: Mattress, chamber: ChamberIndex, tool: Tool) {
+  <path
+    id="aim"
+    d={shapes.cut_face(bed, chamber)}
+    fill="#ffffff20"
+    stroke="#ffe08a"
+    stroke-width="5"
+  />
+  <g transform="translate({top_of(bed, chamber).pair()})">
+    match tool {
+      :hand => {}
+      :pin => {
+        <path d="M 2 -10 L 20 -74 L 25 -72 Z" fill="#eef1fb" stroke="#eef1fb"/>
+        <circle cx="24" cy="-80" r="12" fill="#ff5d6c"/>
+        <circle cx="20" cy="-84" r="3.5" fill="#ffd3d6"/>
+      }
+      :patch => <g transform="translate(0 -30)" opacity="0.75"><Patch/></g>
+    }
+  </g>
+}

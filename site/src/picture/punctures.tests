@@ -1,0 +1,47 @@
+import test_tabs { css, wait }
+import ../helpers { click_chamber, figure, open_page, point_at_chamber }
+
+with test_tabs
+
+test "the bed leaks from the start, until its hole is patched" {
+  tab = open_page()
+  wait(1s)
+  expect tab.count(css("#hole-6")) == 1 and tab.count(css(".jet")) == 1
+  tab.click("Patch")
+  click_chamber(tab, 6)
+  expect tab.count(css("#patch-6")) == 1 and tab.count(css(".hole, .jet, #fist")) == 0
+  escaped = figure(tab, "escaped")
+  wait(3s)
+  expect escaped > 0 and figure(tab, "escaped") == escaped
+  expect figure(tab, "inside") == 128_400 - escaped
+}
+
+test "a second hole lets out about twice as much" {
+  tab = open_page()
+  wait(2s)
+  with_one = figure(tab, "escaped")
+  tab.click("Pin")
+  click_chamber(tab, 11)
+  expect tab.count(css("#hole-11")) == 1 and tab.count(css(".jet")) == 2
+  wait(2s)
+  expect F64(figure(tab, "escaped") - with_one).is_near(2.0 * F64(with_one), 0.4 * F64(with_one))
+}
+
+test "a patch with no hole, or a pin in an old one, gets an explanation" {
+  tab = open_page()
+  tab.click("Patch")
+  click_chamber(tab, 2)
+  expect tab.is_visible("Chamber 3 has no hole to patch.") and tab.count(css("#patch-2")) == 0
+  tab.click("Pin")
+  click_chamber(tab, 6)
+  expect tab.is_visible("Chamber 7 has a hole already.") and tab.count(css(".hole")) == 1
+}
+
+test "a patch that just misses a hole goes on it" {
+  tab = open_page()
+  tab.click("Patch")
+  point_at_chamber(tab, 7)
+  expect tab.has_text(css("#reading"), "Chamber 7:")
+  click_chamber(tab, 7)
+  expect tab.count(css("#patch-6")) == 1
+}
