@@ -4,6 +4,7 @@ import ./air { ChamberIndex, chamber_count }
 import ./body { Vector }
 import ./guest { Guest }
 import ./hand { Hand }
+import ./hours { Time }
 import ./mattress { Mattress }
 import ./pump { Pump }
 import ./sleeper { Sleeper }
@@ -11,11 +12,17 @@ import ./sleeper { Sleeper }
 pub const ticks_per_second = 60
 const steps_per_tick = 8
 
+// The clock usually gains a second each tick. Hurrying speeds up the clock and the leaks, but
+// things still fall and bounce at their usual pace, so that they can be followed.
+const hurried_seconds_per_tick = 15
+
 pub type Night {
   pub readonly bed: Mattress,
   pub readonly sleepers: List<Sleeper> = [],
   pub readonly hand: Hand? = none,
   pub readonly pump: Pump = Pump(),
+  pub readonly time: Time = 0,
+  pub readonly is_hurried: Bool = false,
   pub readonly ticks: Int = 0,
 }
 
@@ -29,6 +36,10 @@ pub fn Night.new(guests: [Guest]) -> Night {
 
 // How long the person has been watching.
 pub fn Night.real_seconds(self) -> F64 { F64(@ticks) / F64(ticks_per_second) }
+
+pub fn Night.is_over(self) -> Bool { @time == hours.morning }
+
+pub fn Night.toggle_hurry(edit self) { @is_hurried = not @is_hurried and not @is_over() }
 
 pub fn Night.has(self, guest: Guest) -> Bool { @sleepers.any(sleeper => sleeper.guest == guest) }
 
@@ -81,7 +92,16 @@ pub fn Night.tick(edit self) {
   @ticks += 1
   @pump.tick()
   for _ in 0..steps_per_tick { @step() }
+  seconds = if @is_hurried { hurried_seconds_per_tick } else { 1 }
+  for _ in 0..seconds { @pass_second() }
+}
+
+// The clock stops in the morning, but a hole goes on leaking.
+fn Night.pass_second(edit self) {
   for chamber in 0..chamber_count { @bed.air.leak(chamber) }
+  if @is_over() { return }
+  @time += 1
+  if @is_over() { @is_hurried = false }
 }
 
 fn Night.step(edit self) {

@@ -44,3 +44,25 @@ test "nobody is in bed twice, or inside anyone else" {
     }
   }
 }
+
+test "one hole anywhere rolls a couple into the middle and onto the floor, and folds the bed around them" {
+  var night = Night([:gus, :mabel])
+  _ = night.prick(each(0, 6, 11))
+  night.toggle_hurry()
+  night.run(28)
+  expect night.time == 7 * 3600
+  expect night.x(:mabel) - night.x(:gus) <= 78.0 + 66.0 + 2.0
+  expect ((night.x(:mabel) + night.x(:gus)) / 2.0).is_near(420.0, 105.0)
+  expect night.clearance(:gus) < 1.0 and night.clearance(:mabel) < 1.0
+  expect night.bed.height_at(30.0) > 30.0 and night.bed.height_at(810.0) > 30.0
+}
+
+test "the clock stops at seven, and can't be hurried after that" {
+  var night = Night([])
+  night.tick()
+  night.toggle_hurry()
+  night.run(37)
+  expect night.time == 9 * 3600 and not night.is_hurried
+  night.toggle_hurry()
+  expect not night.is_hurried
+}

@@ -6,6 +6,9 @@ import ./guest { Guest }
 import ./mattress { chamber_at }
 import ./night { Night, ticks_per_second }
 
+// The hosts swear that there's no hole, but it's always in this chamber.
+const first_hole = 6
+
 pub data Pointer { id: Int, at: Vector }
 
 pub table Tool | label: Str | hint: Str {
@@ -14,7 +17,7 @@ pub table Tool | label: Str | hint: Str {
   patch        | "Patch"    | "Pick a hissing chamber to patch."
 }
 
-pub var tonight = bedtime()
+pub var tonight = bedtime([:gus, :mabel])
 pub var tool = Tool.hand
 
 // The chamber that the tool is over.
@@ -24,9 +27,9 @@ pub var aimed: ChamberIndex? = none
 var holder: Pointer? = none
 pub live is_holding = @holder is not none
 
-fn bedtime() -> Night {
-  var fresh = Night([:gus, :mabel])
-  _ = fresh.prick(6)
+fn bedtime(guests: [Guest]) -> Night {
+  var fresh = Night(guests)
+  _ = fresh.prick(first_hole)
   fresh
 }
 
@@ -58,6 +61,13 @@ task let_go_on_blur {
 
 pub fn toggle_guest(guest: Guest) {
   if @tonight.has(guest) { @tonight.send_off(guest) } else { @tonight.drop_in(guest) }
+}
+
+pub fn toggle_hurry() { @tonight.toggle_hurry() }
+
+pub fn start_over() {
+  let_go()
+  @tonight = bedtime(@tonight.sleepers.map(sleeper => sleeper.guest))
 }
 
 pub fn work_pump() { @tonight.work_pump() }

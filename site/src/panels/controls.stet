@@ -11,6 +11,14 @@ pub view Controls() {
     <fieldset>
       <legend>"Through the night"</legend>
       <button on.click={play.work_pump()}><Icon name={icons.wind}/>"Pump"</button>
+      <button
+        aria-pressed={play.tonight.is_hurried}
+        disabled={play.tonight.is_over()}
+        on.click={play.toggle_hurry()}
+      >
+        <Icon name={icons.alarm_clock}/>"Hurry"
+      </button>
+      <button on.click={play.start_over()}><Icon name={icons.rotate_ccw}/>"Restart"</button>
     </fieldset>
   </div>
 }

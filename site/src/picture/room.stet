@@ -1,6 +1,11 @@
 // The spare room, with the things that get left in one.
+import colors { rgb }
+import ./paint { blend }
 
-pub view Room() {
+const wall_colors = [rgb(39, 38, 79), rgb(74, 56, 104), rgb(136, 106, 138)]
+const floor_colors = [rgb(74, 51, 69), rgb(116, 78, 72)]
+
+pub view Room(daylight: F64) {
   <defs>
     <pattern id="wallpaper" width="64" height="72" patternUnits="userSpaceOnUse">
       <rect width="30" height="72" fill="#fff" opacity="0.025"/>
@@ -12,15 +17,15 @@ pub view Room() {
       <stop offset="1" stop-color="#ff9f68" stop-opacity="0"/>
     </radialGradient>
   </defs>
-  <rect width="1200" height="440" fill="#27264f"/>
+  <rect width="1200" height="440" fill={blend(wall_colors, daylight)}/>
   <rect width="1200" height="440" fill="url(#wallpaper)"/>
+  <rect y="396" width="1200" height="304" fill={blend(floor_colors, daylight)}/>
   <Floorboards/>
   <Sampler/>
   <g transform="translate(-10 -44)"><Boxes/></g>
 }
 
 view Floorboards() {
-  <rect y="396" width="1200" height="304" fill="#4a3345"/>
   for board in -9..=9 {
     <path d="M {600 + board * 63} 396 L {600 + board * 92} 700" stroke="#35233a" stroke-width="2"/>
     joint = 430 + (board * 83).floor_mod(260)

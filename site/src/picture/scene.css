@@ -10,6 +10,6 @@ svg {
 }
 
 .sleeper { cursor: grab }
-#pump, .aiming { cursor: pointer }
+#pump, #clock, .aiming { cursor: pointer }
 .holding, .holding .sleeper { cursor: grabbing }
 .untouchable { pointer-events: none }

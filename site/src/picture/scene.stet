@@ -1,5 +1,6 @@
 // The whole picture, from back to front, and what a pointer can do in it.
 import ../guest { Guest }
+import ../hours
 import ../play { Pointer }
 import ./cutaway { Cutaway, MattressTop }
 import ./figures { Figure, Snore }
@@ -8,8 +9,9 @@ import ./hand_pump { HandPump }
 import ./punctures { Aim, Jets, Punctures }
 import ./room { Room }
 import ./stage { x_on_mattress }
+import ./timepieces { NightWindow, WallClock }
 
-type Thing = sleeper(Guest) | pump
+type Thing = sleeper(Guest) | pump | clock
 
 // A pointer's event reaches the thing that it's on first, and then the picture, which knows where
 // it was. This carries the one to the other.
@@ -22,6 +24,7 @@ fn touch(event: PointerEvent) {
   if event.button != 0 { return }
   match thing {
     some(:sleeper(guest)) => play.touch_sleeper(pointer, guest)
+    some(:clock) => play.toggle_hurry()
     some(:pump) => play.touch_pump(pointer)
     none => if x_on_mattress(play.tonight.bed, pointer.at) is some(x) {
       play.touch_mattress(pointer, x)
@@ -51,7 +54,13 @@ pub view Scene() {
     on.pointercancel={play.lift_pointer(event.id)}
     on.pointerleave={play.aim(none)}
   >
-    <g aria-hidden="true"><Room/></g>
+    <g aria-hidden="true">
+      <Room daylight={hours.daylight(play.tonight.time)}/>
+      <NightWindow time={play.tonight.time}/>
+    </g>
+    <g id="clock" on.pointerdown={@under_pointer = :clock}>
+      <WallClock time={play.tonight.time} is_hurried={play.tonight.is_hurried}/>
+    </g>
     <MattressTop bed={bed}/>
     <Punctures bed={bed}/>
     <g id="pump" aria-hidden="true" on.pointerdown={@under_pointer = :pump}>
