@@ -101,6 +101,7 @@ fn Night.pass_second(edit self) {
   for chamber in 0..chamber_count { @bed.air.leak(chamber) }
   if @is_over() { return }
   @time += 1
+  for edit sleeper in @sleepers { _ = sleeper.pass_second() }
   if @is_over() { @is_hurried = false }
 }
 

@@ -66,3 +66,11 @@ test "the clock stops at seven, and can't be hurried after that" {
   night.toggle_hurry()
   expect not night.is_hurried
 }
+
+test "nobody turns over on a bed that holds its air" {
+  var night = Night(Guest.all)
+  night.toggle_hurry()
+  night.run(36)
+  expect night.is_over() and night.bed.air.inside() == 128_400
+  expect night.sleepers.all(sleeper => sleeper.rest.touches == 0 and sleeper.rest.turns == 0)
+}

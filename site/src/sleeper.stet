@@ -1,9 +1,10 @@
 // A guest who is on the mattress, or on their way down to it.
+import math { pi }
 import vectors { vec2 }
 import ./body { Body, Vector }
 import ./guest { Guest }
 import ./mattress { Mattress, step_seconds }
-import ./rest { Rest }
+import ./rest { Rest, Stir }
 
 const drop_height = 400.0
 
@@ -16,19 +17,26 @@ const steepest_lean = 0.6
 // Anyone who is moving faster than this wakes up.
 const startling_speed = 130.0
 
+// A sleeper who is this near the floor has nothing but fabric under them.
+const fabric_thickness = 1.0
+
+const turning_seconds = 0.6
+const heaving_speed = 260.0
+
 pub type Mood = asleep | startled | sore
 
-pub data Sleeper {
-  key guest: Guest,
-  body: Body,
-  rest: Rest,
+pub type Sleeper {
+  pub readonly key guest: Guest,
+  pub body: Body,
+  pub readonly rest: Rest,
+  pub readonly seconds_since_turn: F64 = F64.infinity(),
 
   // Where the person is dragging this sleeper to, if they are.
-  carried_to: Vector? = none,
+  pub carried_to: Vector? = none,
 
   // How far the bedding has rolled, and how far the sleeper leans inside it, in radians clockwise.
-  roll: F64 = 0.0,
-  lean: F64 = 0.0,
+  pub readonly roll: F64 = 0.0,
+  pub readonly lean: F64 = 0.0,
 }
 
 pub fn Sleeper.new(guest: Guest) -> Sleeper {
@@ -45,17 +53,33 @@ pub fn Sleeper.new(guest: Guest) -> Sleeper {
   }
 }
 
+pub fn Sleeper.touches_floor(self) -> Bool { @body.clearance() <= fabric_thickness }
+
 pub fn Sleeper.mood(self) -> Mood {
-  if @carried_to is not none or @body.velocity.length() > startling_speed {
-    :startled
-  } else {
-    :asleep
-  }
+  if @touches_floor() { return :sore }
+  if @carried_to is not none or @body.velocity.length() > startling_speed { return :startled }
+  if @seconds_since_turn < 2.0 * turning_seconds { :sore } else { :asleep }
 }
 
-// This is -1 for a sleeper who faces left, and 1 for one who faces right.
+// This is -1 for a sleeper who faces left and 1 for one who faces right. It swings between the two
+// as they turn over.
 pub fn Sleeper.facing(self) -> F64 {
-  if @rest.side == :left { -1.0 } else { 1.0 }
+  swing = -(pi * min(@seconds_since_turn / turning_seconds, 1.0)).cos()
+  if @rest.side == :left { -swing } else { swing }
+}
+
+pub fn Sleeper.pass_second(edit self) -> Stir? {
+  claim if @rest.side != old @rest.side { @touches_floor() }
+
+  // Someone who has just heaved themselves over has to land before they can touch the floor again.
+  is_lying_on_floor = @touches_floor() and @body.velocity.y < heaving_speed
+  stir = @rest.pass_second(is_lying_on_floor, @guest.patience * 60)
+  if stir == :turned_over {
+    @seconds_since_turn = 0.0
+    @body.velocity.y = heaving_speed
+  }
+
+  stir
 }
 
 pub fn Sleeper.step(edit self, edit bed: Mattress) {
@@ -64,6 +88,7 @@ pub fn Sleeper.step(edit self, edit bed: Mattress) {
   }
 
   @body.step(edit bed)
+  @seconds_since_turn += step_seconds
   rolled = @body.velocity.x * step_seconds / @body.radius
   @roll += rolled
   @lean = (@lean * (1.0 - 0.08 * step_seconds) + rolled * 0.4).clamp(-steepest_lean, steepest_lean)

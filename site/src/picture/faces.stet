@@ -4,7 +4,7 @@ import ../guest { Guest }
 import ../sleeper { Mood }
 
 pub view Head(guest: Guest, mood: Mood, facing: F64) {
-  <g transform="rotate({(facing * 13.0).round()})">
+  <g class="head" transform="rotate({(facing * 13.0).round()})">
     match guest {
       :gus => <Gus mood={mood} facing={facing}/>
       :mabel => <Mabel mood={mood} facing={facing}/>

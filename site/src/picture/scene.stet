@@ -5,6 +5,7 @@ import ../play { Pointer }
 import ./cutaway { Cutaway, MattressTop }
 import ./figures { Figure, Snore }
 import ./fist { Fist }
+import ./grumbles { Grumble, SoreSpot }
 import ./hand_pump { HandPump }
 import ./punctures { Aim, Jets, Punctures }
 import ./room { Room }
@@ -74,6 +75,7 @@ pub view Scene() {
         <Aim bed={bed} chamber={chamber} tool={play.tool}/>
       }
       if play.tonight.hand is some(hand) { <Fist hand={hand}/> }
+      <Grumble sleepers={play.tonight.sleepers}/>
     </g>
   </svg>
 }
@@ -93,5 +95,6 @@ view Sleepers() {
   }
   for sleeper in play.tonight.sleepers {
     if sleeper.mood() == :asleep { <Snore sleeper={sleeper}/> }
+    if sleeper.touches_floor() { <SoreSpot sleeper={sleeper}/> }
   }
 }
