@@ -6,6 +6,7 @@ import ./paint { blend }
 
 const zenith_colors = [rgb(14, 18, 52), rgb(58, 58, 126), rgb(126, 182, 228)]
 const horizon_colors = [rgb(40, 52, 112), rgb(214, 112, 128), rgb(255, 222, 160)]
+const rooftop_colors = [rgb(12, 13, 38), rgb(104, 84, 128)]
 
 pub view WallClock(time: Time, is_hurried: Bool) {
   <g transform="translate(1040 150)" text-anchor="middle">
@@ -81,6 +82,7 @@ pub view NightWindow(time: Time) {
 view Outdoors(time: Time) {
   (progress, light) = (F64(time) / F64(hours.morning), daylight(time))
 
+  <rect width="300" height="180" fill="url(#sky)"/>
   <g fill="#fff6d8" opacity={1.0 - light}>
     for star in 0..22 {
       <circle cx={star * 137 % 300} cy={star * star * 23 % 130 + 6} r={F64(star % 3) * 0.5 + 0.9}/>
@@ -93,7 +95,6 @@ view Outdoors(time: Time) {
   <circle cx="150" cy={220.0 - 108.0 * light} r="30" fill="#fff1b8"/>
   <path
     d="M 0 180 V 150 L 30 128 L 46 140 V 130 H 54 V 146 L 60 150 V 162 H 96 V 146 L 120 132 L 144 146 V 164 H 176 a 22 22 0 0 1 14 -32 a 18 18 0 0 1 30 10 a 14 14 0 0 1 6 20 H 244 V 144 L 272 124 L 300 144 V 180 Z"
-    fill="#17173a"
-    opacity={1.0 - 0.4 * light}
+    fill={blend(rooftop_colors, light)}
   />
 }
