@@ -12,10 +12,10 @@ pub const inlet = 0
 // Pressures are measured from the bedroom's, which is 0.
 pub const pump_pressure = 1500
 
-// It takes this much difference in pressure to send one unit through each kind of gap.
-const opening_resistance = 3
+// Each kind of gap lets one unit through for this much difference in pressure, rounded up.
+const opening_resistance = 9
 const hose_resistance = 14
-const hole_resistance = 120
+const hole_resistance = 140
 
 pub type Units = Int where it >= 0
 pub type ChamberIndex = Int where 0 <= it < chamber_count
@@ -73,7 +73,7 @@ pub fn Air.share(edit self, opening: OpeningIndex) -> Int {
     drop_before < 0 and @pressure(opening) <= @pressure(opening + 1)
   }
 
-  claim if result == 0 { -3 < drop_before < 3 }
+  claim if result == 0 { -1 <= drop_before <= 1 }
   claim gain(old self, self, opening) == -result and gain(old self, self, opening + 1) == result
   claim every i in 0..chamber_count {
     i == opening or i == opening + 1 or gain(old self, self, i) == 0
@@ -81,7 +81,9 @@ pub fn Air.share(edit self, opening: OpeningIndex) -> Int {
 
   claim @pumped == old @pumped and @escaped == old @escaped
 
-  moved = (@pressure(opening) - @pressure(opening + 1)) / opening_resistance
+  drop = @pressure(opening) - @pressure(opening + 1)
+  amount = min(drop.abs().ceil_div(opening_resistance), drop.abs() / 2)
+  moved = if drop > 0 { amount } else { -amount }
   @chambers[opening].units -= moved
   @chambers[opening + 1].units += moved
   moved

@@ -3,17 +3,17 @@ fn units(air: Air) -> List<Int> { air.chambers.map(chamber => Int(chamber.units)
 test "a squeezed chamber sends air to both of its neighbors" {
   var air = Air(1000)
   air.reshape(1, 100)
-  expect air.share(0) == -300
-  expect air.share(1) == 200
-  expect units(air)[..4] == [1300, 500, 1200, 1000]
+  expect air.share(0) == -100
+  expect air.share(1) == 89
+  expect units(air)[..4] == [1100, 811, 1089, 1000]
 }
 
 test "air follows pressure, even into a chamber that holds more" {
   var air = Air(1000)
   air.reshape(0, 100)
-  expect air.share(0) == 300
   expect air.share(0) == 100
-  expect units(air)[..2] == [600, 1400]
+  expect air.share(0) == 78
+  expect units(air)[..2] == [822, 1178]
 }
 
 test "a hole leaks only under pressure, and only until it's patched" {

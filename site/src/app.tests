@@ -10,6 +10,10 @@ test "the mattress has twelve chambers" {
 
 test "a press sends air away on both sides, and it comes back afterward" {
   tab = open_page()
+
+  // Gus would roll into the dent, and keep it from filling.
+  tab.click("Gus")
+  wait(2s)
   far_end = chamber_height(tab, 11)
   point_at_chamber(tab, 5)
   tab.pointer_down()
@@ -23,7 +27,7 @@ test "a press sends air away on both sides, and it comes back afterward" {
   wait(400ms)
   expect tab.count(css("#opening-3 .rightward, #opening-7 .leftward")) == 2
   wait(3s)
-  expect chamber_height(tab, 5) > 100.0
+  expect chamber_height(tab, 5) > 150.0
   expect tab.count(css("#fist")) == 0
 }
 
@@ -33,7 +37,7 @@ test "the dent follows the pointer" {
   tab.pointer_down()
   point_at_chamber(tab, 10)
   wait(3s)
-  expect chamber_height(tab, 10) < 50.0 and chamber_height(tab, 5) > 100.0
+  expect chamber_height(tab, 10) < 50.0 and chamber_height(tab, 5) > 130.0
 }
 
 test "a second finger can't end a press, but an interruption does" {
@@ -54,7 +58,7 @@ test "a guest's button drops them on the bed, and takes them off again" {
   tab.click("Biscuit")
   expect tab.attribute("Biscuit", "aria-pressed") == "true" and gap_under(tab, "biscuit") > 250.0
   wait(3s)
-  expect 90.0 < gap_under(tab, "biscuit") < 130.0
+  expect 120.0 < gap_under(tab, "biscuit") < 160.0
   tab.click("Biscuit")
   expect tab.attribute("Biscuit", "aria-pressed") == "false" and tab.count(css(".sleeper")) == 2
 }
@@ -77,7 +81,7 @@ test "a sleeper can be carried across the bed and dropped" {
   expect spot_of(tab, "mabel").1.is_near(270.0, 3.0) and tab.count(css("#fist")) == 0
   tab.pointer_up()
   wait(3s)
-  expect spot_of(tab, "mabel").0.is_near(680.0, 15.0) and gap_under(tab, "mabel") < 130.0
+  expect spot_of(tab, "mabel").0.is_near(680.0, 15.0) and gap_under(tab, "mabel") < 160.0
 }
 
 test "pushing one sleeper toward the floor lifts the other" {
@@ -100,7 +104,7 @@ test "a sleeper who is dragged off the end lands on the bed" {
   wait(2s)
   tab.pointer_up()
   wait(3s)
-  expect spot_of(tab, "gus").0 >= 258.0 and 50.0 < gap_under(tab, "gus") < 130.0
+  expect spot_of(tab, "gus").0 >= 258.0 and 80.0 < gap_under(tab, "gus") < 160.0
 }
 
 test "a press on the wall or with the other button does nothing" {

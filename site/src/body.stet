@@ -56,8 +56,8 @@ fn Body.sink_into(self, edit bed: Mattress) -> Vector {
   for index in point_at(@position.x - reach)..=point_at(@position.x + reach) {
     // The underside is a bowl that flares out from the circle, so the skin can't get over the top.
     out = (point_x(index) - @position.x) / @radius
-    underside = @clearance() + @radius * out * out * (0.5 + 0.2 * out * out)
-    slope = out * (1.0 + 0.8 * out * out)
+    underside = @clearance() + @radius * out * out * (0.5 + 0.3 * out * out)
+    slope = out * (1.0 + 1.2 * out * out)
     force = skin_stiffness * max(bed.points[index].height - underside, 0.0)
     bed.bear(index, force)
     support += vec2(-force * slope, force)

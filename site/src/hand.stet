@@ -4,7 +4,7 @@ import ./body { Body }
 import ./mattress { Mattress, step_seconds }
 
 const radius = 84.0
-const strength = 15_000.0
+const strength = 18_000.0
 
 // Even the quickest click presses for this long, so that there's something to see.
 const shortest_press_seconds = 0.4

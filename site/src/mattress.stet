@@ -4,7 +4,7 @@
 import ./air { Air, ChamberIndex, chamber_count, opening_count }
 
 pub const width = 840.0
-pub const full_height = 130.0
+pub const full_height = 160.0
 pub const chamber_width = width / F64(chamber_count)
 
 // The time that one step covers. The skin is stiff, and would shake apart with much longer ones.
@@ -21,11 +21,12 @@ pub const full_pressure = 700
 
 const point_mass = 0.02
 const point_damping = 0.9
-const tension = 110.0
+const full_tension = 110.0
+const limp_tension = 32.0
 const skin_weight = 40.0
 
 // Years of guests have worn out the middle, so that's the first part to sag.
-const wear = 190.0
+const wear = 240.0
 
 pub data Point { height: F64 = full_height, speed: F64 = 0.0, load: F64 = 0.0 }
 
@@ -33,7 +34,7 @@ pub type Mattress {
   pub air: Air,
   pub readonly points: List<Point>,
 
-  // How much air went through each opening in the last step, toward the right.
+  // How much air went through each opening most recently, toward the right.
   pub readonly flows: List<Int>,
 }
 
@@ -74,21 +75,38 @@ pub fn Mattress.hole_near(self, x: F64) -> ChamberIndex? {
 pub fn Mattress.bear(edit self, index: Int, force: F64) { @points[index].load += force }
 
 pub fn Mattress.step(edit self) {
+  tension = @tension()
   for index in 0..point_count {
-    @points[index].speed += @lift(index) / point_mass * step_seconds
+    @points[index].speed += @lift(index, tension) / point_mass * step_seconds
   }
 
   for edit point in @points { point.move() }
   for index in 0..chamber_count { @air.reshape(index, @space_in(index)) }
+  @circulate()
+}
 
-  // Going from left to right would let air cross the bed in one step, but only in that direction.
+// Air moves between the chambers here too, so that it keeps up with the leaks on a hurried night.
+pub fn Mattress.pass_second(edit self) {
+  for chamber in 0..chamber_count { @air.leak(chamber) }
+  @circulate()
+}
+
+fn Mattress.circulate(edit self) {
+  // Going from left to right would let air cross the bed at once, but only in that direction.
   for first in [0, 1] {
     for opening in first..opening_count by 2 { @flows[opening] = @air.share(opening) }
   }
 }
 
+// A full skin spreads a load widely. As it empties it goes slack, and folds around the load
+// instead.
+fn Mattress.tension(self) -> F64 {
+  fullness = min(F64(@air.inside()) / F64(chamber_count * full_space), 1.0)
+  max(full_tension * fullness * fullness, limp_tension)
+}
+
 // The sum of the upward forces on a point.
-fn Mattress.lift(self, index: Int) -> F64 {
+fn Mattress.lift(self, index: Int, tension: F64) -> F64 {
   point = @points[index]
   left = @points[max(index - 1, 0)].height
   right = @points[min(index + 1, point_count - 1)].height
@@ -100,9 +118,12 @@ fn Mattress.lift(self, index: Int) -> F64 {
 // How hard the fabric holds a point down. It's slack when it's low, and stiffens as it fills.
 fn restraint(index: Int, height: F64) -> F64 {
   fullness = height / full_height
-  tautness = fullness * fullness * fullness
+  tautness = fullness * fullness * fullness * fullness
   nearness_to_middle = 1.0 - (2.0 * point_x(index) / width - 1.0).abs()
-  sag = skin_weight + wear * nearness_to_middle * max(1.0 - tautness, 0.0)
+
+  // Wear shows most when the mattress is half full.
+  give = min(3.0 * fullness * fullness, max(1.0 - tautness, 0.0))
+  sag = skin_weight + wear * nearness_to_middle * give
   sag + (F64(full_pressure) - skin_weight) * tautness
 }
 

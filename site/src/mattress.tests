@@ -8,25 +8,25 @@ fn press_left_end(edit mattress: Mattress, steps: Int) {
 test "a full mattress that's left alone stays level" {
   var mattress = Mattress()
   for _ in 0..480 { mattress.step() }
-  expect mattress.points.all(point => point.height.is_near(130.0, 0.01))
+  expect mattress.points.all(point => point.height.is_near(160.0, 0.01))
   expect mattress.flows.all(flow => flow == 0)
 }
 
 test "a push at one end rises at the other, a moment later" {
   var mattress = Mattress()
   press_left_end(edit mattress, 48)
-  expect mattress.height_at(40.0) < 115.0
-  expect mattress.height_at(820.0) < 130.5
+  expect mattress.height_at(40.0) < 145.0
+  expect mattress.height_at(820.0) < 160.5
 
-  press_left_end(edit mattress, 960)
-  expect mattress.height_at(820.0) > 140.0
+  press_left_end(edit mattress, 1440)
+  expect mattress.height_at(820.0) > 170.0
 }
 
 test "a dent fills in again" {
   var mattress = Mattress()
   press_left_end(edit mattress, 960)
   for _ in 0..2400 { mattress.step() }
-  expect mattress.points.all(point => point.height.is_near(130.0, 2.0))
+  expect mattress.points.all(point => point.height.is_near(160.0, 2.0))
 }
 
 expect [-50.0, 0.0, 69.0, 70.0, 839.0, 2000.0].map(x => Int(chamber_at(x))) == [0, 0, 0, 1, 11, 11]

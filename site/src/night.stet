@@ -1,6 +1,6 @@
 // Everything in the room that moves. A night goes forward in fixed ticks, so it plays out the same
 // way on any screen.
-import ./air { ChamberIndex, chamber_count }
+import ./air { ChamberIndex }
 import ./body { Vector }
 import ./guest { Guest }
 import ./hand { Hand }
@@ -98,7 +98,7 @@ pub fn Night.tick(edit self) {
 
 // The clock stops in the morning, but a hole goes on leaking.
 fn Night.pass_second(edit self) {
-  for chamber in 0..chamber_count { @bed.air.leak(chamber) }
+  @bed.pass_second()
   if @is_over() { return }
   @time += 1
   for edit sleeper in @sleepers { _ = sleeper.pass_second() }

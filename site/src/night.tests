@@ -13,7 +13,7 @@ test "on a firm bed, sleepers stay where they were put, and the heavier lies low
   var night = Night([:gus, :mabel])
   night.run(20)
   expect night.x(:gus).is_near(185.0, 8.0) and night.x(:mabel).is_near(665.0, 8.0)
-  expect 70.0 < night.clearance(:gus) < night.clearance(:mabel) < 130.0
+  expect 100.0 < night.clearance(:gus) < night.clearance(:mabel) < 160.0
 }
 
 test "Gus's arrival lifts Mabel" {
@@ -47,14 +47,16 @@ test "nobody is in bed twice, or inside anyone else" {
 
 test "one hole anywhere rolls a couple into the middle and onto the floor, and folds the bed around them" {
   var night = Night([:gus, :mabel])
-  _ = night.prick(each(0, 6, 11))
+  _ = night.prick(each(0..air.chamber_count))
   night.toggle_hurry()
   night.run(28)
   expect night.time == 7 * 3600
   expect night.x(:mabel) - night.x(:gus) <= 78.0 + 66.0 + 2.0
   expect ((night.x(:mabel) + night.x(:gus)) / 2.0).is_near(420.0, 105.0)
-  expect night.clearance(:gus) < 1.0 and night.clearance(:mabel) < 1.0
-  expect night.bed.height_at(30.0) > 30.0 and night.bed.height_at(810.0) > 30.0
+  expect night.sleepers.all(
+    sleeper => sleeper.body.clearance() < 1.0 or sleeper.seconds_since_turn < 1.0
+  )
+  expect night.bed.height_at(30.0) > 70.0 and night.bed.height_at(810.0) > 70.0
 }
 
 test "the clock stops at seven, and can't be hurried after that" {

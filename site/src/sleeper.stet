@@ -6,10 +6,10 @@ import ./guest { Guest }
 import ./mattress { Mattress, step_seconds }
 import ./rest { Rest, Stir }
 
-const drop_height = 400.0
+const drop_height = 430.0
 
 // This is enough to lift Gus, or to push him through a full mattress.
-const carrying_strength = 16_000.0
+const carrying_strength = 21_000.0
 
 // Rolling tips a sleeper by at most this many radians, so it's never mistaken for turning over.
 const steepest_lean = 0.6

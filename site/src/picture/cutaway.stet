@@ -50,7 +50,7 @@ view Opening(bed: Mattress, index: Int) {
   <g id="opening-{index}" transform="translate({spot.pair()}) scale({min(height / 50.0, 1.0)})">
     <ellipse rx="5.5" ry="11" fill="#2a2148" stroke="#d5ecf7" stroke-width="3"/>
     if flow != 0.0 {
-      size = min(0.6 + flow.abs().sqrt() / 16.0, 1.5)
+      size = min(0.6 + flow.abs().sqrt() / 9.0, 1.5)
       <path
         class={if flow > 0.0 { "rightward" } else { "leftward" }}
         transform="scale({size.copysign(flow).to_fixed(2)} {size.to_fixed(2)})"
@@ -58,7 +58,7 @@ view Opening(bed: Mattress, index: Int) {
         fill="#fffdf4"
         stroke="#2a2148"
         stroke-width="1.5"
-        opacity={min(flow.abs() / 8.0, 1.0)}
+        opacity={min((flow.abs() - 1.0) / 4.0, 1.0)}
       />
     }
   </g>

@@ -8,7 +8,7 @@ test "a sleeper who is pushed halfway lies still, and one who is held to the flo
   (x, y) = spot_of(tab, "gus")
   point(tab, x, y)
   tab.pointer_down()
-  point(tab, x, y + 70.0)
+  point(tab, x, y + 100.0)
   wait(4s)
   expect 5.0 < gap_under(tab, "gus") < 40.0 and tab.count(css(".sore-spot, #grumble")) == 0
   expect numbers_in(tab, "#gus .head", "transform") == [-13.0]

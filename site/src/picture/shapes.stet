@@ -29,7 +29,7 @@ fn crown(bed: Mattress, chamber: Int, depth: F64) -> List<Spot> {
 // A wall is straight when it's taut. As it sinks, an inner one crumples and an end one bellies out.
 fn wall_spots(bed: Mattress, wall: Int) -> List<Spot> {
   height = wall_height(bed, wall)
-  slack = max(1.0 - height / 110.0, 0.0)
+  slack = max(1.0 - height / (0.85 * mattress.full_height), 0.0)
   fold = min(slack * 34.0, height * 0.6)
   belly = min(20.0 + slack * 22.0, 6.0 + height)
   (low, high) = if wall == 0 {
