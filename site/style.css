@@ -59,7 +59,7 @@ main > header p { font: italic 1.1rem var(--font-heading); color: var(--soft-ink
 aside { display: flex; flex-direction: column; gap: 0.8rem; contain: size }
 
 .panel { padding: 0.8rem 1rem; border-radius: 14px; background: var(--panel) }
-.panel h2 { display: flex; justify-content: space-between; align-items: baseline; margin-bottom: 0.4rem; font-size: 1.25rem }
+.panel h2 { display: flex; justify-content: space-between; align-items: baseline; margin-bottom: 0.4rem; font: bold 1.3rem var(--font-heading) }
 .panel h2 small { font: italic 1rem var(--font-heading); color: var(--soft-ink) }
 
 @media (width < 62rem) {

@@ -1,6 +1,7 @@
 import widgets/toasts
 import ./panels/controls { Controls }
 import ./panels/ledger { Ledger }
+import ./panels/story { Story }
 import ./picture/scene { Scene }
 import ./play
 
@@ -16,6 +17,7 @@ view Page() {
     </div>
     <aside>
       <Ledger counted={play.tonight.bed.air}/>
+      <Story entries={play.tonight.diary}/>
     </aside>
     <toasts.ToastList/>
   </main>

@@ -2,6 +2,7 @@
 // way on any screen.
 import ./air { ChamberIndex }
 import ./body { Vector }
+import ./diary { Entry, Happening }
 import ./guest { Guest }
 import ./hand { Hand }
 import ./hours { Time }
@@ -23,6 +24,7 @@ pub type Night {
   pub readonly pump: Pump = Pump(),
   pub readonly time: Time = 0,
   pub readonly is_hurried: Bool = false,
+  pub readonly diary: List<Entry> = [],
   pub readonly ticks: Int = 0,
 }
 
@@ -31,6 +33,7 @@ pub fn Night.new(guests: [Guest]) -> Night {
   var night = Night { bed: Mattress() }
   for guest in guests { night.drop_in(guest) }
   for _ in 0..4 * ticks_per_second * steps_per_tick { night.step() }
+  night.diary = [Entry { time: 0, happening: :lights_out }]
   night
 }
 
@@ -45,6 +48,7 @@ pub fn Night.has(self, guest: Guest) -> Bool { @sleepers.any(sleeper => sleeper.
 
 pub fn Night.drop_in(edit self, guest: Guest) {
   if @has(guest) { return }
+  @note(:arrived(guest))
   @sleepers.push(Sleeper(guest))
 
   // They're drawn in this order, so a large guest never hides a small one.
@@ -52,12 +56,21 @@ pub fn Night.drop_in(edit self, guest: Guest) {
 }
 
 pub fn Night.send_off(edit self, guest: Guest) {
+  if @has(guest) { @note(:left(guest)) }
   @sleepers.retain(sleeper => sleeper.guest != guest)
 }
 
-pub fn Night.prick(edit self, chamber: ChamberIndex) -> Bool { @bed.air.prick(chamber) }
+pub fn Night.prick(edit self, chamber: ChamberIndex) -> Bool {
+  is_new = @bed.air.prick(chamber)
+  if is_new { @note(:pricked(chamber)) }
+  is_new
+}
 
-pub fn Night.patch(edit self, chamber: ChamberIndex) -> Bool { @bed.air.patch(chamber) }
+pub fn Night.patch(edit self, chamber: ChamberIndex) -> Bool {
+  had_hole = @bed.air.patch(chamber)
+  if had_hole { @note(:patched(chamber)) }
+  had_hole
+}
 
 pub fn Night.work_pump(edit self) { @pump.ask_for_stroke() }
 
@@ -101,8 +114,24 @@ fn Night.pass_second(edit self) {
   @bed.pass_second()
   if @is_over() { return }
   @time += 1
-  for edit sleeper in @sleepers { _ = sleeper.pass_second() }
-  if @is_over() { @is_hurried = false }
+  for index in 0..@sleepers.size {
+    stir = @sleepers[index].pass_second() else continue
+    (guest, touches) = (@sleepers[index].guest, @sleepers[index].rest.touches)
+    @note(match stir {
+      :touched_floor => :touched_floor(guest, touches)
+      :turned_over => :turned_over(guest)
+    })
+  }
+
+  if @is_over() {
+    @is_hurried = false
+    @note(:morning)
+  }
+}
+
+// The morning's entry is the last.
+fn Night.note(edit self, happening: Happening) {
+  if @diary.last()?.happening != :morning { @diary.push(Entry { time: @time, happening }) }
 }
 
 fn Night.step(edit self) {
