@@ -62,6 +62,10 @@ aside { display: flex; flex-direction: column; gap: 0.8rem; contain: size }
 .panel h2 { display: flex; justify-content: space-between; align-items: baseline; margin-bottom: 0.4rem; font: bold 1.3rem var(--font-heading) }
 .panel h2 small { font: italic 1rem var(--font-heading); color: var(--soft-ink) }
 
+dialog, .toast { border: 1px solid var(--line); background: var(--panel); color: var(--ink) }
+dialog button:not(.primary) { border-color: var(--line); background: var(--night) }
+dialog::backdrop { background: #14132b70 }
+
 @media (width < 62rem) {
   main { grid-template-columns: minmax(0, 1fr) }
   aside { contain: none }

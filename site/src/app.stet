@@ -1,5 +1,6 @@
 import widgets/toasts
 import ./panels/controls { Controls }
+import ./panels/guest_book { GuestBook }
 import ./panels/ledger { Ledger }
 import ./panels/story { Story }
 import ./picture/scene { Scene }
@@ -19,6 +20,13 @@ view Page() {
       <Ledger counted={play.tonight.bed.air}/>
       <Story entries={play.tonight.diary}/>
     </aside>
+    if play.is_book_open {
+      <GuestBook
+        reviews={play.tonight.reviews}
+        on.close={play.close_book()}
+        on.restart={play.start_over()}
+      />
+    }
     <toasts.ToastList/>
   </main>
 }

@@ -8,6 +8,7 @@ import ./hand { Hand }
 import ./hours { Time }
 import ./mattress { Mattress }
 import ./pump { Pump }
+import ./review { Review }
 import ./sleeper { Sleeper }
 
 pub const ticks_per_second = 60
@@ -25,6 +26,7 @@ pub type Night {
   pub readonly time: Time = 0,
   pub readonly is_hurried: Bool = false,
   pub readonly diary: List<Entry> = [],
+  pub readonly reviews: List<Review> = [],
   pub readonly ticks: Int = 0,
 }
 
@@ -123,10 +125,13 @@ fn Night.pass_second(edit self) {
     })
   }
 
-  if @is_over() {
-    @is_hurried = false
-    @note(:morning)
-  }
+  if @is_over() { @wake_up() }
+}
+
+fn Night.wake_up(edit self) {
+  @is_hurried = false
+  @note(:morning)
+  @reviews = @sleepers.map(sleeper => Review(sleeper.guest, @diary))
 }
 
 // The morning's entry is the last.

@@ -19,6 +19,8 @@ pub table Tool | label: Str | hint: Str {
 
 pub var tonight = bedtime([:gus, :mabel])
 pub var tool = Tool.hand
+pub var is_book_open = false
+var has_seen_book = false
 
 // The chamber that the tool is over.
 pub var aimed: ChamberIndex? = none
@@ -51,6 +53,14 @@ task keep_time {
   }
 }
 
+// The guest book waits a moment, so that the dawn can be seen first.
+task bring_guest_book {
+  run while @tonight.is_over() and not @is_holding and not @has_seen_book
+
+  await sleep(1500ms)
+  open_book()
+}
+
 // A button or a key that's let go in another window is never reported.
 task let_go_on_blur {
   loop {
@@ -65,8 +75,17 @@ pub fn toggle_guest(guest: Guest) {
 
 pub fn toggle_hurry() { @tonight.toggle_hurry() }
 
+pub fn open_book() {
+  @is_book_open = true
+  @has_seen_book = true
+}
+
+pub fn close_book() { @is_book_open = false }
+
 pub fn start_over() {
   let_go()
+  close_book()
+  @has_seen_book = false
   @tonight = bedtime(@tonight.sleepers.map(sleeper => sleeper.guest))
 }
 

@@ -20,4 +20,4 @@ button {
 button:hover:enabled { border-color: var(--soft-ink) }
 button[aria-pressed="true"]:enabled { border-color: var(--lamp); background: #3d3350; color: var(--lamp) }
 button :global(svg) { flex: none; width: 1.6rem; height: 2.4rem }
-button :global(.portrait) { width: 2.6rem }
+button :global(.portrait) { width: 3rem }

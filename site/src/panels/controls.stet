@@ -8,18 +8,7 @@ pub view Controls() {
   <div class="controls">
     <Tools/>
     <Guests/>
-    <fieldset>
-      <legend>"Through the night"</legend>
-      <button on.click={play.work_pump()}><Icon name={icons.wind}/>"Pump"</button>
-      <button
-        aria-pressed={play.tonight.is_hurried}
-        disabled={play.tonight.is_over()}
-        on.click={play.toggle_hurry()}
-      >
-        <Icon name={icons.alarm_clock}/>"Hurry"
-      </button>
-      <button on.click={play.start_over()}><Icon name={icons.rotate_ccw}/>"Restart"</button>
-    </fieldset>
+    <Actions/>
   </div>
 }
 
@@ -51,5 +40,20 @@ view Guests() {
         {guest.title}
       </button>
     }
+  </fieldset>
+}
+
+view Actions() {
+  <fieldset>
+    <legend>"Through the night"</legend>
+    <button on.click={play.work_pump()}><Icon name={icons.wind}/>"Pump"</button>
+    if play.tonight.is_over() {
+      <button on.click={play.open_book()}><Icon name={icons.book_open}/>"Reviews"</button>
+    } else {
+      <button aria-pressed={play.tonight.is_hurried} on.click={play.toggle_hurry()}>
+        <Icon name={icons.alarm_clock}/>"Hurry"
+      </button>
+    }
+    <button on.click={play.start_over()}><Icon name={icons.rotate_ccw}/>"Restart"</button>
   </fieldset>
 }

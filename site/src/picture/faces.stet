@@ -135,7 +135,7 @@ view Mouth(mood: Mood) {
 }
 
 pub view Portrait(guest: Guest, mood: Mood) {
-  <svg class="portrait" viewBox="-72 -76 136 130" aria-hidden="true" stroke-linecap="round">
+  <svg class="portrait" viewBox="-80 -76 160 128" aria-hidden="true" stroke-linecap="round">
     <Head guest={guest} mood={mood} facing={0.0}/>
   </svg>
 }

@@ -1,0 +1,9 @@
+h2 { font: bold 1.45rem var(--font-heading); color: var(--lamp) }
+h3 { margin: 0; font-size: 1rem }
+
+ul { display: grid; gap: 1rem; margin: 1rem 0; padding: 0; list-style: none }
+li { display: grid; grid-template-columns: 5.2rem 1fr; gap: 0.9rem; align-items: center }
+
+.stars { margin-left: 0.6rem; letter-spacing: 0.1em; color: var(--lamp) }
+q { display: block; font: italic 1.15rem var(--font-heading) }
+small { color: var(--soft-ink) }

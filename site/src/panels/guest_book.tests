@@ -1,0 +1,52 @@
+import test_tabs { css, wait }
+import ../helpers { open_page }
+
+with test_tabs
+
+test "the morning's reviews agree with the diary" {
+  set_time_limit(120s)
+  tab = open_page()
+  tab.click("Hurry")
+  wait(39s)
+  expect tab.texts(css("#time")) == ["7:00 am"]
+  lines = tab.texts(css("[role=log] li"))
+  for index, name in ["Gus", "Mabel"] {
+    touch =
+      lines.last_where(line => line.contains("{name}’s")) else panic("nobody touched the floor")
+    turns = lines.count(line => line.ends_with("{name} turns over."))
+    expect tab.texts(css("dialog small"))[index]
+      == "Met the floor at {touch.cut_text(" {name}").0}, and turned over {turns} times."
+  }
+
+  expect tab.texts(css(".stars")) == ["★★☆☆☆", "★☆☆☆☆"]
+
+  tab.click("Stay another night")
+  expect tab.count(css("dialog")) == 0 and tab.count(css("[role=log] li")) == 2
+  expect tab.texts(css("#time")) == ["10:00 pm"]
+}
+
+test "an empty guest book says so, and can be put down and picked up again" {
+  set_time_limit(120s)
+  tab = open_page()
+  for button in ["Gus", "Mabel", "Hurry"] { tab.click(button) }
+  wait(39s)
+  expect tab.is_visible("Nobody stayed in bed. The sofa gets five stars.")
+  tab.click("Lie in")
+  tab.click("Biscuit")
+  wait(3s)
+  expect tab.count(css("dialog")) == 0
+  expect tab.texts(css("[role=log] li"))[0] == "7:00 am “Did everyone sleep well?”"
+  tab.click("Reviews")
+  expect tab.is_visible("Nobody stayed in bed. The sofa gets five stars.")
+}
+
+test "a restart just after seven doesn't get the old night's guest book" {
+  set_time_limit(120s)
+  tab = open_page()
+  tab.click("Hurry")
+  wait(36500ms)
+  expect tab.texts(css("#time")) == ["7:00 am"]
+  tab.click("Restart")
+  wait(3s)
+  expect tab.count(css("dialog")) == 0
+}

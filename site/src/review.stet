@@ -1,0 +1,65 @@
+// What a guest writes in the guest book, which depends on how often the floor made them turn.
+import ./diary { Entry }
+import ./guest { Guest }
+import ./hours { Time, clock_text }
+
+pub data Review { key guest: Guest, first_touch: Time?, turns: Int }
+
+// This goes by the diary, so a spell on the sofa doesn't make anyone forget.
+pub fn Review.new(guest: Guest, entries: [Entry]) -> Review {
+  touch = entries.first_where(entry => entry.happening is :touched_floor(who, _) and who == guest)
+  turns = entries.count(entry => entry.happening == :turned_over(guest))
+  Review { guest, first_touch: touch?.time, turns }
+}
+
+pub fn Review.stars(self) -> Int {
+  if @first_touch is none { return 5 }
+  match @turns {
+    0..=1 => 4
+    2..=3 => 3
+    4..=7 => 2
+    else => 1
+  }
+}
+
+pub fn Review.summary(self) -> Text {
+  time = @first_touch else return "Never touched the floor."
+  turning = match @turns {
+    0 => "never turned over"
+    1 => "turned over once"
+    else => "turned over {@turns} times"
+  }
+
+  "Met the floor at {clock_text(time)}, and {turning}."
+}
+
+pub table remark(guest: Guest, stars: Int) -> Str {
+  :gus     | 5     => "Slept like a log. Where can I buy one?"
+  :gus     | 3..=4 => "Firm. In places, suddenly very firm."
+  :gus     | _     => "You have a beautiful floor. I got to know it well."
+  :mabel   | 5     => "Heavenly. I shall stay the whole month."
+  :mabel   | 3..=4 => "Perfectly lovely. I was going to wake up anyway."
+  :mabel   | _     => "So kind of you. Next year, you must come to us."
+  :pip     | 5     => "It didn’t even pop. Still good."
+  :pip     | 3..=4 => "I dreamed I was on a boat, and it sank."
+  :pip     | _     => "Your bed tried to eat me."
+  :biscuit | 5     => "This is my bed now."
+  :biscuit | 3..=4 => "Good bed. Went away for a bit."
+  :biscuit | _     => "I already had a floor."
+}
+
+test "a review counts only its own guest's night" {
+  entries = [
+    Entry { time: 60, happening: :touched_floor(:gus, 1) },
+    Entry { time: 160, happening: :turned_over(:gus) },
+    Entry { time: 7500, happening: :touched_floor(:mabel, 1) },
+    Entry { time: 7600, happening: :turned_over(:mabel) },
+    Entry { time: 8000, happening: :touched_floor(:gus, 2) },
+    Entry { time: 11_000, happening: :turned_over(:gus) },
+  ]
+  (gus, mabel, pip) = (Review(:gus, entries), Review(:mabel, entries), Review(:pip, entries))
+  expect gus.summary() == "Met the floor at 10:01 pm, and turned over 2 times."
+  expect mabel.summary() == "Met the floor at 12:05 am, and turned over once."
+  expect pip.summary() == "Never touched the floor."
+  expect [gus.stars(), mabel.stars(), pip.stars()] == [3, 4, 5]
+}
