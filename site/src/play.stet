@@ -97,15 +97,10 @@ pub fn touch_pump(pointer: Pointer) {
 
 pub fn choose(chosen: Tool) { @tool = chosen }
 
-pub fn aim(x: F64?) { @aimed = x.map(along => target_at(along)) }
-
-// A chamber is narrow on a phone, so a patch that just misses a hole goes on it.
-fn target_at(x: F64) -> ChamberIndex {
-  if @tool == :patch and @tonight.bed.hole_near(x) is some(hole) { hole } else { chamber_at(x) }
-}
+pub fn aim(x: F64?) { @aimed = x.map(chamber_at) }
 
 pub fn touch_mattress(pointer: Pointer, x: F64) {
-  chamber = target_at(x)
+  chamber = chamber_at(x)
   match @tool {
     :hand => if take_hold(pointer) { @tonight.press(x) }
     :pin => if not @tonight.prick(chamber) {

@@ -13,3 +13,5 @@ svg {
 #pump, #clock, .aiming { cursor: pointer }
 .holding, .holding .sleeper { cursor: grabbing }
 .untouchable { pointer-events: none }
+
+.sleeper:focus:not(:focus-visible) { outline: none }

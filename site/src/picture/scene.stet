@@ -1,12 +1,14 @@
 // The whole picture, from back to front, and what a pointer can do in it.
 import ../guest { Guest }
 import ../hours
+import ../mattress { chamber_middle }
 import ../play { Pointer }
 import ./cutaway { Cutaway, MattressTop }
 import ./figures { Figure, Snore }
 import ./fist { Fist }
 import ./grumbles { Grumble, SoreSpot }
 import ./hand_pump { HandPump }
+import ./keyboard { ChamberPicker }
 import ./punctures { Aim, Jets, Punctures }
 import ./room { Room }
 import ./stage { x_on_mattress }
@@ -20,6 +22,16 @@ var under_pointer: Thing? = none
 
 fn pointer_of(event: PointerEvent) -> Pointer { Pointer { id: event.id, at: stage.locate(event) } }
 
+// A chamber is narrow on a phone, so a patch that just misses a hole goes on it.
+fn target_x(pointer: Pointer) -> F64? {
+  x = try x_on_mattress(play.tonight.bed, pointer.at)
+  if play.tool == :patch and play.tonight.bed.hole_near(x) is some(hole) {
+    chamber_middle(hole)
+  } else {
+    x
+  }
+}
+
 fn touch(event: PointerEvent) {
   (pointer, thing) = (pointer_of(event), @under_pointer.take())
   if event.button != 0 { return }
@@ -27,16 +39,14 @@ fn touch(event: PointerEvent) {
     some(:sleeper(guest)) => play.touch_sleeper(pointer, guest)
     some(:clock) => play.toggle_hurry()
     some(:pump) => play.touch_pump(pointer)
-    none => if x_on_mattress(play.tonight.bed, pointer.at) is some(x) {
-      play.touch_mattress(pointer, x)
-    }
+    none => if target_x(pointer) is some(x) { play.touch_mattress(pointer, x) }
   }
 }
 
 fn move(event: PointerEvent) {
   (pointer, thing) = (pointer_of(event), @under_pointer.take())
   play.move_pointer(pointer)
-  play.aim(if thing is none { x_on_mattress(play.tonight.bed, pointer.at) } else { none })
+  play.aim(if thing is none { target_x(pointer) } else { none })
 }
 
 pub view Scene() {
@@ -68,6 +78,7 @@ pub view Scene() {
       <HandPump pump={play.tonight.pump} bed={bed}/>
     </g>
     <Cutaway bed={bed} seconds={play.tonight.real_seconds()}/>
+    <ChamberPicker/>
     <Sleepers/>
     <g class="untouchable" aria-hidden="true">
       <Jets bed={bed}/>
@@ -87,6 +98,12 @@ view Sleepers() {
       id={sleeper.guest.name}
       class="sleeper"
       class.untouchable={play.tool != :hand}
+      tabindex="0"
+      role="application"
+      aria-label="Move {sleeper.guest.title} with the arrow keys"
+      on.keydown={keyboard.carry(sleeper.guest, event)}
+      on.keyup={keyboard.let_go()}
+      on.blur={keyboard.let_go()}
       on.pointerdown={@under_pointer = :sleeper(sleeper.guest)}
       on.pointermove={@under_pointer = :sleeper(sleeper.guest)}
     >

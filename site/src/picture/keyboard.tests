@@ -1,0 +1,42 @@
+import test_tabs { css, wait }
+import ../helpers { chamber_height, gap_under, open_page }
+
+with test_tabs
+
+test "the keys prick and patch a chamber, and stop at the end of the bed" {
+  tab = open_page()
+  tab.click("Pin")
+  tab.focus("Chamber")
+  for key in ["end", "right", "left", "enter"] { tab.press(key) }
+  expect tab.count(css("#hole-10")) == 1
+    and tab.attribute("Chamber", "aria-valuetext") == "11, holed"
+  tab.click("Patch")
+  tab.press_in("Chamber", "space")
+  expect tab.count(css("#patch-10")) == 1
+}
+
+test "a held key presses and slides, until the focus moves on" {
+  tab = open_page()
+  tab.focus("Chamber")
+  tab.key_down("space")
+  tab.press("right")
+  tab.press("right")
+  wait(3s)
+  expect chamber_height(tab, 7) < 50.0
+  tab.press("tab")
+  wait(1s)
+  expect tab.count(css("#fist")) == 0
+}
+
+test "an arrow lifts a sleeper, who drops when it's let go" {
+  tab = open_page()
+  before = gap_under(tab, "mabel")
+  tab.focus(css("#mabel"))
+  tab.key_down("up")
+  for _ in 0..5 { tab.key_repeat("up") }
+  wait(1s)
+  expect gap_under(tab, "mabel").is_near(before + 110.0, 2.0)
+  tab.key_up("up")
+  wait(3s)
+  expect gap_under(tab, "mabel").is_near(before, 5.0)
+}
