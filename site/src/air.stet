@@ -14,7 +14,7 @@ pub const pump_pressure = 1500
 
 // Each kind of gap lets one unit through for this much difference in pressure, rounded up.
 const opening_resistance = 9
-const hose_resistance = 14
+const hose_resistance = 8
 const hole_resistance = 140
 
 pub type Units = Int where it >= 0

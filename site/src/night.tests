@@ -1,3 +1,5 @@
+import vectors
+
 fn Night.run(edit self, seconds: Int) {
   for _ in 0..seconds * ticks_per_second { @tick() }
 }
@@ -75,4 +77,101 @@ test "nobody turns over on a bed that holds its air" {
   night.run(36)
   expect night.is_over() and night.bed.air.inside() == 128_400
   expect night.sleepers.all(sleeper => sleeper.rest.touches == 0 and sleeper.rest.turns == 0)
+}
+
+// These reach well past the edges of the picture, as a pointer can.
+type Distance = Int where -2000 <= it <= 2000
+type Pause = Int where 0 <= it <= 90
+
+type Meddling =
+  | drop_in(Guest)
+  | send_off(Guest)
+  | press(ChamberIndex)
+  | pick_up(Guest)
+  | pin_down(Guest)
+  | drag(Distance, Distance)
+  | let_go
+  | hold_pump
+  | prick(ChamberIndex)
+  | patch(ChamberIndex)
+  | hurry
+
+fn Night.meddle(edit self, meddling: Meddling) {
+  match meddling {
+    :drop_in(guest) => @drop_in(guest)
+    :send_off(guest) => @send_off(guest)
+    :press(chamber) => @press(mattress.chamber_middle(chamber))
+    :pick_up(guest) => @pick_up(guest)
+    :pin_down(guest) => {
+      @pick_up(guest)
+      @drag(vectors.vec2(0.0, -300.0))
+    }
+    :drag(x, y) => @drag(vectors.vec2(F64(x), F64(y)))
+    :let_go => @let_go()
+    :hold_pump => @hold_pump()
+    :prick(chamber) => _ = @prick(chamber)
+    :patch(chamber) => _ = @patch(chamber)
+    :hurry => @toggle_hurry()
+  }
+}
+
+fn Night.checked_tick(edit self) {
+  (before, sides) = (@bed.air, @sleepers.map(sleeper => sleeper.rest.side))
+  @tick()
+  if not @pump.is_blowing() { expect @bed.air.pumped == before.pumped }
+  if before.chambers.all(chamber => chamber.seal != :holed) {
+    expect @bed.air.escaped == before.escaped
+  }
+
+  expect @bed.points.all(point => 0.0 <= point.height <= 320.0)
+  for index, sleeper in @sleepers {
+    (x, y) = (sleeper.body.position.x, sleeper.body.position.y)
+    expect 0.0 < x < 840.0 and sleeper.guest.radius <= y < 640.0
+    if sleeper.rest.side != sides[index] { expect y <= sleeper.guest.radius + 1.0 }
+  }
+}
+
+test "no meddling breaks a rule, shakes the bed apart or loses a sleeper" (
+  steps: List<(Meddling, Pause)>,
+) {
+  var night = Night([:gus, :biscuit])
+  for (meddling, pause) in steps {
+    night.meddle(meddling)
+    for _ in 0..pause { night.checked_tick() }
+  }
+}
+
+test "a dog that's flicked upward stays in the picture" {
+  var night = Night([:biscuit])
+  night.meddle(:pin_down(:biscuit))
+  for _ in 0..10 { night.checked_tick() }
+  night.meddle(:drag(0, 748))
+  for _ in 0..4 { night.checked_tick() }
+  night.let_go()
+  for _ in 0..60 { night.checked_tick() }
+}
+
+test "a sleeper who is swung wildly through the others doesn't fling them out of the room" {
+  var night = Night(Guest.all)
+  night.hold_pump()
+  night.run(each(0, 15))
+  night.pick_up(each(Guest.all))
+  night.drag(vectors.vec2(-1000.0, each(0.0, -1000.0)))
+  for swing in 0..12 {
+    night.drag(vectors.vec2(if swing % 2 == 0 { 2000.0 } else { -2000.0 }, 0.0))
+    for _ in 0..50 { night.checked_tick() }
+  }
+}
+
+test "a mattress that has gone quite flat can be patched and pumped up again" {
+  var night = Night([:gus, :mabel])
+  for chamber in 0..air.chamber_count { _ = night.prick(chamber) }
+  night.toggle_hurry()
+  night.run(20)
+  expect night.bed.air.inside() == 0
+  for chamber in 0..air.chamber_count { _ = night.patch(chamber) }
+  night.toggle_hurry()
+  night.hold_pump()
+  night.run(10)
+  expect night.clearance(:gus) > 50.0 and night.clearance(:mabel) > 50.0
 }

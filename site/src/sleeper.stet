@@ -8,6 +8,9 @@ import ./rest { Rest, Stir }
 
 const drop_height = 430.0
 
+// A sleeper who is thrown goes no higher than this, and so stays in the picture.
+const ceiling = 560.0
+
 // This is enough to lift Gus, or to push him through a full mattress.
 const carrying_strength = 21_000.0
 
@@ -88,6 +91,11 @@ pub fn Sleeper.step(edit self, edit bed: Mattress) {
   }
 
   @body.step(edit bed)
+  if @body.position.y > ceiling {
+    @body.position.y = ceiling
+    @body.velocity.y = 0.0
+  }
+
   @seconds_since_turn += step_seconds
   rolled = @body.velocity.x * step_seconds / @body.radius
   @roll += rolled
