@@ -75,6 +75,9 @@ pub fn Mattress.hole_near(self, x: F64) -> ChamberIndex? {
 pub fn Mattress.bear(edit self, index: Int, force: F64) { @points[index].load += force }
 
 pub fn Mattress.step(edit self) {
+  // No load, however heavy, makes or loses air.
+  claim @air.inside() == old @air.inside()
+
   tension = @tension()
   for index in 0..point_count {
     @points[index].speed += @lift(index, tension) / point_mass * step_seconds
@@ -87,6 +90,11 @@ pub fn Mattress.step(edit self) {
 
 // Air moves between the chambers here too, so that it keeps up with the leaks on a hurried night.
 pub fn Mattress.pass_second(edit self) {
+  // A mattress that has no holes loses no air.
+  claim if old @air.chambers.all(chamber => chamber.seal != :holed) {
+    @air.inside() == old @air.inside()
+  }
+
   for chamber in 0..chamber_count { @air.leak(chamber) }
   @circulate()
 }

@@ -104,6 +104,12 @@ pub fn Night.let_go(edit self) {
 }
 
 pub fn Night.tick(edit self) {
+  // Whatever else happens in a tick, anyone who has turned over is touching the floor.
+  claim @sleepers.size == old @sleepers.size
+  claim every i, sleeper in @sleepers {
+    sleeper.rest.side == old @sleepers[i].rest.side or sleeper.touches_floor()
+  }
+
   @ticks += 1
   @pump.tick()
   for _ in 0..steps_per_tick { @step() }
