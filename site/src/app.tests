@@ -144,3 +144,13 @@ test "the pump in the picture works for as long as it's held" {
   wait(2s)
   expect figure(tab, "pumped") == late
 }
+
+test "Biscuit's basket sends him to the bed, and calls him back" {
+  tab = open_page()
+  expect tab.count(css("#waiting-dog")) == 1
+  tab.click(css("#basket"))
+  expect tab.count(css("#biscuit")) == 1 and tab.count(css("#waiting-dog")) == 0
+  tab.click(css("#basket"))
+  expect tab.count(css("#biscuit")) == 0 and tab.count(css("#waiting-dog")) == 1
+  expect tab.texts(css("[role=log] li"))[0] == "10:00 pm Biscuit goes back to his basket."
+}

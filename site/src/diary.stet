@@ -18,6 +18,7 @@ pub data Entry { time: Time, happening: Happening }
 pub table sentence(happening: Happening) -> Text {
   :lights_out                  => "Lights out."
   :arrived(guest)              => "{guest.title} flops onto the bed."
+  :left(:biscuit)              => "Biscuit goes back to his basket."
   :left(guest)                 => "{guest.title} leaves for the sofa."
   :touched_floor(guest, touch) => "{guest.title}’s {sore_part(guest, touch)} finds the floor."
   :turned_over(guest)          => "{guest.title} turns over."

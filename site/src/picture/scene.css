@@ -10,7 +10,7 @@ svg {
 }
 
 .sleeper { cursor: grab }
-#pump, #clock, .aiming { cursor: pointer }
+#pump, #clock, #basket, .aiming { cursor: pointer }
 .holding, .holding .sleeper { cursor: grabbing }
 .untouchable { pointer-events: none }
 

@@ -3,6 +3,7 @@ import ../guest { Guest }
 import ../hours
 import ../mattress { chamber_middle }
 import ../play { Pointer }
+import ./basket { Basket }
 import ./cutaway { Cutaway, MattressTop }
 import ./figures { Figure, Snore }
 import ./fist { Fist }
@@ -14,7 +15,7 @@ import ./room { Room }
 import ./stage { x_on_mattress }
 import ./timepieces { NightWindow, WallClock }
 
-type Thing = sleeper(Guest) | pump | clock
+type Thing = sleeper(Guest) | pump | clock | basket
 
 // A pointer's event reaches the thing that it's on first, and then the picture, which knows where
 // it was. This carries the one to the other.
@@ -37,6 +38,7 @@ fn touch(event: PointerEvent) {
   if event.button != 0 { return }
   match thing {
     some(:sleeper(guest)) => play.touch_sleeper(pointer, guest)
+    some(:basket) => play.toggle_guest(:biscuit)
     some(:clock) => play.toggle_hurry()
     some(:pump) => play.touch_pump(pointer)
     none => if target_x(pointer) is some(x) { play.touch_mattress(pointer, x) }
@@ -71,6 +73,9 @@ pub view Scene() {
     </g>
     <g id="clock" on.pointerdown={@under_pointer = :clock}>
       <WallClock time={play.tonight.time} is_hurried={play.tonight.is_hurried}/>
+    </g>
+    <g id="basket" aria-hidden="true" on.pointerdown={@under_pointer = :basket}>
+      <Basket has_dog={not play.tonight.has(:biscuit)}/>
     </g>
     <MattressTop bed={bed}/>
     <Punctures bed={bed}/>
