@@ -53,6 +53,7 @@ main > header p { font: italic 1.1rem var(--font-heading); color: var(--soft-ink
   pointer-events: none;
 }
 
+.caption p { font-size: 0.95rem }
 #reading { color: var(--lamp) }
 
 /* The picture sets the height of the row, and the panels fit beside it. */
@@ -72,5 +73,10 @@ dialog::backdrop { background: #14132b70 }
   .caption { position: static; padding-left: 1rem; background: #35233a }
 
   /* There is room for one line, and a second would move the buttons. */
+  .caption p { white-space: nowrap }
   .caption p:has(+ p) { display: none }
+}
+
+@media (width < 36rem) {
+  .stage { margin-inline: -1rem; border-radius: 0 }
 }

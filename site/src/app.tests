@@ -1,5 +1,7 @@
 import test_tabs { css, wait }
-import ./helpers { chamber_height, figure, gap_under, open_page, point, point_at_chamber, spot_of }
+import ./helpers {
+  chamber_height, click_chamber, figure, gap_under, open_page, point, point_at_chamber, spot_of,
+}
 
 with test_tabs
 
@@ -153,4 +155,42 @@ test "Biscuit's basket sends him to the bed, and calls him back" {
   tab.click(css("#basket"))
   expect tab.count(css("#biscuit")) == 0 and tab.count(css("#waiting-dog")) == 1
   expect tab.texts(css("[role=log] li"))[0] == "10:00 pm Biscuit goes back to his basket."
+}
+
+test "the mattress can still be pressed after a sleeper is sent off in mid-drag" {
+  tab = open_page()
+  (x, y) = spot_of(tab, "gus")
+  point(tab, x, y)
+  tab.pointer_down()
+  point(tab, 1300.0, 300.0)
+  tab.press_in("Gus", "enter")
+  tab.pointer_up()
+  click_chamber(tab, 5)
+  expect tab.count(css("#gus")) == 0 and tab.count(css("#fist")) == 1
+}
+
+test "the mattress can still be pressed after a sleeper is sent off with an arrow key held" {
+  tab = open_page()
+  tab.click("Biscuit")
+  tab.focus(css("#biscuit"))
+  tab.key_down("up")
+  tab.click(css("#basket"))
+  tab.key_up("up")
+  tab.press_in("Chamber", "space")
+  expect tab.count(css("#biscuit")) == 0 and tab.count(css("#fist")) == 1
+}
+
+test "on a phone nothing spills over, and the buttons stay put as the caption changes" {
+  tab = open_page()
+  tab.resize(320, 640)
+  button = tab.bounding_box("Pump")
+  tab.click("Pin")
+  expect tab.bounding_box("Pump") == button
+  point_at_chamber(tab, 11)
+  expect tab.bounding_box("Pump") == button and not tab.overflows_horizontally(css("html"))
+}
+
+test "clicking about at random breaks nothing" {
+  set_time_limit(120s)
+  open_page().run_random_steps(30)
 }

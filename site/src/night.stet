@@ -48,6 +48,10 @@ pub fn Night.toggle_hurry(edit self) { @is_hurried = not @is_hurried and not @is
 
 pub fn Night.has(self, guest: Guest) -> Bool { @sleepers.any(sleeper => sleeper.guest == guest) }
 
+pub fn Night.is_carried(self, guest: Guest) -> Bool {
+  @sleepers.any(sleeper => sleeper.guest == guest and sleeper.carried_to is not none)
+}
+
 pub fn Night.drop_in(edit self, guest: Guest) {
   if @has(guest) { return }
   @note(:arrived(guest))

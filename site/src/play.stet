@@ -12,7 +12,7 @@ const first_hole = 6
 pub data Pointer { id: Int, at: Vector }
 
 pub table Tool | label: Str | hint: Str {
-  hand         | "Hand"     | "Press and hold the mattress, or drag a sleeper about."
+  hand         | "Hand"     | "Press the mattress, or drag a sleeper."
   pin          | "Pin"      | "Pick a chamber to prick."
   patch        | "Patch"    | "Pick a hissing chamber to patch."
 }
@@ -70,6 +70,8 @@ task let_go_on_blur {
 }
 
 pub fn toggle_guest(guest: Guest) {
+  // A sleeper who has gone can't report that the key that held them was let go.
+  if @tonight.is_carried(guest) { let_go() }
   if @tonight.has(guest) { @tonight.send_off(guest) } else { @tonight.drop_in(guest) }
 }
 

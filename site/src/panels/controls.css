@@ -4,7 +4,7 @@ fieldset { display: flex; flex: auto; flex-direction: row; gap: 0.4rem; margin: 
 legend { margin-bottom: 0.3rem; padding: 0; font: italic 1rem var(--font-heading); color: var(--soft-ink) }
 
 button {
-  flex: 1 0 4.2rem;
+  flex: 1 1 4.2rem;
   flex-direction: column;
   justify-content: end;
   gap: 0.1rem;

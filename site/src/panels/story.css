@@ -7,5 +7,5 @@ time { font-size: 0.75rem; font-variant-numeric: tabular-nums; color: var(--soft
 .sore { color: #ffab9b }
 
 @media (width < 62rem) {
-  [role="log"] { height: 11rem }
+  [role="log"] { max-height: 14rem }
 }
