@@ -40,10 +40,11 @@ touch of its own. Touching means being within the fabric's thickness of it, whic
 mattress's height. Rolling into the middle tips a sleeper, but leaves them on the same side. The dog
 keeps the same rule. At seven the clock and the diary stop and nobody turns, but holes go on leaking.
 
-**Only tested:** that sleepers do turn, and how soon; all of the motion, including the chambers'
-shapes, a push rising elsewhere, and the roll into the middle; the clock, the diary and the reviews;
-the controls; and that the picture and the figures show what the rules hold. The physics is a
-cartoon's, and is tuned by eye.
+**Only tested:** the measuring of a pressure or a touch, which the claims share with the code; that
+each opening, hole and stroke gets its turn to move air; that sleepers do turn, and how soon; all of
+the motion, including the chambers' shapes, a push rising elsewhere, and the roll into the middle;
+the clock, the diary and the reviews; the controls; and that the picture and the figures show what
+the rules hold. The physics is a cartoon's, and is tuned by eye.
 
 ## The code
 
