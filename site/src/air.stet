@@ -26,7 +26,11 @@ pub type Seal = whole | holed | patched
 pub data Chamber { units: Units, space: Units, seal: Seal = :whole }
 
 // A chamber with space to spare goes limp, so its pressure is never below the bedroom's.
-pub fn Chamber.pressure(self) -> Units { max(@units - @space, 0) }
+pub fn Chamber.pressure(self) -> Units {
+  claim if @units > @space { @space + result == @units } else { result == 0 }
+
+  max(@units - @space, 0)
+}
 
 pub type Air {
   pub readonly chambers: List<Chamber>,
@@ -36,9 +40,24 @@ pub type Air {
   claim @chambers.size == chamber_count
   // What's inside always equals what was pumped in minus what escaped.
   claim @chambers.sum(chamber => chamber.units) == @pumped - @escaped
+  // Each of these covers any method that's added later too.
+  claim every method except [share, leak, pump] {
+    every i in 0..chamber_count { gain(old self, self, i) == 0 }
+  }
+  claim every method except [pump] { @pumped == old @pumped }
+  claim every method except [leak] { @escaped == old @escaped }
+  // Only a pin makes a hole, and only a patch closes one.
+  claim every method except [prick, patch] { has_same_seals(old self, self) }
+  // Nothing that moves air can make the pressures look right by changing a chamber's shape.
+  claim every method except [reshape] {
+    every i in 0..chamber_count { @chambers[i].space == old @chambers[i].space }
+  }
 
 // A mattress that was pumped up before bedtime, with the same amount in every chamber.
 pub fn Air.new(units_each: u16) -> Air {
+  claim result.escaped == 0
+  claim every chamber in result.chambers { chamber.units == units_each and chamber.seal == :whole }
+
   chambers = List.filled(chamber_count, Chamber { units: units_each, space: units_each })
   Air { chambers, pumped: Int(units_each) * chamber_count, escaped: 0 }
 }
@@ -49,12 +68,17 @@ pub fn Air.inside(self) -> Int {
   @chambers.sum(chamber => chamber.units)
 }
 
-pub fn Air.pressure(self, index: ChamberIndex) -> Units { @chambers[index].pressure() }
+pub fn Air.pressure(self, index: ChamberIndex) -> Units {
+  claim result == max(@chambers[index].units - @chambers[index].space, 0)
+
+  @chambers[index].pressure()
+}
 
 // Squeezes a chamber or lets it swell. That changes its pressure, but moves no air.
 pub fn Air.reshape(edit self, index: ChamberIndex, space: Units) {
-  claim every i in 0..chamber_count { gain(old self, self, i) == 0 }
-  claim @pumped == old @pumped and @escaped == old @escaped
+  claim every i in 0..chamber_count {
+    @chambers[i].space == if i == index { space } else { old @chambers[i].space }
+  }
 
   @chambers[index].space = space
 }
@@ -79,8 +103,6 @@ pub fn Air.share(edit self, opening: OpeningIndex) -> Int {
     i == opening or i == opening + 1 or gain(old self, self, i) == 0
   }
 
-  claim @pumped == old @pumped and @escaped == old @escaped
-
   drop = @pressure(opening) - @pressure(opening + 1)
   amount = min(drop.abs().ceil_div(opening_resistance), drop.abs() / 2)
   moved = if drop > 0 { amount } else { -amount }
@@ -97,7 +119,6 @@ pub fn Air.leak(edit self, index: ChamberIndex) {
   // Only the air that's under pressure can leave.
   claim @escaped - old @escaped <= old @pressure(index)
   claim every i in 0..chamber_count { i == index or gain(old self, self, i) == 0 }
-  claim @pumped == old @pumped
 
   if @chambers[index].seal != :holed { return }
   lost = @pressure(index).ceil_div(hole_resistance)
@@ -111,7 +132,6 @@ pub fn Air.pump(edit self) {
   claim if is_pump_higher { @pumped > old @pumped } else { @pumped == old @pumped }
   claim if is_pump_higher { @pressure(inlet) <= pump_pressure }
   claim every i in 0..chamber_count { i == inlet or gain(old self, self, i) == 0 }
-  claim @escaped == old @escaped
 
   added = max(pump_pressure - @pressure(inlet), 0).ceil_div(hose_resistance)
   @chambers[inlet].units += added
@@ -120,16 +140,16 @@ pub fn Air.pump(edit self) {
 
 // A pin goes through a patch too. Returns false if the chamber has a hole already.
 pub fn Air.prick(edit self, index: ChamberIndex) -> Bool {
-  claim every i in 0..chamber_count { gain(old self, self, i) == 0 }
-  claim @chambers[index].seal == :holed and @escaped == old @escaped
+  claim result == (old @chambers[index].seal != :holed)
+  claim is_resealed(old self, self, index, :holed)
 
   replace(edit @chambers[index].seal, :holed) != :holed
 }
 
 // Returns false if there was no hole to patch.
 pub fn Air.patch(edit self, index: ChamberIndex) -> Bool {
-  claim every i in 0..chamber_count { gain(old self, self, i) == 0 }
-  claim @chambers[index].seal != :holed and @escaped == old @escaped
+  claim result == (old @chambers[index].seal == :holed)
+  claim if result { is_resealed(old self, self, index, :patched) } else { self == old self }
 
   if @chambers[index].seal != :holed { return false }
   @chambers[index].seal = :patched
@@ -138,4 +158,15 @@ pub fn Air.patch(edit self, index: ChamberIndex) -> Bool {
 
 spec fn gain(before: Air, after: Air, index: ChamberIndex) -> Int {
   after.chambers[index].units - before.chambers[index].units
+}
+
+pub spec fn has_same_seals(before: Air, after: Air) -> Bool {
+  every i in 0..chamber_count { after.chambers[i].seal == before.chambers[i].seal }
+}
+
+// One chamber now has this seal, and nothing else has changed.
+pub spec fn is_resealed(before: Air, after: Air, index: ChamberIndex, seal: Seal) -> Bool {
+  after.chambers == before.chambers.with_item_at(index, Chamber { ..before.chambers[index], seal })
+    and after.pumped == before.pumped
+    and after.escaped == before.escaped
 }

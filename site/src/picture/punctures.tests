@@ -27,6 +27,21 @@ test "a second hole lets out about twice as much" {
   expect F64(figure(tab, "escaped") - with_one).is_near(2.0 * F64(with_one), 0.4 * F64(with_one))
 }
 
+test "a patch closes one hole of three, and it stays on through a squashing and a pumping" {
+  tab = open_page()
+  tab.click("Pin")
+  for chamber in [0, 5] { click_chamber(tab, chamber) }
+  tab.click("Patch")
+  click_chamber(tab, 5)
+  tab.click("Hand")
+  tab.click("Pump")
+  point_at_chamber(tab, 5)
+  tab.pointer_down()
+  wait(2s)
+  expect tab.count(css("#hole-0, #patch-5, #hole-6")) == 3
+  expect tab.count(css(".hole")) == 2 and tab.count(css(".jet")) == 2
+}
+
 test "a patch with no hole, or a pin in an old one, gets an explanation" {
   tab = open_page()
   tab.click("Patch")
