@@ -1,10 +1,15 @@
 import widgets/toasts
+import ./night { Night }
 import ./panels/controls { Controls }
 import ./panels/guest_book { GuestBook }
 import ./panels/ledger { Ledger }
 import ./panels/story { Story }
 import ./picture/scene { Scene }
 import ./play
+
+// A guest who comes back to bed starts on their first side. No other control can turn them that
+// way.
+claim never uses Night.send_off except [play.toggle_guest]
 
 view Page() {
   <main class="dark">

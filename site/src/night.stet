@@ -9,7 +9,7 @@ import ./hours { Time }
 import ./mattress { Mattress }
 import ./pump { Pump }
 import ./review { Review }
-import ./sleeper { Sleeper }
+import ./sleeper { Sleeper, has_stirred, is_undisturbed }
 
 pub const ticks_per_second = 60
 const steps_per_tick = 8
@@ -29,6 +29,16 @@ pub type Night {
   pub readonly reviews: List<Review> = [],
   pub readonly ticks: Int = 0,
 }
+  // Nobody is in bed twice.
+  claim every i, one in @sleepers {
+    every j, other in @sleepers { i == j or one.guest != other.guest }
+  }
+  // Between ticks, a person can only take hold of the sleepers. So nothing that they do turns one
+  // over, moves one to the floor or swaps one for another, even by a method that's added later.
+  claim every pub method except [tick, drop_in, send_off] {
+    @sleepers.size == old @sleepers.size
+      and every i, sleeper in @sleepers { is_undisturbed(old @sleepers[i], sleeper) }
+  }
 
 // A night begins with these guests already settled.
 pub fn Night.new(guests: [Guest]) -> Night {
@@ -53,6 +63,17 @@ pub fn Night.is_carried(self, guest: Guest) -> Bool {
 }
 
 pub fn Night.drop_in(edit self, guest: Guest) {
+  // Those who were in bed are just as they were, and the newcomer has yet to feel the floor.
+  claim @has(guest)
+  claim every before in old @sleepers {
+    any after in @sleepers { identical(after, before) }
+  }
+
+  claim every after in @sleepers {
+    (after.guest == guest and after.rest.touches == 0)
+      or any before in old @sleepers { identical(after, before) }
+  }
+
   if @has(guest) { return }
   @note(:arrived(guest))
   @sleepers.push(Sleeper(guest))
@@ -62,6 +83,9 @@ pub fn Night.drop_in(edit self, guest: Guest) {
 }
 
 pub fn Night.send_off(edit self, guest: Guest) {
+  // Nobody else leaves, and those who stay are just as they were.
+  claim identical(@sleepers, (old @sleepers).filter(sleeper => sleeper.guest != guest))
+
   if @has(guest) { @note(:left(guest)) }
   @sleepers.retain(sleeper => sleeper.guest != guest)
 }
@@ -108,10 +132,11 @@ pub fn Night.let_go(edit self) {
 }
 
 pub fn Night.tick(edit self) {
-  // Whatever else happens in a tick, anyone who has turned over is touching the floor.
+  // Whatever else happens in a tick, anyone who has felt the floor or turned over is touching it.
   claim @sleepers.size == old @sleepers.size
+  claim every i, sleeper in @sleepers { sleeper.guest == old @sleepers[i].guest }
   claim every i, sleeper in @sleepers {
-    sleeper.rest.side == old @sleepers[i].rest.side or sleeper.touches_floor()
+    if has_stirred(old @sleepers[i], sleeper) { sleeper.touches_floor() }
   }
 
   @ticks += 1

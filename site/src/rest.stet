@@ -23,7 +23,7 @@ pub type Rest {
   claim if @ache is not none { @turns < @touches }
 
 pub fn Rest.new(side: Side) -> Rest {
-  claim result.touches == 0
+  claim result.side == side and result.touches == 0
 
   Rest { side }
 }

@@ -41,6 +41,8 @@ pub type Sleeper {
   pub readonly roll: F64 = 0.0,
   pub readonly lean: F64 = 0.0,
 }
+  claim every method { @guest == old @guest }
+  claim every method except [pass_second] { @rest == old @rest }
 
 pub fn Sleeper.new(guest: Guest) -> Sleeper {
   body = Body {
@@ -56,7 +58,11 @@ pub fn Sleeper.new(guest: Guest) -> Sleeper {
   }
 }
 
-pub fn Sleeper.touches_floor(self) -> Bool { @body.clearance() <= fabric_thickness }
+pub fn Sleeper.touches_floor(self) -> Bool {
+  claim result == (@body.position.y - @body.radius <= mattress.full_height / 160.0)
+
+  @body.clearance() <= fabric_thickness
+}
 
 pub fn Sleeper.mood(self) -> Mood {
   if @touches_floor() { return :sore }
@@ -72,7 +78,8 @@ pub fn Sleeper.facing(self) -> F64 {
 }
 
 pub fn Sleeper.pass_second(edit self) -> Stir? {
-  claim if @rest.side != old @rest.side { @touches_floor() }
+  claim if has_stirred(old self, self) { old @touches_floor() }
+  claim identical(@body.position, old @body.position) and identical(@body.radius, old @body.radius)
 
   // Someone who has just heaved themselves over has to land before they can touch the floor again.
   is_lying_on_floor = @touches_floor() and @body.velocity.y < heaving_speed
@@ -100,4 +107,16 @@ pub fn Sleeper.step(edit self, edit bed: Mattress) {
   rolled = @body.velocity.x * step_seconds / @body.radius
   @roll += rolled
   @lean = (@lean * (1.0 - 0.08 * step_seconds) + rolled * 0.4).clamp(-steepest_lean, steepest_lean)
+}
+
+// The sleeper has felt the floor or turned over, even if they've turned back again.
+pub spec fn has_stirred(before: Sleeper, after: Sleeper) -> Bool {
+  after.rest.side != before.rest.side
+    or after.rest.turns != before.rest.turns
+    or after.rest.touches != before.rest.touches
+}
+
+// Nothing has changed, except perhaps where the sleeper is being carried to.
+pub spec fn is_undisturbed(before: Sleeper, after: Sleeper) -> Bool {
+  identical(after, Sleeper { ..before, carried_to: after.carried_to })
 }
