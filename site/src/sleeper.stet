@@ -4,7 +4,7 @@ import vectors { vec2 }
 import ./body { Body, Vector }
 import ./guest { Guest }
 import ./mattress { Mattress, step_seconds }
-import ./rest { Rest, Stir }
+import ./rest { Rest, Side, Stir }
 
 const drop_height = 430.0
 
@@ -41,6 +41,18 @@ pub type Sleeper {
   pub readonly roll: F64 = 0.0,
   pub readonly lean: F64 = 0.0,
 }
+  // Until their first turn, a sleeper is on the side that they came to bed on, and isn't swinging.
+  claim if @rest.turns == 0 {
+    @rest.side == first_side(@guest) and @seconds_since_turn >= turning_seconds
+  }
+  // Rolling never tips anyone by as much as 45 degrees.
+  claim not (@lean.abs() >= pi / 4.0)
+  // Only a turn starts a swing.
+  claim every method {
+    if @rest.turns == old @rest.turns and old @seconds_since_turn >= turning_seconds {
+      @seconds_since_turn >= turning_seconds
+    }
+  }
   claim every method { @guest == old @guest }
   claim every method except [pass_second] { @rest == old @rest }
 
@@ -51,11 +63,12 @@ pub fn Sleeper.new(guest: Guest) -> Sleeper {
     weight: guest.weight,
   }
 
-  Sleeper {
-    guest,
-    body,
-    rest: Rest(if guest.spot < mattress.width / 2.0 { :left } else { :right }),
-  }
+  Sleeper { guest, body, rest: Rest(first_side(guest)) }
+}
+
+// Everyone comes to bed with their back to the middle.
+fn first_side(guest: Guest) -> Side {
+  if guest.spot < mattress.width / 2.0 { :left } else { :right }
 }
 
 pub fn Sleeper.touches_floor(self) -> Bool {
@@ -73,7 +86,12 @@ pub fn Sleeper.mood(self) -> Mood {
 // This is -1 for a sleeper who faces left and 1 for one who faces right. It swings between the two
 // as they turn over.
 pub fn Sleeper.facing(self) -> F64 {
-  swing = -(pi * min(@seconds_since_turn / turning_seconds, 1.0)).cos()
+  // The picture turns nobody who hasn't touched the floor, however they lean or are carried.
+  claim if @rest.touches == 0 { result == direction_of(first_side(@guest)) }
+  claim if @seconds_since_turn >= turning_seconds { result == direction_of(@rest.side) }
+
+  is_turning = @seconds_since_turn < turning_seconds
+  swing = if is_turning { -(pi * (@seconds_since_turn / turning_seconds)).cos() } else { 1.0 }
   if @rest.side == :left { -swing } else { swing }
 }
 
@@ -119,4 +137,8 @@ pub spec fn has_stirred(before: Sleeper, after: Sleeper) -> Bool {
 // Nothing has changed, except perhaps where the sleeper is being carried to.
 pub spec fn is_undisturbed(before: Sleeper, after: Sleeper) -> Bool {
   identical(after, Sleeper { ..before, carried_to: after.carried_to })
+}
+
+spec fn direction_of(side: Side) -> F64 {
+  if side == :left { -1.0 } else { 1.0 }
 }

@@ -17,7 +17,7 @@ pub view Head(guest: Guest, mood: Mood, facing: F64) {
 view Gus(mood: Mood, facing: F64) {
   <ellipse rx="47" ry="10" cy="2" fill="#e39f80"/>
   <ellipse rx="40" ry="42" fill="#f2b896"/>
-  <g transform="scale({if facing < 0.0 { -1 } else { 1 }} 1)">
+  <g class="mirrored" transform="scale({if facing < 0.0 { -1 } else { 1 }} 1)">
     <path d="M 37 -22 Q 24 -70 -22 -64 Q -62 -56 -66 -8 Q -52 -34 -38 -22 Z" fill="#d9534f"/>
     <path
       d="M 22 -47 Q -8 -54 -36 -38 M -16 -61 Q -34 -56 -47 -38"
@@ -28,7 +28,7 @@ view Gus(mood: Mood, facing: F64) {
     <circle cx="-66" cy="-4" r="10" fill="#fbe9dd"/>
   </g>
   <path d="M -37 -21 Q 0 -40 37 -21" fill="none" stroke="#b23d43" stroke-width="12"/>
-  <g transform="translate({facing * 8.0} 0)">
+  <g class="features" transform="translate({facing * 8.0} 0)">
     <Eyes mood={mood}/>
     <g transform="translate(0 8)"><Mouth mood={mood}/></g>
     <path d="M 0 12 Q -18 8 -27 25 Q -9 29 0 20 Q 9 29 27 25 Q 18 8 0 12" fill="#7c6a6b"/>
@@ -51,7 +51,7 @@ view Mabel(mood: Mood, facing: F64) {
       <path d="M -4 -52 v 11 M 4 -52 v 11" stroke="#cf6a8f" stroke-width="2"/>
     </g>
   }
-  <g transform="translate({facing * 7.0} 1)">
+  <g class="features" transform="translate({facing * 7.0} 1)">
     <path d="M -22 13 h 3 M 19 13 h 3" stroke="#cc6a58" stroke-width="11"/>
     <Eyes mood={mood}/>
     <path d="M -5 10 q 5 5 10 0" fill="none" stroke="#7d4832" stroke-width="3"/>
@@ -70,7 +70,7 @@ view Pip(mood: Mood, facing: F64) {
     d="M -30 -10 Q -22 -30 0 -28 Q 22 -30 30 -10 L 16 -19 L 9 -14 L 0 -20 L -9 -14 L -16 -19 Z"
     fill="#d9702f"
   />
-  <g transform="translate({facing * 5.0} 3) scale(0.9)">
+  <g class="features" transform="translate({facing * 5.0} 3) scale(0.9)">
     <path
       d="M -23 12 h 0.1 M -17 15 h 0.1 M 17 15 h 0.1 M 23 12 h 0.1 M -2 11 h 4"
       stroke="#d98d62"
@@ -83,7 +83,7 @@ view Pip(mood: Mood, facing: F64) {
 
 view Biscuit(mood: Mood, facing: F64) {
   <ellipse rx="38" ry="35" fill="#dea05c"/>
-  <g transform="translate({facing * 5.0} 0)">
+  <g class="features" transform="translate({facing * 5.0} 0)">
     <path d="M -4 -34 H 4 L 7 4 H -7 Z" fill="#fdf3e1"/>
     <ellipse cy="19" rx="23" ry="18" fill="#fdf3e1"/>
     <g transform="translate(0 -4) scale(1.1 1)"><Eyes mood={mood}/></g>

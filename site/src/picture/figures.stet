@@ -62,7 +62,7 @@ view Person(sleeper: Sleeper) {
       />
       <g transform="rotate({lean_degrees(sleeper)}) scale({radius / 70.0})">
         for side in [-1, 1] {
-          <g transform="rotate({(sleeper.facing() * 26.0).round()}) scale({side} 1)">
+          <g class="foot" transform="rotate({(sleeper.facing() * 26.0).round()}) scale({side} 1)">
             <Foot color={colors.feet}/>
           </g>
         }
@@ -101,7 +101,7 @@ view Dog(sleeper: Sleeper) {
   colors = outfit(sleeper.guest)
 
   <g class="body" transform="translate({center(sleeper).pair()}) rotate({lean_degrees(sleeper)})">
-    <g transform="scale({if sleeper.facing() < 0.0 { -1 } else { 1 }} 1)">
+    <g class="mirrored" transform="scale({if sleeper.facing() < 0.0 { -1 } else { 1 }} 1)">
       <g transform="translate(-38 -22)">
         <g class="tail" fill="none" stroke-width="12">
           <path d="M 0 0 Q -22 -10 -20 -34" stroke={colors.seam}/>

@@ -1,0 +1,46 @@
+import test_tabs { BrowserTab, css, wait }
+import ../helpers { numbers_in, open_page }
+
+with test_tabs
+
+// Each part of a figure that shows which way it faces, and how far it's moved for facing right.
+table facing_parts(guest: Guest) -> List<(Str, F64)> {
+  :gus     => [(".head", 13.0), (".features", 8.0), (".foot:first-child", 26.0), (".mirrored", 1.0)]
+  :mabel   => [(".head", 13.0), (".features", 7.0), (".foot:last-child", 26.0)]
+  :pip     => [(".head", 13.0), (".features", 5.0), (".foot:first-child", 26.0)]
+  :biscuit => [(".head", 13.0), (".features", 5.0), (".mirrored", 1.0)]
+}
+
+fn expect_drawn_after(tab: BrowserTab, guest: Guest, turns: Int) {
+  first = if guest is :gus | :pip { -1.0 } else { 1.0 }
+  direction = if turns % 2 == 0 { first } else { -first }
+  for (part, amount) in facing_parts(guest) {
+    expect numbers_in(tab, "#{guest.name} {part}", "transform")[0] == direction * amount
+  }
+}
+
+// What has been seen of a guest so far.
+data Watched { guest: Guest, turns: Int = 0, frames_of_swing: Int = 0 }
+
+test "as a couple rolls into the middle, the picture turns them just when the diary does" {
+  set_time_limit(120s)
+  tab = open_page()
+  couple = each([Guest.gus, :mabel], [:pip, :biscuit])
+  if couple[0] == :pip {
+    for guest in Guest.all { tab.click(guest.title) }
+  }
+
+  tab.click("Hurry")
+  var watched = couple.map(guest => Watched { guest })
+  while watched.any(seen => seen.turns < 2 or seen.frames_of_swing > 0) {
+    wait(200ms)
+    expect tab.texts(css("#time")) != ["7:00 am"]
+    lines = tab.texts(css("[role=log] li"))
+    for edit seen in watched {
+      turns = lines.count(line => line.ends_with("{seen.guest.title} turns over."))
+      seen.frames_of_swing = if turns > seen.turns { 4 } else { max(seen.frames_of_swing - 1, 0) }
+      seen.turns = turns
+      if seen.frames_of_swing == 0 { expect_drawn_after(tab, seen.guest, turns) }
+    }
+  }
+}
