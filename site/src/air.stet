@@ -32,6 +32,10 @@ pub fn Chamber.pressure(self) -> Units {
   max(@units - @space, 0)
 }
 
+pub spec fn is_leaking(chamber: Chamber) -> Bool {
+  chamber.seal == :holed and chamber.units > chamber.space
+}
+
 pub type Air {
   pub readonly chambers: List<Chamber>,
   pub readonly pumped: Units,
@@ -113,8 +117,8 @@ pub fn Air.share(edit self, opening: OpeningIndex) -> Int {
 
 // Lets a second's worth of air out of a chamber, if it has a hole.
 pub fn Air.leak(edit self, index: ChamberIndex) {
-  spec is_leaking = old @chambers[index].seal == :holed and old @pressure(index) > 0
-  claim if is_leaking { @escaped > old @escaped } else { @escaped == old @escaped }
+  spec was_leaking = is_leaking(old @chambers[index])
+  claim if was_leaking { @escaped > old @escaped } else { @escaped == old @escaped }
 
   // Only the air that's under pressure can leave.
   claim @escaped - old @escaped <= old @pressure(index)

@@ -1,7 +1,7 @@
 // The mattress in cross section: a skin that the air holds up. Distances are the picture's units,
 // with x measured from the mattress's left end and heights from the floor. Forces are on the same
 // scale as pressures.
-import ./air { Air, ChamberIndex, chamber_count, opening_count }
+import ./air { Air, ChamberIndex, chamber_count, has_same_seals, is_leaking, opening_count }
 
 pub const width = 840.0
 pub const full_height = 160.0
@@ -37,6 +37,7 @@ pub type Mattress {
   // How much air went through each opening most recently, toward the right.
   pub readonly flows: List<Int>,
 }
+  claim @flows.size == opening_count
 
 pub fn Mattress.new() -> Mattress {
   Mattress {
@@ -75,8 +76,9 @@ pub fn Mattress.hole_near(self, x: F64) -> ChamberIndex? {
 pub fn Mattress.bear(edit self, index: Int, force: F64) { @points[index].load += force }
 
 pub fn Mattress.step(edit self) {
-  // No load, however heavy, makes or loses air.
-  claim @air.inside() == old @air.inside()
+  // No load, however heavy, makes or loses air, or opens or closes a hole.
+  claim @air.pumped == old @air.pumped and @air.escaped == old @air.escaped
+  claim has_same_seals(old @air, @air)
 
   tension = @tension()
   for index in 0..point_count {
@@ -92,14 +94,35 @@ pub fn Mattress.step(edit self) {
 pub fn Mattress.pass_second(edit self) {
   // A mattress that has no holes loses no air.
   claim if old @air.chambers.all(chamber => chamber.seal != :holed) {
-    @air.inside() == old @air.inside()
+    @air.escaped == old @air.escaped
   }
 
-  for chamber in 0..chamber_count { @air.leak(chamber) }
+  // A hole that's under pressure loses some, whichever chamber it's in.
+  claim every chamber in old @air.chambers {
+    if is_leaking(chamber) { @air.escaped > old @air.escaped }
+  }
+
+  claim @air.pumped == old @air.pumped and has_same_seals(old @air, @air)
+
+  for chamber in 0..chamber_count {
+    invariant @air.escaped >= old @air.escaped
+    invariant every i in chamber..chamber_count { @air.chambers[i] == old @air.chambers[i] }
+    invariant every i in 0..chamber {
+      if is_leaking(old @air.chambers[i]) { @air.escaped > old @air.escaped }
+    }
+
+    @air.leak(chamber)
+  }
+
   @circulate()
 }
 
 fn Mattress.circulate(edit self) {
+  // Every opening gets its turn, and its arrow is told what went through it.
+  claim every opening in 0..opening_count {
+    any Air.share(_, shared) returned moved { shared == opening and @flows[opening] == moved }
+  }
+
   // Going from left to right would let air cross the bed at once, but only in that direction.
   for first in [0, 1] {
     for opening in first..opening_count by 2 { @flows[opening] = @air.share(opening) }

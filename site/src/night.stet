@@ -1,6 +1,6 @@
 // Everything in the room that moves. A night goes forward in fixed ticks, so it plays out the same
 // way on any screen.
-import ./air { ChamberIndex }
+import ./air { ChamberIndex, has_same_seals, inlet, is_leaking, is_resealed, pump_pressure }
 import ./body { Vector }
 import ./diary { Entry, Happening }
 import ./guest { Guest }
@@ -38,6 +38,13 @@ pub type Night {
   claim every pub method except [tick, drop_in, send_off] {
     @sleepers.size == old @sleepers.size
       and every i, sleeper in @sleepers { is_undisturbed(old @sleepers[i], sleeper) }
+  }
+  // Nor can they change the mattress between ticks, except with a pin or a patch.
+  claim every pub method except [tick, prick, patch] { identical(@bed, old @bed) }
+  // Holes and patches last all night, and the ledger never runs backward.
+  claim every method except [prick, patch] { has_same_seals(old @bed.air, @bed.air) }
+  claim every method {
+    @bed.air.pumped >= old @bed.air.pumped and @bed.air.escaped >= old @bed.air.escaped
   }
 
 // A night begins with these guests already settled.
@@ -91,12 +98,19 @@ pub fn Night.send_off(edit self, guest: Guest) {
 }
 
 pub fn Night.prick(edit self, chamber: ChamberIndex) -> Bool {
+  claim result == (old @bed.air.chambers[chamber].seal != :holed)
+  claim is_resealed(old @bed.air, @bed.air, chamber, :holed)
+
   is_new = @bed.air.prick(chamber)
   if is_new { @note(:pricked(chamber)) }
   is_new
 }
 
 pub fn Night.patch(edit self, chamber: ChamberIndex) -> Bool {
+  claim result == (old @bed.air.chambers[chamber].seal == :holed)
+  claim if result { is_resealed(old @bed.air, @bed.air, chamber, :patched) }
+  claim if not result { @bed.air == old @bed.air }
+
   had_hole = @bed.air.patch(chamber)
   if had_hole { @note(:patched(chamber)) }
   had_hole
@@ -139,6 +153,12 @@ pub fn Night.tick(edit self) {
     if has_stirred(old @sleepers[i], sleeper) { sleeper.touches_floor() }
   }
 
+  // Air comes in only during a stroke, and gets out only if there's a hole.
+  claim if not @pump.is_blowing() { @bed.air.pumped == old @bed.air.pumped }
+  claim if old @bed.air.chambers.all(chamber => chamber.seal != :holed) {
+    @bed.air.escaped == old @bed.air.escaped
+  }
+
   @ticks += 1
   @pump.tick()
   for _ in 0..steps_per_tick { @step() }
@@ -148,6 +168,10 @@ pub fn Night.tick(edit self) {
 
 // The clock stops in the morning, but a hole goes on leaking.
 fn Night.pass_second(edit self) {
+  claim every chamber in old @bed.air.chambers {
+    if is_leaking(chamber) { @bed.air.escaped > old @bed.air.escaped }
+  }
+
   @bed.pass_second()
   if @is_over() { return }
   @time += 1
@@ -175,6 +199,10 @@ fn Night.note(edit self, happening: Happening) {
 }
 
 fn Night.step(edit self) {
+  // A stroke does add air, unless the chamber is as hard as the pump.
+  spec is_filling = old @pump.is_blowing() and old @bed.air.pressure(inlet) < pump_pressure
+  claim (@bed.air.pumped > old @bed.air.pumped) == is_filling
+
   if edit @hand is some(hand) {
     hand.step(edit @bed)
     if hand.has_left() { @hand = none }
