@@ -46,6 +46,13 @@ pub type Night {
   claim every method {
     @bed.air.pumped >= old @bed.air.pumped and @bed.air.escaped >= old @bed.air.escaped
   }
+  // The diary is only ever added to, and the morning's entry is its last.
+  claim every method { (old @diary).is_prefix_of(@diary) }
+  claim every method {
+    if old @diary.last()?.happening == :morning { @diary == old @diary }
+  }
+  // Only a tick moves the clock.
+  claim every pub method except [tick] { @time == old @time }
 
 // A night begins with these guests already settled.
 pub fn Night.new(guests: [Guest]) -> Night {
@@ -157,6 +164,12 @@ pub fn Night.tick(edit self) {
   claim if not @pump.is_blowing() { @bed.air.pumped == old @bed.air.pumped }
   claim if old @bed.air.chambers.all(chamber => chamber.seal != :holed) {
     @bed.air.escaped == old @bed.air.escaped
+  }
+
+  // The clock gains a second, or fifteen in a hurry. At seven it stops, and then nobody turns.
+  claim @time == min(old @time + if old @is_hurried { 15 } else { 1 }, 9 * 3600)
+  claim if old @is_over() {
+    every i, sleeper in @sleepers { sleeper.rest == old @sleepers[i].rest }
   }
 
   @ticks += 1

@@ -116,8 +116,12 @@ fn Night.meddle(edit self, meddling: Meddling) {
 }
 
 fn Night.checked_tick(edit self) {
-  (before, sides) = (@bed.air, @sleepers.map(sleeper => sleeper.rest.side))
+  (before, rests) = (@bed.air, @sleepers.map(sleeper => sleeper.rest))
+  (start, entry_count) = (@time, @diary.size)
   @tick()
+  news = @diary[entry_count..]
+  expect news.all(entry => start < entry.time <= @time)
+  expect @is_over() == (@diary.last()?.happening == :morning)
   if not @pump.is_blowing() { expect @bed.air.pumped == before.pumped }
   if before.chambers.all(chamber => chamber.seal != :holed) {
     expect @bed.air.escaped == before.escaped
@@ -127,7 +131,15 @@ fn Night.checked_tick(edit self) {
   for index, sleeper in @sleepers {
     (x, y) = (sleeper.body.position.x, sleeper.body.position.y)
     expect 0.0 < x < 840.0 and sleeper.guest.radius <= y < 640.0
-    if sleeper.rest.side != sides[index] { expect y <= sleeper.guest.radius + 1.0 }
+    has_turned = sleeper.rest.side != rests[index].side
+    if has_turned { expect y <= sleeper.guest.radius + 1.0 }
+
+    // The diary tells of each turn and touch, and of no others.
+    turns = news.count(entry => entry.happening == :turned_over(sleeper.guest))
+    touches =
+      news.count(entry => entry.happening is :touched_floor(who, _) and who == sleeper.guest)
+    expect turns == if has_turned { 1 } else { 0 }
+    expect touches == sleeper.rest.touches - rests[index].touches
   }
 }
 
@@ -139,6 +151,51 @@ test "no meddling breaks a rule, shakes the bed apart or loses a sleeper" (
     night.meddle(meddling)
     for _ in 0..pause { night.checked_tick() }
   }
+}
+
+// On a full bed, meddling seldom lasts until anyone turns, and never until morning.
+test "nor does meddling just before dawn, on a bed that has gone flat" (
+  steps: List<(Meddling, Pause)>,
+) {
+  var night = Night([:gus, :biscuit])
+  night.bed.air = air.Air(0)
+  night.time = hours.morning - 240
+  for (meddling, pause) in steps {
+    night.meddle(meddling)
+    for _ in 0..pause { night.checked_tick() }
+  }
+
+  while not night.is_over() { night.checked_tick() }
+}
+
+test "over a whole night, the diary gives each guest's every turn a touch of its own" {
+  var night = Night(Guest.all)
+  _ = night.prick(6)
+  if each(false, true) { night.toggle_hurry() }
+  while not night.is_over() { night.checked_tick() }
+  for guest in Guest.all {
+    var has_touched = false
+    for entry in night.diary {
+      if entry.happening is :touched_floor(who, _) and who == guest { has_touched = true }
+      if entry.happening == :turned_over(guest) { expect replace(edit has_touched, false) }
+    }
+
+    expect night.sleeper(guest).rest.turns > 0
+  }
+
+  expect night.reviews.map(review => (review.guest, review.turns))
+    == night.sleepers.map(sleeper => (sleeper.guest, sleeper.rest.turns))
+}
+
+test "after seven, holes let the sleepers down to the floor, but nobody turns and nothing is written" {
+  var night = Night([:gus, :biscuit])
+  night.time = hours.morning - 1
+  night.tick()
+  (entries, reviews) = (night.diary, night.reviews)
+  for chamber in 0..air.chamber_count { expect night.prick(chamber) }
+  night.run(120)
+  expect night.sleepers.all(sleeper => sleeper.touches_floor() and sleeper.rest.touches == 0)
+  expect night.diary == entries and night.reviews == reviews
 }
 
 test "a dog that's flicked upward stays in the picture" {
