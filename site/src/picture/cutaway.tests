@@ -47,6 +47,7 @@ test "in the middle of a commotion, the captions, ledger, dots, colors and arrow
     if drop.abs() < 30 { continue }
     expect tab.count(css("#opening-{index} .{if drop > 0 { "rightward" } else { "leftward" }}"))
       == 1
+    expect (numbers_in(tab, "#opening-{index} path", "transform")[0] > 0.0) == (drop > 0)
     expect (lightness(tab, index) > lightness(tab, index + 1)) == (drop > 0)
   }
 }

@@ -17,6 +17,9 @@ fn expect_drawn_after(tab: BrowserTab, guest: Guest, turns: Int) {
   for (part, amount) in facing_parts(guest) {
     expect numbers_in(tab, "#{guest.name} {part}", "transform")[0] == direction * amount
   }
+
+  // This is how far the whole figure is tipped, in degrees.
+  expect numbers_in(tab, "#{guest.name} > g:first-child", "transform")[2].abs() < 45.0
 }
 
 // What has been seen of a guest so far.

@@ -16,6 +16,8 @@ test "a sleeper who is pushed halfway lies still, and one who is held to the flo
   point(tab, x, 690.0)
   wait(1s)
   expect tab.count(css(".sore-spot")) == 1 and tab.count(css("#grumble")) == 0
+  expect numbers_in(tab, ".sore-spot", "transform")[..2] == [spot_of(tab, "gus").0, 640.0]
+  expect 0.0 <= gap_under(tab, "gus") <= 1.0
   wait(2500ms)
   expect tab.texts(css("#grumble")) == ["Oof."]
   expect numbers_in(tab, "#gus .head", "transform") == [13.0]

@@ -1,5 +1,5 @@
 import test_tabs { css, wait }
-import ../helpers { click_chamber, figure, open_page, point_at_chamber }
+import ../helpers { click_chamber, figure, numbers_in, open_page, point_at_chamber }
 
 with test_tabs
 
@@ -59,4 +59,24 @@ test "a patch that just misses a hole goes on it" {
   expect tab.has_text(css("#reading"), "Chamber 7:")
   click_chamber(tab, 7)
   expect tab.count(css("#patch-6")) == 1
+}
+
+test "each hole is drawn on its own chamber, and hisses only while air is getting out" {
+  set_time_limit(120s)
+  tab = open_page()
+  tab.click("Pin")
+  tab.press_in("Chamber", "home")
+  for chamber in 0..12 {
+    for key in ["space", "right"] { tab.press(key) }
+
+    // A hole is a little way back from the cut, so perspective draws it toward the middle.
+    x = numbers_in(tab, "#hole-{chamber}", "transform")[0]
+    expect x.is_near(215.0 + 70.0 * F64(chamber), 11.0)
+  }
+
+  expect tab.count(css(".jet")) == 12
+  tab.click("Hurry")
+  wait(20s)
+  expect figure(tab, "inside") == 0 and figure(tab, "escaped") == 128_400
+  expect tab.count(css(".hole")) == 12 and tab.count(css(".jet, .leftward, .rightward")) == 0
 }
