@@ -54,6 +54,25 @@ test "a second finger can't end a press, but an interruption does" {
   expect tab.count(css("#fist")) == 0
 }
 
+test "even the quickest click makes a dent" {
+  tab = open_page()
+  click_chamber(tab, 5)
+  wait(400ms)
+  expect chamber_height(tab, 5) < 100.0
+}
+
+test "a press ends when the person goes to another tab" {
+  tab = open_page()
+  point_at_chamber(tab, 5)
+  tab.pointer_down()
+  wait(1s)
+  expect tab.count(css("#fist")) == 1
+  tab.hide()
+  tab.show()
+  wait(1s)
+  expect tab.count(css("#fist")) == 0
+}
+
 test "a guest's button drops them on the bed, and takes them off again" {
   tab = open_page()
   expect tab.count(css(".sleeper")) == 2

@@ -29,4 +29,14 @@ test "a dent fills in again" {
   expect mattress.points.all(point => point.height.is_near(160.0, 2.0))
 }
 
+test "a patch goes on the nearest hole, if that's no more than a chamber away" {
+  var mattress = Mattress()
+  for chamber in [3, 5, 6] { _ = mattress.air.prick(chamber) }
+  for (x, hole) in [(141.0, 3), (310.0, 3), (320.0, 5), (415.0, 5), (425.0, 6), (559.0, 6)] {
+    expect mattress.hole_near(x) == hole
+  }
+
+  expect mattress.hole_near(139.0) is none and mattress.hole_near(561.0) is none
+}
+
 expect [-50.0, 0.0, 69.0, 70.0, 839.0, 2000.0].map(x => Int(chamber_at(x))) == [0, 0, 0, 1, 11, 11]

@@ -63,3 +63,9 @@ test "a review counts only its own guest's night" {
   expect pip.summary() == "Never touched the floor."
   expect [gus.stars(), mabel.stars(), pip.stars()] == [3, 4, 5]
 }
+
+test "more turns mean fewer stars" {
+  reviews = List.filled_by(10, turns => Review { guest: :pip, first_touch: 0, turns })
+  expect reviews.map(review => review.stars()) == [4, 4, 3, 3, 2, 2, 2, 2, 1, 1]
+  expect reviews[0].summary() == "Met the floor at 10:00 pm, and never turned over."
+}

@@ -1,5 +1,5 @@
 import test_tabs { css, wait }
-import ../helpers { chamber_height, gap_under, open_page }
+import ../helpers { chamber_height, gap_under, open_page, spot_of }
 
 with test_tabs
 
@@ -39,4 +39,18 @@ test "an arrow lifts a sleeper, who drops when it's let go" {
   tab.key_up("up")
   wait(3s)
   expect gap_under(tab, "mabel").is_near(before, 5.0)
+}
+
+test "the other arrows carry a sleeper their own ways" {
+  tab = open_page()
+  (key, across, down) = each(("left", -50.0, 0.0), ("right", 50.0, 0.0), ("down", 0.0, 50.0))
+  tab.focus(css("#mabel"))
+  tab.key_down("up")
+  for _ in 0..8 { tab.key_repeat("up") }
+  wait(1s)
+  (x, y) = spot_of(tab, "mabel")
+  tab.key_down(key)
+  wait(1s)
+  expect spot_of(tab, "mabel").0.is_near(x + across, 1.0)
+  expect spot_of(tab, "mabel").1.is_near(y + down, 1.0)
 }

@@ -1,5 +1,5 @@
 import test_tabs { css, wait }
-import ../helpers { click_chamber, figure, numbers_in, open_page, point_at_chamber }
+import ../helpers { click_chamber, figure, numbers_in, open_page, point, point_at_chamber, spot_of }
 
 with test_tabs
 
@@ -79,4 +79,16 @@ test "each hole is drawn on its own chamber, and hisses only while air is gettin
   wait(20s)
   expect figure(tab, "inside") == 0 and figure(tab, "escaped") == 128_400
   expect tab.count(css(".hole")) == 12 and tab.count(css(".jet, .leftward, .rightward")) == 0
+}
+
+test "a pin or a patch goes past a sleeper, and a pin goes through a patch" {
+  tab = open_page()
+  (x, y) = spot_of(tab, "gus")
+  for (tool, holes, patches) in [("Pin", 2, 0), ("Patch", 1, 1), ("Pin", 2, 0)] {
+    tab.click(tool)
+    point(tab, x, y)
+    tab.pointer_down()
+    tab.pointer_up()
+    expect tab.count(css(".hole")) == holes and tab.count(css("[id^=patch-]")) == patches
+  }
 }
