@@ -98,6 +98,7 @@ pub fn Mattress.pass_second(edit self) {
   }
 
   // A hole that's under pressure loses some, whichever chamber it's in.
+  claim every chamber in 0..chamber_count { Air.leak(index: chamber) called }
   claim every chamber in old @air.chambers {
     if is_leaking(chamber) { @air.escaped > old @air.escaped }
   }

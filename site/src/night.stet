@@ -1,6 +1,6 @@
 // Everything in the room that moves. A night goes forward in fixed ticks, so it plays out the same
 // way on any screen.
-import ./air { ChamberIndex, has_same_seals, inlet, is_leaking, is_resealed, pump_pressure }
+import ./air { Air, ChamberIndex, has_same_seals, inlet, is_leaking, is_resealed, pump_pressure }
 import ./body { Vector }
 import ./diary { Entry, Happening }
 import ./guest { Guest }
@@ -156,6 +156,7 @@ pub fn Night.tick(edit self) {
   // Whatever else happens in a tick, anyone who has felt the floor or turned over is touching it.
   claim @sleepers.size == old @sleepers.size
   claim every i, sleeper in @sleepers { sleeper.guest == old @sleepers[i].guest }
+  claim every i, sleeper in @sleepers { sleeper.rest.turns >= old @sleepers[i].rest.turns }
   claim every i, sleeper in @sleepers {
     if has_stirred(old @sleepers[i], sleeper) { sleeper.touches_floor() }
   }
@@ -165,6 +166,10 @@ pub fn Night.tick(edit self) {
   claim if old @bed.air.chambers.all(chamber => chamber.seal != :holed) {
     @bed.air.escaped == old @bed.air.escaped
   }
+
+  // Every opening and every chamber gets its turn, even after seven.
+  claim every opening in 0..air.opening_count { Air.share(opening: opening) called }
+  claim every chamber in 0..air.chamber_count { Air.leak(index: chamber) called }
 
   // The clock gains a second, or fifteen in a hurry. At seven it stops, and then nobody turns.
   claim @time == min(old @time + if old @is_hurried { 15 } else { 1 }, 9 * 3600)

@@ -41,13 +41,12 @@ pub type Sleeper {
   pub readonly roll: F64 = 0.0,
   pub readonly lean: F64 = 0.0,
 }
-  // Until their first turn, a sleeper is on the side that they came to bed on, and isn't swinging.
-  claim if @rest.turns == 0 {
-    @rest.side == first_side(@guest) and @seconds_since_turn >= turning_seconds
-  }
+  // Every change of side since they came to bed has been counted as a turn.
+  claim (@rest.side == first_side(@guest)) == (@rest.turns % 2 == 0)
   // Rolling never tips anyone by as much as 45 degrees.
   claim not (@lean.abs() >= pi / 4.0)
   // Only a turn starts a swing.
+  claim if @rest.turns == 0 { @seconds_since_turn >= turning_seconds }
   claim every method {
     if @rest.turns == old @rest.turns and old @seconds_since_turn >= turning_seconds {
       @seconds_since_turn >= turning_seconds
