@@ -108,6 +108,8 @@ pub fn Mattress.pass_second(edit self) {
   for chamber in 0..chamber_count {
     invariant @air.escaped >= old @air.escaped
     invariant every i in chamber..chamber_count { @air.chambers[i] == old @air.chambers[i] }
+
+    // A hole that was under pressure at the start still was when its turn came.
     invariant every i in 0..chamber {
       if is_leaking(old @air.chambers[i]) { @air.escaped > old @air.escaped }
     }
