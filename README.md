@@ -22,29 +22,59 @@ It's written in Stet, whose pages are experimental. It has been tried only in Ch
 ## The rules
 
 **Air is counted in whole units, and what's inside equals what was pumped in minus what escaped.**
-This is proved for every state that the air can be in. It's also proved that no load makes or loses
-air, and that a mattress with no holes loses none. The air that it starts with counts as pumped in.
+This is proved for every state that the air can be in. The air that it starts with counts as pumped
+in. It's also proved that during a night air comes in only while the pump is blowing, that a
+mattress with no holes loses none, and that neither figure ever goes down.
 
-**Air flows only from higher pressure to lower.** A chamber's pressure is the air that it holds
-beyond what fits in its present shape, and the room's is 0. Air can move in three ways, and the rule
-is proved for each:
+**Air flows only from higher pressure to lower.** A chamber's pressure is proved to be the air that
+it holds beyond what fits in its present shape, and the room's is 0. Air can move in only three
+ways, and the rule is proved for each:
 
 - Through an opening, it goes toward the lower pressure and never overshoots. Some always goes if
   the two differ by more than 1.
 - Through a hole, it leaves exactly when the chamber's pressure is above the room's.
-- During a stroke, it comes from the pump exactly when the pump's pressure is above the chamber's.
+- While the pump is blowing, it comes in exactly when the pump's pressure is above the chamber's.
 
-**A sleeper turns over only after some part of them has touched the floor.** It's proved that anyone
-who turns in a tick of the simulation is touching the floor, and that each turn needs an earlier
-touch of its own. Touching means being within the fabric's thickness of it, which is 1/160 of the
-mattress's height. Rolling into the middle tips a sleeper, but leaves them on the same side. The dog
-keeps the same rule. At seven the clock and the diary stop and nobody turns, but holes go on leaking.
+The openings and holes take turns, and the rule is about the pressures as each one's turn comes.
+It's proved that no tick of the simulation skips one.
 
-**Only tested:** the measuring of a pressure or a touch, which the claims share with the code; that
-each opening, hole and stroke gets its turn to move air; that sleepers do turn, and how soon; all of
-the motion, including the chambers' shapes, a push rising elsewhere, and the roll into the middle;
-the clock, the diary and the reviews; the controls; and that the picture and the figures show what
-the rules hold. The physics is a cartoon's, and is tuned by eye.
+**Only a pin makes a hole, and only a patch closes one.** It's proved that each does its job on the
+chamber that it's given and on no other, and that nothing else in a night changes a hole or a patch.
+
+**A sleeper turns over only after some part of them has touched the floor.** The dog keeps the same
+rule. These are proved:
+
+- Touching means being within the fabric's thickness of the floor, which is 1/160 of the mattress's
+  height.
+- Anyone who turns in a tick is touching the floor, and each turn needs an earlier touch of its own.
+- Between ticks, nothing that a person does turns, moves or replaces a sleeper who stays in bed.
+- The picture is told that a sleeper faces the way that the rules have them lying, except during the
+  swing of a turn. Only a turn starts a swing.
+- Rolling into the middle tips a sleeper by less than 45 degrees, and leaves them on the same side.
+
+These cover one stay in bed. A guest who gets up and comes back starts on their first side again,
+as everyone does on a new night.
+
+**At seven the clock and the diary stop and nobody turns, but holes go on leaking.** This is proved,
+except that writing the diary's closing entry at seven is only tested. It's proved that nothing is
+written after that entry, and that no entry is ever changed or lost.
+
+The claims about what stays the same are on the types Air, Sleeper and Night, so they cover any
+method that's added later. They don't cover replacing the whole night, as Restart does, or what a
+view draws. None of these rules relies on a check at run time.
+
+**Only tested:**
+
+- that the picture and the figures show what the rules hold, including which way each head, foot and
+  arrow points, and a sleeper's swing;
+- the controls, including which chamber a tool lands on, when the pump blows, and when a night
+  starts over;
+- all of the motion, including the chambers' shapes and how much air fits in them, a push rising
+  elsewhere, and the roll into the middle;
+- how fast air moves, that sleepers do turn, and how soon;
+- what the diary and the reviews say, and that the diary tells of each touch and turn and no others.
+
+The physics is a cartoon's, and is tuned by eye.
 
 ## The code
 
@@ -53,8 +83,8 @@ It's all in site/src.
 | Files | What they hold |
 |-|-|
 | air, rest | The rules, with their claims |
-| mattress, body, sleeper, hand, pump | The things that move |
-| night, hours, guest, diary, review | A whole night, which goes forward in fixed ticks |
+| mattress, body, sleeper, hand, pump | The things that move, with claims that they keep the rules |
+| night, hours, guest, diary, review | A whole night, which goes forward in fixed ticks, with its claims |
 | play | The page's state, and what a person can do to it |
 | app, picture/, panels/ | The views |
 
