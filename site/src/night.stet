@@ -173,7 +173,7 @@ pub fn Night.tick(edit self) {
 
   // The clock gains a second, or fifteen in a hurry. At seven it stops, and then nobody turns.
   claim @time == min(old @time + if old @is_hurried { 15 } else { 1 }, 9 * 3600)
-  claim if old @is_over() {
+  claim if old @time == 9 * 3600 {
     every i, sleeper in @sleepers { sleeper.rest == old @sleepers[i].rest }
   }
 
