@@ -1,5 +1,5 @@
 import test_tabs { BrowserTab, css, wait }
-import ../helpers { numbers_in, open_page }
+import ../helpers { numbers_in, open_page, spot_of }
 
 with test_tabs
 
@@ -46,4 +46,28 @@ test "as a couple rolls into the middle, the picture turns them just when the di
       if seen.frames_of_swing == 0 { expect_drawn_after(tab, seen.guest, turns) }
     }
   }
+}
+
+// How far a part is tilted on the screen, in degrees, counting the groups that it's drawn in.
+fn drawn_tilt(tab: BrowserTab, guest: Guest, part: Str) -> F64 {
+  var degrees = 0.0
+  for selector in [part, "g:has(> {part})", "g:has(> g > {part})"] {
+    target = css("#{guest.name} {selector}")
+    if tab.count(target) == 0 { continue }
+    transform = tab.attribute(target, "transform") else continue
+    angle = transform.cut_text("rotate(").1 else continue
+    degrees += angle.cut(')').0.to_float() else panic("that isn't an angle")
+  }
+
+  degrees
+}
+
+test "Mabel has rolled into the middle by half past one, but still lies on her right side" {
+  set_time_limit(120s)
+  tab = open_page()
+  tab.click("Hurry")
+  wait(14s)
+  expect spot_of(tab, "mabel").0 < 720.0 and not tab.has_text(css("[role=log]"), "Mabel")
+  expect drawn_tilt(tab, :mabel, ".head") > 0.0
+  expect drawn_tilt(tab, :mabel, ".foot:last-child") > 0.0
 }
