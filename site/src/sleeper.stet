@@ -28,6 +28,12 @@ const heaving_speed = 260.0
 
 pub type Mood = asleep | startled | sore
 
+// These parts show which side a sleeper is on, by tilting this many degrees toward it.
+pub table Part | tilt: F64 {
+  head         | 13.0
+  feet         | 26.0
+}
+
 pub type Sleeper {
   pub readonly key guest: Guest,
   pub body: Body,
@@ -92,6 +98,15 @@ pub fn Sleeper.facing(self) -> F64 {
   is_turning = @seconds_since_turn < turning_seconds
   swing = if is_turning { -(pi * (@seconds_since_turn / turning_seconds)).cos() } else { 1.0 }
   if @rest.side == :left { -swing } else { swing }
+}
+
+// How many degrees clockwise rolling has tipped a part, on top of the tilt that shows its side.
+pub fn Sleeper.lean_of(self, part: Part) -> F64 {
+  // However far they've rolled, the part stays well over on the side that they're lying on.
+  spec drawn = direction_of(@rest.side) * part.tilt + result
+  claim not (direction_of(@rest.side) * drawn < part.tilt / 3.0)
+
+  @lean.to_degrees()
 }
 
 pub fn Sleeper.pass_second(edit self) -> Stir? {

@@ -1,10 +1,10 @@
 // The guests' heads. Each is drawn about its center, and is some 80 units across. `facing` runs
 // from -1, for looking left, to 1.
 import ../guest { Guest }
-import ../sleeper { Mood }
+import ../sleeper { Mood, Part }
 
 pub view Head(guest: Guest, mood: Mood, facing: F64) {
-  <g class="head" transform="rotate({(facing * 13.0).round()})">
+  <g class="head" transform="rotate({(facing * Part.head.tilt).round()})">
     match guest {
       :gus => <Gus mood={mood} facing={facing}/>
       :mabel => <Mabel mood={mood} facing={facing}/>

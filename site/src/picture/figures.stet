@@ -1,7 +1,7 @@
 // The sleepers, seen from the foot of the bed. The nearest circle of each is the body that the
 // mattress feels, so what seems to touch the floor does.
 import ../guest { Guest }
-import ../sleeper { Sleeper }
+import ../sleeper { Part, Sleeper }
 import ./faces { Head }
 import ./stage { Spot, place, scale_at }
 
@@ -37,7 +37,7 @@ view Person(sleeper: Sleeper) {
   colors = outfit(sleeper.guest)
   radius = sleeper.body.radius
 
-  <g transform="translate({head_spot(sleeper).pair()}) rotate({lean_degrees(sleeper)}) scale({0.5 + radius / 140.0})">
+  <g transform="translate({head_spot(sleeper).pair()}) rotate({sleeper.lean_of(:head).to_fixed(1)}) scale({0.5 + radius / 140.0})">
     <path
       d="M -70 -30 Q 0 -50 70 -30 Q 60 14 72 58 Q 0 72 -72 58 Q -60 14 -70 -30"
       fill="#e9e4f7"
@@ -60,9 +60,12 @@ view Person(sleeper: Sleeper) {
         stroke-dasharray="7 10"
         transform="rotate({sleeper.roll.to_degrees().to_fixed(1)})"
       />
-      <g transform="rotate({lean_degrees(sleeper)}) scale({radius / 70.0})">
+      <g transform="rotate({sleeper.lean_of(:feet).to_fixed(1)}) scale({radius / 70.0})">
         for side in [-1, 1] {
-          <g class="foot" transform="rotate({(sleeper.facing() * 26.0).round()}) scale({side} 1)">
+          <g
+            class="foot"
+            transform="rotate({(sleeper.facing() * Part.feet.tilt).round()}) scale({side} 1)"
+          >
             <Foot color={colors.feet}/>
           </g>
         }
@@ -130,7 +133,7 @@ view Dog(sleeper: Sleeper) {
       }
     </g>
   </g>
-  <g transform="translate({head_spot(sleeper).pair()}) rotate({lean_degrees(sleeper)}) scale(0.88)">
+  <g transform="translate({head_spot(sleeper).pair()}) rotate({sleeper.lean_of(:head).to_fixed(1)}) scale(0.88)">
     <Head guest={:biscuit} mood={sleeper.mood()} facing={sleeper.facing()}/>
   </g>
 }

@@ -18,6 +18,12 @@ fn expect_drawn_after(tab: BrowserTab, guest: Guest, turns: Int) {
     expect numbers_in(tab, "#{guest.name} {part}", "transform")[0] == direction * amount
   }
 
+  // Rolling tips the head and feet too, but never back to upright.
+  expect drawn_tilt(tab, guest, ".head") * direction > 4.0
+  if guest != :biscuit {
+    expect drawn_tilt(tab, guest, ".foot:first-child") * direction > 8.0
+  }
+
   // This is how far the whole figure is tipped, in degrees.
   expect numbers_in(tab, "#{guest.name} > g:first-child", "transform")[2].abs() < 45.0
 }
