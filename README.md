@@ -50,7 +50,8 @@ rule. These are proved:
 - Between ticks, nothing that a person does turns, moves or replaces a sleeper who stays in bed.
 - The picture is told that a sleeper faces the way that the rules have them lying, except during the
   swing of a turn. Only a turn starts a swing.
-- Rolling into the middle tips a sleeper by less than 45 degrees, and leaves them on the same side.
+- Rolling into the middle tips a sleeper by less than 45 degrees. The picture is told to tip their
+  head and feet so little that both stay tilted toward the side that they're lying on.
 
 These cover one stay in bed. A guest who gets up and comes back starts on their first side again,
 as everyone does on a new night.

@@ -14,7 +14,7 @@ const ceiling = 560.0
 // This is enough to lift Gus, or to push him through a full mattress.
 const carrying_strength = 21_000.0
 
-// Rolling tips a sleeper by at most this many radians, so it's never mistaken for turning over.
+// Rolling tips a sleeper by at most this many radians. Their head and feet follow only part way.
 const steepest_lean = 0.6
 
 // Anyone who is moving faster than this wakes up.
@@ -106,7 +106,7 @@ pub fn Sleeper.lean_of(self, part: Part) -> F64 {
   spec drawn = direction_of(@rest.side) * part.tilt + result
   claim not (direction_of(@rest.side) * drawn < part.tilt / 3.0)
 
-  @lean.to_degrees()
+  @lean / steepest_lean * part.tilt / 2.0
 }
 
 pub fn Sleeper.pass_second(edit self) -> Stir? {

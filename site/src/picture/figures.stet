@@ -37,14 +37,18 @@ view Person(sleeper: Sleeper) {
   colors = outfit(sleeper.guest)
   radius = sleeper.body.radius
 
-  <g transform="translate({head_spot(sleeper).pair()}) rotate({sleeper.lean_of(:head).to_fixed(1)}) scale({0.5 + radius / 140.0})">
+  <g transform="translate({head_spot(sleeper).pair()}) scale({0.5 + radius / 140.0})">
     <path
+      class="pillow"
       d="M -70 -30 Q 0 -50 70 -30 Q 60 14 72 58 Q 0 72 -72 58 Q -60 14 -70 -30"
       fill="#e9e4f7"
       stroke="#b3abd6"
       stroke-width="4"
+      transform="rotate({lean_degrees(sleeper)})"
     />
-    <Head guest={sleeper.guest} mood={sleeper.mood()} facing={sleeper.facing()}/>
+    <g transform="rotate({sleeper.lean_of(:head).to_fixed(1)})">
+      <Head guest={sleeper.guest} mood={sleeper.mood()} facing={sleeper.facing()}/>
+    </g>
   </g>
   <g fill={colors.cloth} stroke={colors.seam} stroke-width="3">
     for index, depth in puff_depths key index {

@@ -24,8 +24,9 @@ fn expect_drawn_after(tab: BrowserTab, guest: Guest, turns: Int) {
     expect drawn_tilt(tab, guest, ".foot:first-child") * direction > 8.0
   }
 
-  // This is how far the whole figure is tipped, in degrees.
-  expect numbers_in(tab, "#{guest.name} > g:first-child", "transform")[2].abs() < 45.0
+  // A pillow, or the dog's body, tips the furthest.
+  tipped = if guest == :biscuit { ".body" } else { ".pillow" }
+  expect drawn_tilt(tab, guest, tipped).abs() < 45.0
 }
 
 // What has been seen of a guest so far.
@@ -56,6 +57,7 @@ test "as a couple rolls into the middle, the picture turns them just when the di
 
 // How far a part is tilted on the screen, in degrees, counting the groups that it's drawn in.
 fn drawn_tilt(tab: BrowserTab, guest: Guest, part: Str) -> F64 {
+  expect tab.count(css("#{guest.name} {part}")) == 1
   var degrees = 0.0
   for selector in [part, "g:has(> {part})", "g:has(> g > {part})"] {
     target = css("#{guest.name} {selector}")
