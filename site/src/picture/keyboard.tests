@@ -1,5 +1,5 @@
 import test_tabs { css, wait }
-import ../helpers { chamber_height, gap_under, open_page, spot_of }
+import ../helpers { chamber_height, gap_under, open_page, point_at_chamber, spot_of }
 
 with test_tabs
 
@@ -53,4 +53,14 @@ test "the other arrows carry a sleeper their own ways" {
   wait(1s)
   expect spot_of(tab, "mabel").0.is_near(x + across, 1.0)
   expect spot_of(tab, "mabel").1.is_near(y + down, 1.0)
+}
+
+test "Space pricks the chamber that the pin is over, even if the mouse put it there" {
+  tab = open_page()
+  tab.click("Pin")
+  tab.focus("Chamber")
+  point_at_chamber(tab, 10)
+  expect tab.has_text(css("#reading"), "Chamber 11:")
+  tab.press("space")
+  expect tab.texts(css("[role=log] li"))[0] == "10:00 pm Chamber 11 springs a leak."
 }

@@ -61,6 +61,18 @@ test "a patch that just misses a hole goes on it" {
   expect tab.count(css("#patch-6")) == 1
 }
 
+test "once a hole is patched, the patch is shown over the one that another click would close" {
+  tab = open_page()
+  tab.click("Pin")
+  click_chamber(tab, 7)
+  tab.click("Patch")
+  click_chamber(tab, 6)
+  expect tab.count(css("#patch-6")) == 1 and tab.has_text(css("#reading"), "Chamber 8:")
+  tab.pointer_down()
+  tab.pointer_up()
+  expect tab.count(css("#patch-7")) == 1
+}
+
 test "each hole is drawn on its own chamber, and hisses only while air is getting out" {
   set_time_limit(120s)
   tab = open_page()
