@@ -6,7 +6,8 @@ something. At seven, they review their stay.
 
 - **Hand:** press the mattress, and hold or slide. Drag a sleeper up to drop them, or down to lift
   the others.
-- **Pin** and **Patch:** pick a chamber. Each can have one hole, and a pin goes through a patch.
+- **Pin** and **Patch:** pick a chamber. Each can have one hole, and a pin goes through a patch. A
+  patch that the pointer puts one chamber from a hole goes on the hole.
 - **Gus, Mabel, Pip** and **Biscuit** the dog: drop them on the bed, or send them off.
 - **Pump:** press the button for a stroke, or hold the pump in the picture.
 - **Hurry,** or the clock on the wall: the night takes 36 seconds in place of nine minutes.

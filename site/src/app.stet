@@ -4,6 +4,7 @@ import ./panels/controls { Controls }
 import ./panels/guest_book { GuestBook }
 import ./panels/ledger { Ledger }
 import ./panels/story { Story }
+import ./picture/aim
 import ./picture/scene { Scene }
 import ./play
 
@@ -39,7 +40,7 @@ view Page() {
 view Caption() {
   <div class="caption">
     <p>{play.tool.hint}</p>
-    if play.aimed is some(index) {
+    if aim.shown is some(index) {
       chamber = play.tonight.bed.air.chambers[index]
       <p id="reading">
         "Chamber {index + 1}: {chamber.units.with_commas()} units, pressure {chamber.pressure().with_commas()}"

@@ -1,6 +1,5 @@
 // The page's state, and all the ways that a person can change it.
 import widgets/toasts
-import ./air { ChamberIndex }
 import ./body { Vector }
 import ./guest { Guest }
 import ./mattress { chamber_at }
@@ -21,9 +20,6 @@ pub var tonight = bedtime([:gus, :mabel])
 pub var tool = Tool.hand
 pub var is_book_open = false
 var has_seen_book = false
-
-// The chamber that the tool is over.
-pub var aimed: ChamberIndex? = none
 
 // The pointer that's holding something. Any other finger is ignored until it lets go.
 var holder: Pointer? = none
@@ -98,8 +94,6 @@ pub fn touch_pump(pointer: Pointer) {
 }
 
 pub fn choose(chosen: Tool) { @tool = chosen }
-
-pub fn aim(x: F64?) { @aimed = x.map(chamber_at) }
 
 pub fn touch_mattress(pointer: Pointer, x: F64) {
   chamber = chamber_at(x)

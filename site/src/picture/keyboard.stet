@@ -1,11 +1,12 @@
 // The keyboard does what a pointer can, by acting as one.
 import vectors { vec2 }
 import widgets/list_keys
-import ../air { ChamberIndex, chamber_count }
+import ../air { chamber_count }
 import ../body { Vector }
 import ../guest { Guest }
 import ../mattress { chamber_middle }
 import ../play { Pointer }
+import ./aim
 
 // No real pointer that's down has this id.
 const pointer_id = -1
@@ -35,19 +36,21 @@ pub fn let_go() { play.lift_pointer(pointer_id) }
 // An unseen control over the mattress. The arrows choose a chamber, and Space or Enter uses the
 // tool.
 pub view ChamberPicker() {
-  var chamber: ChamberIndex = 5
+  live chamber = aim.for_keys
   live pointer = Pointer { id: pointer_id, at: vec2(chamber_middle(@chamber), 0.0) }
 
   fn press(event: KeyEvent) {
     if event.alt or event.meta { return }
     if list_keys.move_for(event.key, :row) is some(move) {
       event.prevent_default()
-      @chamber = list_keys.item_after(move, @chamber, chamber_count, :stop, _ => true) else return
-      play.aim(@pointer.at.x)
+      next = list_keys.item_after(move, @chamber, chamber_count, :stop, _ => true) else return
+      aim.pick(next)
       play.move_pointer(@pointer)
     } else if event.key is " " | "Enter" {
       event.prevent_default()
-      if not event.repeat { play.touch_mattress(@pointer, @pointer.at.x) }
+      if event.repeat { return }
+      aim.pick(@chamber)
+      play.touch_mattress(@pointer, @pointer.at.x)
     }
   }
 
@@ -66,12 +69,12 @@ pub view ChamberPicker() {
     aria-valuemax={chamber_count}
     aria-valuenow={@chamber + 1}
     aria-valuetext="{@chamber + 1}, {play.tonight.bed.air.chambers[@chamber].seal.name}"
-    on.focus={play.aim(@pointer.at.x)}
+    on.focus={aim.focus()}
     on.keydown={press(event)}
     on.keyup={if event.key is " " | "Enter" { let_go() }}
     on.blur={
       let_go()
-      play.aim(none)
+      aim.blur()
     }
   />
 }

@@ -1,8 +1,8 @@
 // The whole picture, from back to front, and what a pointer can do in it.
 import ../guest { Guest }
 import ../hours
-import ../mattress { chamber_middle }
 import ../play { Pointer }
+import ./aim
 import ./basket { Basket }
 import ./cutaway { Cutaway, MattressTop }
 import ./figures { Figure, Snore }
@@ -12,7 +12,7 @@ import ./hand_pump { HandPump }
 import ./keyboard { ChamberPicker }
 import ./punctures { Aim, Jets, Punctures }
 import ./room { Room }
-import ./stage { x_on_mattress }
+import ./stage
 import ./timepieces { NightWindow, WallClock }
 
 type Thing = sleeper(Guest) | pump | clock | basket
@@ -23,16 +23,6 @@ var under_pointer: Thing? = none
 
 fn pointer_of(event: PointerEvent) -> Pointer { Pointer { id: event.id, at: stage.locate(event) } }
 
-// A chamber is narrow on a phone, so a patch that just misses a hole goes on it.
-fn target_x(pointer: Pointer) -> F64? {
-  x = try x_on_mattress(play.tonight.bed, pointer.at)
-  if play.tool == :patch and play.tonight.bed.hole_near(x) is some(hole) {
-    chamber_middle(hole)
-  } else {
-    x
-  }
-}
-
 fn touch(event: PointerEvent) {
   (pointer, thing) = (pointer_of(event), @under_pointer.take())
   if event.button != 0 { return }
@@ -41,14 +31,14 @@ fn touch(event: PointerEvent) {
     some(:basket) => play.toggle_guest(:biscuit)
     some(:clock) => play.toggle_hurry()
     some(:pump) => play.touch_pump(pointer)
-    none => if target_x(pointer) is some(x) { play.touch_mattress(pointer, x) }
+    none => if aim.target_x(pointer.at) is some(x) { play.touch_mattress(pointer, x) }
   }
 }
 
 fn move(event: PointerEvent) {
   (pointer, thing) = (pointer_of(event), @under_pointer.take())
   play.move_pointer(pointer)
-  play.aim(if thing is none { target_x(pointer) } else { none })
+  aim.point_at(pointer.at, thing is some(:sleeper(_)))
 }
 
 pub view Scene() {
@@ -56,7 +46,7 @@ pub view Scene() {
 
   <svg
     id="scene"
-    class.aiming={play.aimed is not none}
+    class.aiming={aim.pointed is not none}
     class.holding={play.is_holding}
     viewBox="0 0 {stage.width} {stage.height}"
     role="group"
@@ -65,7 +55,7 @@ pub view Scene() {
     on.pointermove={move(event)}
     on.pointerup={play.lift_pointer(event.id)}
     on.pointercancel={play.lift_pointer(event.id)}
-    on.pointerleave={play.aim(none)}
+    on.pointerleave={aim.point_away()}
   >
     <g aria-hidden="true">
       <Room daylight={hours.daylight(play.tonight.time)}/>
@@ -87,7 +77,7 @@ pub view Scene() {
     <Sleepers/>
     <g class="untouchable" aria-hidden="true">
       <Jets bed={bed}/>
-      if play.aimed is some(chamber) and not play.is_holding {
+      if aim.shown is some(chamber) and not play.is_holding {
         <Aim bed={bed} chamber={chamber} tool={play.tool}/>
       }
       if play.tonight.hand is some(hand) { <Fist hand={hand}/> }

@@ -1,6 +1,6 @@
 import random
 import test_tabs { BrowserTab, css, wait }
-import ../helpers { open_page, point }
+import ../helpers { open_page, point, spot_of }
 
 with test_tabs
 
@@ -62,4 +62,13 @@ test "however the mouse and the keys are mixed, a pin or a patch lands where it'
       })
     }
   }
+}
+
+test "a pin that's chosen while the pointer rests on a sleeper is shown under them" {
+  tab = open_page()
+  (x, y) = spot_of(tab, "gus")
+  point(tab, x, y)
+  expect shown_chamber(tab) is none
+  tab.press_in("Pin", "enter")
+  expect shown_chamber(tab) == 2
 }
