@@ -64,3 +64,16 @@ test "Space pricks the chamber that the pin is over, even if the mouse put it th
   tab.press("space")
   expect tab.texts(css("[role=log] li"))[0] == "10:00 pm Chamber 11 springs a leak."
 }
+
+test "a sleeper who is held up by one arrow can be nudged along with another" {
+  tab = open_page()
+  tab.focus(css("#mabel"))
+  tab.key_down("up")
+  for _ in 0..8 { tab.key_repeat("up") }
+  wait(1s)
+  (x, y) = spot_of(tab, "mabel")
+  tab.press("left")
+  wait(2s)
+  expect spot_of(tab, "mabel").1.is_near(y, 1.0)
+  expect spot_of(tab, "mabel").0.is_near(x - 50.0, 1.0)
+}
