@@ -1,3 +1,4 @@
+import random
 import test_tabs { css, wait }
 import ../helpers { chamber_height, gap_under, open_page, point_at_chamber, spot_of }
 
@@ -76,4 +77,27 @@ test "a sleeper who is held up by one arrow can be nudged along with another" {
   wait(2s)
   expect spot_of(tab, "mabel").1.is_near(y, 1.0)
   expect spot_of(tab, "mabel").0.is_near(x - 50.0, 1.0)
+}
+
+type Key = left | right | up | down | space | enter | shift
+
+test "the keys hold on for just as long as one of their own is down" {
+  (target, own_keys) = each(
+    (css("#gus"), [Key.left, :right, :up, :down].list()),
+    ("Chamber", [Key.space, :enter].list()),
+  )
+  tab = open_page()
+  tab.focus(target)
+  var held = Set<Key>(), rng = random.new(1)
+  for _ in 0..200 {
+    key = Key.all[rng.below(Key.all.size)]
+    if held.swap_remove(key) {
+      tab.key_up(key.name)
+    } else {
+      _ = held.add(key)
+      tab.key_down(key.name)
+    }
+
+    expect (tab.count(css("#scene.holding")) == 1) == own_keys.any(own => held.has(own))
+  }
 }
