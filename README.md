@@ -12,7 +12,7 @@ something. At seven, they review their stay.
 - **Pump:** press the button for a stroke, or hold the pump in the picture.
 - **Hurry,** or the clock on the wall: the night takes 36 seconds in place of nine minutes.
 - **Keys:** Tab to the mattress, choose a chamber with the arrows, and use the tool with Space. Tab
-  to a sleeper, and carry them with the arrows.
+  to a sleeper, and carry them with the arrows. They drop when the last arrow is let go.
 
 It's written in Stet, whose pages are experimental. It has been tried only in Chromium.
 

@@ -6,7 +6,7 @@ import ./guest { Guest }
 import ./mattress { Mattress, step_seconds }
 import ./rest { Rest, Side, Stir }
 
-const drop_height = 430.0
+pub const drop_height = 430.0
 
 // A sleeper who is thrown goes no higher than this, and so stays in the picture.
 const ceiling = 560.0

@@ -3,15 +3,18 @@ import vectors { vec2 }
 import widgets/list_keys
 import ../air { chamber_count }
 import ../body { Vector }
-import ../guest { Guest }
 import ../mattress { chamber_middle }
 import ../play { Pointer }
+import ../sleeper { Sleeper, drop_height }
 import ./aim
 
 // No real pointer that's down has this id.
 const pointer_id = -1
 
-// How far the arrows have moved sleepers, in all. Only the changes in it matter.
+// The keys that are holding something, which is let go with the last of them.
+var held_keys = Set<Text>()
+
+// Where the arrows are carrying a sleeper to.
 var carried: Vector = vec2(0.0, 0.0)
 
 table direction_of(key: Str) -> Vector? {
@@ -22,13 +25,31 @@ table direction_of(key: Str) -> Vector? {
   else         => none
 }
 
-pub fn carry(guest: Guest, event: KeyEvent) {
+pub fn carry(held: Sleeper, event: KeyEvent) {
   direction = direction_of(event.key) else return
   if event.alt or event.meta { return }
   event.prevent_default()
-  play.touch_sleeper(Pointer { id: pointer_id, at: @carried }, guest)
-  @carried += direction * (if event.repeat { 12.0 } else { 50.0 })
+  if not play.is_holding { @carried = held.body.position }
+  hold(event)
+  play.touch_sleeper(Pointer { id: pointer_id, at: @carried }, held.guest)
+  to = @carried + direction * (if event.repeat { 12.0 } else { 50.0 })
+
+  // If this ran on out of reach, the opposite arrow would take as long to bring it back.
+  @carried = vec2(to.x.clamp(0.0, mattress.width), to.y.clamp(0.0, drop_height))
   play.move_pointer(Pointer { id: pointer_id, at: @carried })
+}
+
+fn hold(event: KeyEvent) {
+  // A key that was down when the last hold was cut short may never have been reported.
+  if not play.is_holding { @held_keys = Set() }
+  _ = @held_keys.add(event.key)
+}
+
+pub fn release(event: KeyEvent) {
+  _ = @held_keys.swap_remove(event.key)
+
+  // A Mac doesn't report the keys that are let go while Command is down.
+  if @held_keys.is_empty() or event.key == "Meta" { let_go() }
 }
 
 pub fn let_go() { play.lift_pointer(pointer_id) }
@@ -50,6 +71,7 @@ pub view ChamberPicker() {
       event.prevent_default()
       if event.repeat { return }
       aim.pick(@chamber)
+      hold(event)
       play.touch_mattress(@pointer, @pointer.at.x)
     }
   }
@@ -71,7 +93,7 @@ pub view ChamberPicker() {
     aria-valuetext="{@chamber + 1}, {play.tonight.bed.air.chambers[@chamber].seal.name}"
     on.focus={aim.focus()}
     on.keydown={press(event)}
-    on.keyup={if event.key is " " | "Enter" { let_go() }}
+    on.keyup={release(event)}
     on.blur={
       let_go()
       aim.blur()

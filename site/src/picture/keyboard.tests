@@ -79,6 +79,39 @@ test "a sleeper who is held up by one arrow can be nudged along with another" {
   expect spot_of(tab, "mabel").0.is_near(x - 50.0, 1.0)
 }
 
+test "a sleeper who was held against the end of the bed comes straight back with the other arrow" {
+  tab = open_page()
+  tab.focus(css("#mabel"))
+  tab.key_down("right")
+  for _ in 0..90 { tab.key_repeat("right") }
+  wait(1s)
+  at_end = spot_of(tab, "mabel").0
+  tab.key_down("left")
+  tab.key_up("right")
+  for _ in 0..10 { tab.key_repeat("left") }
+  wait(1s)
+  expect spot_of(tab, "mabel").0 < at_end - 90.0
+}
+
+test "a key that was never reported as let go doesn't keep the next hold from ending" {
+  tab = open_page()
+  tab.focus(css("#mabel"))
+  tab.key_down("up")
+  tab.focus("Pump")
+  tab.key_up("up")
+  tab.press_in("Chamber", "space")
+  expect tab.count(css("#fist")) == 1 and tab.count(css("#scene.holding")) == 0
+}
+
+test "letting go of Command drops a sleeper, since a Mac may have kept quiet about the arrow" {
+  tab = open_page()
+  tab.focus(css("#mabel"))
+  for key in ["up", "meta"] { tab.key_down(key) }
+  expect tab.count(css("#scene.holding")) == 1
+  tab.key_up("meta")
+  expect tab.count(css("#scene.holding")) == 0
+}
+
 type Key = left | right | up | down | space | enter | shift
 
 test "the keys hold on for just as long as one of their own is down" {

@@ -96,8 +96,8 @@ view Sleepers() {
       tabindex="0"
       role="application"
       aria-label="Move {sleeper.guest.title} with the arrow keys"
-      on.keydown={keyboard.carry(sleeper.guest, event)}
-      on.keyup={keyboard.let_go()}
+      on.keydown={keyboard.carry(sleeper, event)}
+      on.keyup={keyboard.release(event)}
       on.blur={keyboard.let_go()}
       on.pointerdown={@under_pointer = :sleeper(sleeper.guest)}
       on.pointermove={@under_pointer = :sleeper(sleeper.guest)}
