@@ -198,6 +198,18 @@ test "after seven, holes let the sleepers down to the floor, but nobody turns an
   expect night.diary == entries and night.reviews == reviews
 }
 
+test "a turn that falls due on the stroke of seven doesn't happen" {
+  var night = Night([:gus])
+  night.bed.air = air.Air(0)
+  while night.sleeper(:gus).rest.touches == 0 { night.tick() }
+
+  // The first turn comes after 100 seconds on the floor.
+  night.time = hours.morning - each(101, 100)
+  is_due_before_seven = night.time + 100 < hours.morning
+  while not night.is_over() { night.tick() }
+  expect night.sleeper(:gus).rest.turns == if is_due_before_seven { 1 } else { 0 }
+}
+
 test "a dog that's flicked upward stays in the picture" {
   var night = Night([:biscuit])
   night.meddle(:pin_down(:biscuit))
