@@ -190,6 +190,11 @@ fn Night.pass_second(edit self) {
     if is_leaking(chamber) { @bed.air.escaped > old @bed.air.escaped }
   }
 
+  // Nobody turns or feels the floor while the clock shows seven, even as it strikes.
+  claim if @time == 9 * 3600 {
+    every i, sleeper in @sleepers { sleeper.rest == old @sleepers[i].rest }
+  }
+
   @bed.pass_second()
   if @is_over() { return }
   @time += 1

@@ -121,6 +121,7 @@ fn Night.checked_tick(edit self) {
   @tick()
   news = @diary[entry_count..]
   expect news.all(entry => start < entry.time <= @time)
+  expect news.all(entry => (entry.time == 9 * 3600) == (entry.happening == :morning))
   expect @is_over() == (@diary.last()?.happening == :morning)
   if not @pump.is_blowing() { expect @bed.air.pumped == before.pumped }
   if before.chambers.all(chamber => chamber.seal != :holed) {
