@@ -198,6 +198,7 @@ fn Night.pass_second(edit self) {
   @bed.pass_second()
   if @is_over() { return }
   @time += 1
+  if @is_over() { return @wake_up() }
   for index in 0..@sleepers.size {
     stir = @sleepers[index].pass_second() else continue
     (guest, touches) = (@sleepers[index].guest, @sleepers[index].rest.touches)
@@ -206,8 +207,6 @@ fn Night.pass_second(edit self) {
       :turned_over => :turned_over(guest)
     })
   }
-
-  if @is_over() { @wake_up() }
 }
 
 fn Night.wake_up(edit self) {
