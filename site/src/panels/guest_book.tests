@@ -50,3 +50,15 @@ test "a restart just after seven doesn't get the old night's guest book" {
   wait(3s)
   expect tab.count(css("dialog")) == 0
 }
+
+test "someone who hurried the night by keyboard keeps their place, before and after the guest book" {
+  set_time_limit(120s)
+  tab = open_page()
+  tab.press_in("Hurry", "enter")
+  wait(39s)
+  tab.press("escape")
+  expect tab.is_focused("Reviews") and tab.attribute("Reviews", "aria-pressed") is none
+  tab.press("enter")
+  tab.press_in("Stay another night", "enter")
+  expect tab.is_focused("Hurry") and tab.attribute("Hurry", "aria-pressed") == "false"
+}
