@@ -62,3 +62,14 @@ test "someone who hurried the night by keyboard keeps their place, before and af
   tab.press_in("Stay another night", "enter")
   expect tab.is_focused("Hurry") and tab.attribute("Hurry", "aria-pressed") == "false"
 }
+
+test "every kind of control keeps the focus through seven o'clock and a new night" {
+  set_time_limit(120s)
+  control = each("Chamber", css("#gus"), "Pin", "Pip", "Pump", "Hurry", "Restart")
+  tab = open_page()
+  tab.click("Hurry")
+  tab.focus(control)
+  wait(39s)
+  tab.press_in("Stay another night", "enter")
+  expect tab.is_focused(control)
+}
