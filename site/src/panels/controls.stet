@@ -47,13 +47,20 @@ view Actions() {
   <fieldset>
     <legend>"Through the night"</legend>
     <button on.click={play.work_pump()}><Icon name={icons.wind}/>"Pump"</button>
-    if play.tonight.is_over() {
-      <button on.click={play.open_book()}><Icon name={icons.book_open}/>"Reviews"</button>
-    } else {
-      <button aria-pressed={play.tonight.is_hurried} on.click={play.toggle_hurry()}>
-        <Icon name={icons.alarm_clock}/>"Hurry"
-      </button>
-    }
+    <HurryOrReviews/>
     <button on.click={play.start_over()}><Icon name={icons.rotate_ccw}/>"Restart"</button>
   </fieldset>
+}
+
+// One button does both jobs, so that it keeps the focus when the night ends or starts over.
+view HurryOrReviews() {
+  live is_over = play.tonight.is_over()
+
+  <button
+    aria-pressed={if @is_over { none } else { some(play.tonight.is_hurried) }}
+    on.click={if @is_over { play.open_book() } else { play.toggle_hurry() }}
+  >
+    <Icon name={if @is_over { icons.book_open } else { icons.alarm_clock }}/>
+    if @is_over { "Reviews" } else { "Hurry" }
+  </button>
 }
