@@ -20,6 +20,20 @@ It's written in Stet, whose pages are experimental. It has been tried only in Ch
     stet prove          # proves the claims
     stet test           # runs the tests, some of them in Chromium
 
+## Questions for the owner
+
+The spec doesn't settle these.
+
+- **Should a guest who comes back to bed keep their side?** They start on their first side again, so
+  someone who has turned can be turned back by sending them off and dropping them in.
+- **Who should write a review?** It's whoever is in bed at seven. So a guest who suffers all night
+  and leaves at 6:59 writes none, and one who arrives at 6:59 gives five stars.
+- **Should hurrying change how a night ends?** It speeds up the leaks but not the sinking. Left
+  alone, Gus meets the floor at 1:09 and gives one star. Hurried, it's 1:35 and two stars.
+- **Should an arrow show the air that last moved, as it does, or the air that's about to?** In a
+  commotion the pressures can cross just after a move, so about 1 arrow in 2,000 is drawn pointing
+  at the higher one.
+
 ## The rules
 
 **Air is counted in whole units, and what's inside equals what was pumped in minus what escaped.**
@@ -62,19 +76,20 @@ except that writing the diary's closing entry at seven is only tested. It's prov
 written after that entry, and that no entry is ever changed or lost.
 
 The claims about what stays the same are on the types Air, Sleeper and Night, so they cover any
-method that's added later. They don't cover replacing the whole night, as Restart does, or what a
-view draws. None of these rules relies on a check at run time.
+method that's added later. They don't cover what a view draws, or replacing one of those values
+whole, as Restart does with the night. None of these rules relies on a check at run time.
 
 **Only tested:**
 
 - that the picture and the figures show what the rules hold, including which way each head, foot and
   arrow points, and a sleeper's swing;
-- the controls, including which chamber a tool lands on, when the pump blows, and when a night
-  starts over;
+- the controls, including that a tool lands on the outlined chamber, when the keys let go, when the
+  pump blows, and when a night starts over;
 - all of the motion, including the chambers' shapes and how much air fits in them, a push rising
   elsewhere, and the roll into the middle;
 - how fast air moves, that sleepers do turn, and how soon;
 - what the diary and the reviews say, and that the diary tells of each touch and turn and no others.
+  Coming back to the floor within five minutes, without a turn, counts as the same touch.
 
 The physics is a cartoon's, and is tuned by eye.
 
