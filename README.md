@@ -20,20 +20,6 @@ It's written in Stet, whose pages are experimental. It has been tried only in Ch
     stet prove          # proves the claims
     stet test           # runs the tests, some of them in Chromium
 
-## Questions for the owner
-
-The spec doesn't settle these.
-
-- **Should a guest who comes back to bed keep their side?** They start on their first side again, so
-  someone who has turned can be turned back by sending them off and dropping them in.
-- **Who should write a review?** It's whoever is in bed at seven. So a guest who suffers all night
-  and leaves at 6:59 writes none, and one who arrives at 6:59 gives five stars.
-- **Should hurrying change how a night ends?** It speeds up the leaks but not the sinking. Left
-  alone, Gus meets the floor at 1:09 and gives one star. Hurried, it's 1:35 and two stars.
-- **Should an arrow show the air that last moved, as it does, or the air that's about to?** In a
-  commotion the pressures can cross just after a move, so about 1 arrow in 2,000 is drawn pointing
-  at the higher one.
-
 ## The rules
 
 **Air is counted in whole units, and what's inside equals what was pumped in minus what escaped.**
@@ -69,11 +55,22 @@ rule. These are proved:
   head and feet so little that both stay tilted toward the side that they're lying on.
 
 These cover one stay in bed. A guest who gets up and comes back starts on their first side again,
-as everyone does on a new night.
+as everyone does on a new night. That's a new stay, and not a turn.
 
 **At seven the clock and the diary stop and nobody turns, but holes go on leaking.** This is proved,
 except that writing the diary's closing entry at seven is only tested. It's proved that nothing is
 written after that entry, and that no entry is ever changed or lost.
+
+**Everyone who was in bed before seven writes exactly one review, and nobody else writes one.**
+
+- A review covers all of its guest's stays that night. The order is Gus, Mabel, Pip, Biscuit.
+- A guest who is out of bed at seven adds when they last left, as in "Left at 6:45 am."
+- The line about the sofa is only for a night when nobody was in bed at all.
+- Nothing done after seven changes the book. The next night starts with whoever is in bed.
+
+**Nobody gives a rating after less than an hour in bed.** That's all of their stays added up, by the
+bedroom's clock. Their review says "Too short a stay to rate" in place of stars, and still says
+whether they met the floor. From exactly an hour, they give stars.
 
 The claims about what stays the same are on the types Air, Sleeper and Night, so they cover any
 method that's added later. They don't cover what a view draws, or replacing one of those values
@@ -91,7 +88,13 @@ whole, as Restart does with the night. None of these rules relies on a check at 
 - what the diary and the reviews say, and that the diary tells of each touch and turn and no others.
   Coming back to the floor within five minutes, without a turn, counts as the same touch.
 
-The physics is a cartoon's, and is tuned by eye.
+## Limits
+
+- The physics is a cartoon's, and is tuned by eye.
+- Hurrying speeds up the clock and the leaks, but not the motion, so it can change the ending. Left
+  alone, 11 of the 15 sets of guests have someone give one more star when hurried.
+- An arrow shows the air that last moved. In a commotion the pressures can cross just after a move,
+  so about 1 arrow in 2,000 is drawn pointing at the higher one.
 
 ## The code
 
