@@ -33,6 +33,26 @@ test "a press sends air away on both sides, and it comes back afterward" {
   expect tab.count(css("#fist")) == 0
 }
 
+test "on an empty, full bed, the chamber under the hand goes lowest, by pointer or by keys" {
+  set_time_limit(120s)
+  (pressed, is_keyboard) = (each(0, 11), each(false, true))
+  tab = open_page()
+  for button in ["Gus", "Mabel", "Restart", "Patch"] { tab.click(button) }
+  click_chamber(tab, 6)
+  tab.click("Hand")
+  if is_keyboard {
+    tab.press_in("Chamber", if pressed == 0 { "home" } else { "end" })
+    tab.key_down("space")
+  } else {
+    point_at_chamber(tab, pressed)
+    tab.pointer_down()
+  }
+
+  wait(2s)
+  heights = List.filled_by(12, chamber => chamber_height(tab, chamber))
+  expect heights.count(height => height <= heights[pressed]) == 1
+}
+
 test "the dent follows the pointer" {
   tab = open_page()
   point_at_chamber(tab, 5)
