@@ -34,6 +34,38 @@ test "a press between two sleepers lifts them both" {
   expect night.clearance(:gus) > gus + 15.0 and night.clearance(:mabel) > mabel + 15.0
 }
 
+fn Night.mean_height(self, chamber: Int) -> F64 {
+  @bed.points[4 * chamber..4 * chamber + 4].sum(point => point.height) / 4.0
+}
+
+fn Night.is_lowest(self, chamber: Int) -> Bool {
+  every other in 0..12 {
+    other == chamber or @mean_height(chamber) < @mean_height(other)
+  }
+}
+
+test "on an empty, full bed, a chamber goes lowest wherever on it the hand comes down" {
+  (chamber, across) = (each(0..12), each(35.0, 0.0, 10.0, 20.0, 50.0, 60.0, 69.9))
+  var night = Night([])
+  night.press(70.0 * F64(chamber) + across)
+  night.run(2)
+  expect night.is_lowest(chamber)
+}
+
+type Place = Int where -100 <= it <= 940
+
+test "so does the chamber that the hand slides to, or the end one if it slides past" (
+  from: Place,
+  to: Place,
+) {
+  var night = Night([])
+  night.press(F64(from))
+  night.run(1)
+  night.drag(vectors.vec2(F64(to - from), 0.0))
+  night.run(3)
+  expect night.is_lowest((to / 70).clamp(0, 11))
+}
+
 test "nobody is in bed twice, or inside anyone else" {
   var night = Night(Guest.all)
   night.drop_in(:pip)
@@ -131,7 +163,8 @@ fn Night.checked_tick(edit self) {
   expect @bed.points.all(point => 0.0 <= point.height <= 320.0)
   for index, sleeper in @sleepers {
     (x, y) = (sleeper.body.position.x, sleeper.body.position.y)
-    expect 0.0 < x < 840.0 and sleeper.guest.radius <= y < 640.0
+    expect sleeper.guest.radius <= x <= 840.0 - sleeper.guest.radius
+    expect sleeper.guest.radius <= y < 640.0
     has_turned = sleeper.rest.side != rests[index].side
     if has_turned { expect y <= sleeper.guest.radius + 1.0 }
 
