@@ -4,8 +4,8 @@ A guest bed, cut open to show its twelve chambers. It has a slow leak, and it's 
 small hours it will have folded around its sleepers and rolled them into the middle, unless you do
 something. At seven, they review their stay.
 
-- **Hand:** press the mattress, and hold or slide. Drag a sleeper up to drop them, or down to lift
-  the others.
+- **Hand:** press the mattress, and hold or slide. On an empty, full bed, the chamber that you press
+  goes lowest. Drag a sleeper up to drop them, or down to lift the others.
 - **Pin** and **Patch:** pick a chamber. Each can have one hole, and a pin goes through a patch. A
   patch that the pointer puts one chamber from a hole goes on the hole.
 - **Gus, Mabel, Pip** and **Biscuit** the dog: drop them on the bed, or send them off.
@@ -83,7 +83,8 @@ whole, as Restart does with the night. None of these rules relies on a check at 
 - the controls, including that a tool lands on the outlined chamber, when the keys let go, when the
   pump blows, and when a night starts over;
 - all of the motion, including the chambers' shapes and how much air fits in them, a push rising
-  elsewhere, and the roll into the middle;
+  elsewhere, which chamber a press takes lowest, that sleepers stay wholly on the bed, and the roll
+  into the middle;
 - how fast air moves, that sleepers do turn, and how soon;
 - what the diary and the reviews say, and that the diary tells of each touch and turn and no others.
   Coming back to the floor within five minutes, without a turn, counts as the same touch.

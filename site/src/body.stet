@@ -46,7 +46,7 @@ pub fn Body.step(edit self, edit bed: Mattress) {
   braking = rolling_friction * support.y / @mass() * step_seconds
   @velocity.x -= @velocity.x.clamp(-braking, braking)
   @position += @velocity * step_seconds
-  @stay_on_bed()
+  @stay_above_floor()
 }
 
 // Presses on the points of skin under the body, and returns how they press back.
@@ -66,10 +66,9 @@ fn Body.sink_into(self, edit bed: Mattress) -> Vector {
   support
 }
 
-fn Body.stay_on_bed(edit self) {
-  x = @position.x.clamp(@radius, mattress.width - @radius)
-  y = max(@position.y, @radius)
-  if x != @position.x { @velocity.x = 0.0 }
-  if y != @position.y { @velocity.y = 0.0 }
-  @position = vec2(x, y)
+fn Body.stay_above_floor(edit self) {
+  if @position.y < @radius {
+    @position.y = @radius
+    @velocity.y = 0.0
+  }
 }

@@ -130,6 +130,12 @@ pub fn Sleeper.step(edit self, edit bed: Mattress) {
   }
 
   @body.step(edit bed)
+  x = @body.position.x.clamp(@body.radius, mattress.width - @body.radius)
+  if x != @body.position.x {
+    @body.position.x = x
+    @body.velocity.x = 0.0
+  }
+
   if @body.position.y > ceiling {
     @body.position.y = ceiling
     @body.velocity.y = 0.0
