@@ -66,6 +66,20 @@ test "so does the chamber that the hand slides to, or the end one if it slides p
   expect night.is_lowest((to / 70).clamp(0, 11))
 }
 
+fn Night.expect_space_to_follow_shape(self) {
+  for index, chamber in @bed.air.chambers {
+    expect F64(chamber.space).is_near(10_000.0 * @mean_height(index) / 160.0, 0.500001)
+  }
+}
+
+test "beside a press, where a chamber slopes steeply, its space follows all of its shape" {
+  var night = Night([])
+  night.press(mattress.chamber_middle(5))
+  night.run(2)
+  night.expect_space_to_follow_shape()
+  expect night.bed.air.chambers[6].space == 5145
+}
+
 test "nobody is in bed twice, or inside anyone else" {
   var night = Night(Guest.all)
   night.drop_in(:pip)
@@ -161,6 +175,7 @@ fn Night.checked_tick(edit self) {
   }
 
   expect @bed.points.all(point => 0.0 <= point.height <= 320.0)
+  @expect_space_to_follow_shape()
   for index, sleeper in @sleepers {
     (x, y) = (sleeper.body.position.x, sleeper.body.position.y)
     expect sleeper.guest.radius <= x <= 840.0 - sleeper.guest.radius
