@@ -5,6 +5,10 @@ fn press_left_end(edit mattress: Mattress, steps: Int) {
   }
 }
 
+test "a new mattress has the space that its shape calls for" {
+  expect Mattress().air.chambers.all(chamber => chamber.space == 10_000)
+}
+
 test "a full mattress that's left alone stays level" {
   var mattress = Mattress()
   for _ in 0..480 { mattress.step() }
