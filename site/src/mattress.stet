@@ -31,13 +31,15 @@ const wear = 240.0
 pub data Point { height: F64 = full_height, speed: F64 = 0.0, load: F64 = 0.0 }
 
 pub type Mattress {
-  pub air: Air,
+  pub readonly air: Air,
   pub readonly points: List<Point>,
 
   // How much air went through each opening most recently, toward the right.
   pub readonly flows: List<Int>,
 }
-  claim @flows.size == opening_count
+  claim @flows.size == opening_count and @points.size == point_count
+  // The air that fits in a chamber always follows its shape. Other files can change neither.
+  claim every index in 0..chamber_count { @air.chambers[index].space == space_in(@points, index) }
 
 pub fn Mattress.new() -> Mattress {
   Mattress {
@@ -75,6 +77,12 @@ pub fn Mattress.hole_near(self, x: F64) -> ChamberIndex? {
 // Presses on a point, for the next step only.
 pub fn Mattress.bear(edit self, index: Int, force: F64) { @points[index].load += force }
 
+pub fn Mattress.prick(edit self, chamber: ChamberIndex) -> Bool { @air.prick(chamber) }
+
+pub fn Mattress.patch(edit self, chamber: ChamberIndex) -> Bool { @air.patch(chamber) }
+
+pub fn Mattress.pump(edit self) { @air.pump() }
+
 pub fn Mattress.step(edit self) {
   // No load, however heavy, makes or loses air, or opens or closes a hole.
   claim @air.pumped == old @air.pumped and @air.escaped == old @air.escaped
@@ -86,7 +94,7 @@ pub fn Mattress.step(edit self) {
   }
 
   for edit point in @points { point.move() }
-  for index in 0..chamber_count { @air.reshape(index, @space_in(index)) }
+  for index in 0..chamber_count { @air.reshape(index, space_in(@points, index)) }
   @circulate()
 }
 
@@ -170,10 +178,19 @@ fn Point.move(edit self) {
   }
 }
 
-fn Mattress.space_in(self, chamber: Int) -> air.Units {
+fn space_in(points: [Point], chamber: ChamberIndex) -> air.Units {
+  require points.size == point_count
+
+  // It's 10,000 units times the chamber's mean height over its full height, to the nearest unit.
+  spec skin = points[4 * chamber..4 * chamber + 4]
+  spec mean_height = (skin[0].height + skin[1].height + skin[2].height + skin[3].height) / 4.0
+  claim if every point in skin { 0.0 <= point.height <= 1e6 } {
+    (F64(result) - 10_000.0 * mean_height / 160.0).abs() <= 0.500001
+  }
+
   first = chamber * points_per_chamber
   var total = 0.0
-  for index in first..first + points_per_chamber { total += @points[index].height }
+  for index in first..first + points_per_chamber { total += points[index].height }
   fullness = total / F64(points_per_chamber) / full_height
   (fullness * F64(full_space)).round().to_int_clamped(low: 0)
 }

@@ -1,3 +1,8 @@
+pub fn let_all_air_out(edit mattress: Mattress) {
+  mattress.air = Air(0)
+  for index in 0..chamber_count { mattress.air.reshape(index, space_in(mattress.points, index)) }
+}
+
 fn press_left_end(edit mattress: Mattress, steps: Int) {
   for _ in 0..steps {
     for index in 0..8 { mattress.bear(index, 1000.0) }
@@ -35,7 +40,7 @@ test "a dent fills in again" {
 
 test "a patch goes on the nearest hole, if that's no more than a chamber away" {
   var mattress = Mattress()
-  for chamber in [3, 5, 6] { _ = mattress.air.prick(chamber) }
+  for chamber in [3, 5, 6] { _ = mattress.prick(chamber) }
   for (x, hole) in [(141.0, 3), (310.0, 3), (320.0, 5), (415.0, 5), (425.0, 6), (559.0, 6)] {
     expect mattress.hole_near(x) == hole
   }

@@ -108,7 +108,7 @@ pub fn Night.prick(edit self, chamber: ChamberIndex) -> Bool {
   claim result == (old @bed.air.chambers[chamber].seal != :holed)
   claim is_resealed(old @bed.air, @bed.air, chamber, :holed)
 
-  is_new = @bed.air.prick(chamber)
+  is_new = @bed.prick(chamber)
   if is_new { @note(:pricked(chamber)) }
   is_new
 }
@@ -118,7 +118,7 @@ pub fn Night.patch(edit self, chamber: ChamberIndex) -> Bool {
   claim if result { is_resealed(old @bed.air, @bed.air, chamber, :patched) }
   claim if not result { @bed.air == old @bed.air }
 
-  had_hole = @bed.air.patch(chamber)
+  had_hole = @bed.patch(chamber)
   if had_hole { @note(:patched(chamber)) }
   had_hole
 }
@@ -232,7 +232,7 @@ fn Night.step(edit self) {
 
   @jostle()
   for edit sleeper in @sleepers { sleeper.step(edit @bed) }
-  if @pump.is_blowing() { @bed.air.pump() }
+  if @pump.is_blowing() { @bed.pump() }
   @bed.step()
 }
 

@@ -207,7 +207,7 @@ test "nor does meddling just before dawn, on a bed that has gone flat" (
   steps: List<(Meddling, Pause)>,
 ) {
   var night = Night([:gus, :biscuit])
-  night.bed.air = air.Air(0)
+  mattress.let_all_air_out(edit night.bed)
   night.time = hours.morning - 240
   for (meddling, pause) in steps {
     night.meddle(meddling)
@@ -249,7 +249,7 @@ test "after seven, holes let the sleepers down to the floor, but nobody turns an
 
 test "a turn that falls due on the stroke of seven doesn't happen" {
   var night = Night([:gus])
-  night.bed.air = air.Air(0)
+  mattress.let_all_air_out(edit night.bed)
   while night.sleeper(:gus).rest.touches == 0 { night.tick() }
 
   // The first turn comes after 100 seconds on the floor.
