@@ -39,6 +39,11 @@ ways, and the rule is proved for each:
 The openings and holes take turns, and the rule is about the pressures as each one's turn comes.
 It's proved that no tick of the simulation skips one.
 
+**The air that fits in a chamber always follows that chamber's whole shape.** It's 10,000 units times
+the chamber's mean height over its full height, to the nearest unit. This is proved for every state
+that the mattress can be in, so long as the chamber's skin is between the floor and a million units
+up. That the skin stays there is only tested.
+
 **Only a pin makes a hole, and only a patch closes one.** It's proved that each does its job on the
 chamber that it's given and on no other, and that nothing else in a night changes a hole or a patch.
 
@@ -72,9 +77,9 @@ written after that entry, and that no entry is ever changed or lost.
 bedroom's clock. Their review says "Too short a stay to rate" in place of stars, and still says
 whether they met the floor. From exactly an hour, they give stars.
 
-The claims about what stays the same are on the types Air, Sleeper and Night, so they cover any
-method that's added later. They don't cover what a view draws, or replacing one of those values
-whole, as Restart does with the night. None of these rules relies on a check at run time.
+The claims about what stays the same are on the types Air, Mattress, Sleeper and Night, so they
+cover any method that's added later. They don't cover what a view draws, or replacing one of those
+values whole, as Restart does with the night. None of these rules relies on a check at run time.
 
 **Only tested:**
 
@@ -82,9 +87,8 @@ whole, as Restart does with the night. None of these rules relies on a check at 
   arrow points, and a sleeper's swing;
 - the controls, including that a tool lands on the outlined chamber, when the keys let go, when the
   pump blows, and when a night starts over;
-- all of the motion, including the chambers' shapes and how much air fits in them, a push rising
-  elsewhere, which chamber a press takes lowest, that sleepers stay wholly on the bed, and the roll
-  into the middle;
+- all of the motion, including the chambers' shapes, a push rising elsewhere, which chamber a press
+  takes lowest, that sleepers stay wholly on the bed, and the roll into the middle;
 - how fast air moves, that sleepers do turn, and how soon;
 - what the diary and the reviews say, and that the diary tells of each touch and turn and no others.
   Coming back to the floor within five minutes, without a turn, counts as the same touch.

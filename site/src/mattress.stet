@@ -42,11 +42,10 @@ pub type Mattress {
   claim every index in 0..chamber_count { @air.chambers[index].space == space_in(@points, index) }
 
 pub fn Mattress.new() -> Mattress {
-  Mattress {
-    air: Air(full_space + full_pressure),
-    points: List.filled(point_count, Point {}),
-    flows: List.filled(opening_count, 0),
-  }
+  points = List.filled(point_count, Point {})
+  var inside = Air(full_space + full_pressure)
+  fit_to_shape(edit inside, points)
+  Mattress { air: inside, points, flows: List.filled(opening_count, 0) }
 }
 
 pub fn point_x(index: Int) -> F64 { (F64(index) + 0.5) * point_spacing }
@@ -94,7 +93,7 @@ pub fn Mattress.step(edit self) {
   }
 
   for edit point in @points { point.move() }
-  for index in 0..chamber_count { @air.reshape(index, space_in(@points, index)) }
+  fit_to_shape(edit @air, @points)
   @circulate()
 }
 
@@ -176,6 +175,10 @@ fn Point.move(edit self) {
     @height = 0.0
     @speed = 0.0
   }
+}
+
+fn fit_to_shape(edit inside: Air, points: [Point]) {
+  for index in 0..chamber_count { inside.reshape(index, space_in(points, index)) }
 }
 
 fn space_in(points: [Point], chamber: ChamberIndex) -> air.Units {

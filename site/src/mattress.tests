@@ -1,6 +1,6 @@
 pub fn let_all_air_out(edit mattress: Mattress) {
   mattress.air = Air(0)
-  for index in 0..chamber_count { mattress.air.reshape(index, space_in(mattress.points, index)) }
+  fit_to_shape(edit mattress.air, mattress.points)
 }
 
 fn press_left_end(edit mattress: Mattress, steps: Int) {
