@@ -10,6 +10,7 @@ import ./mattress { Mattress }
 import ./pump { Pump }
 import ./review { Review }
 import ./sleeper { Sleeper, has_stirred, is_undisturbed }
+import ./visit { Visit }
 
 pub const ticks_per_second = 60
 const steps_per_tick = 8
@@ -26,6 +27,7 @@ pub type Night {
   pub readonly time: Time = 0,
   pub readonly is_hurried: Bool = false,
   pub readonly diary: List<Entry> = [],
+  visits: Map<Guest, Visit> = Map(),
   pub readonly reviews: List<Review> = [],
   pub readonly ticks: Int = 0,
 }
@@ -90,6 +92,7 @@ pub fn Night.drop_in(edit self, guest: Guest) {
 
   if @has(guest) { return }
   @note(:arrived(guest))
+  if not @is_over() { @visits.get_or_insert(guest, Visit {}).left_at = none }
   @sleepers.push(Sleeper(guest))
 
   // They're drawn in this order, so a large guest never hides a small one.
@@ -100,7 +103,11 @@ pub fn Night.send_off(edit self, guest: Guest) {
   // Nobody else leaves, and those who stay are just as they were.
   claim identical(@sleepers, (old @sleepers).filter(sleeper => sleeper.guest != guest))
 
-  if @has(guest) { @note(:left(guest)) }
+  if @has(guest) {
+    @note(:left(guest))
+    if not @is_over() and edit @visits.get(guest) is some(visit) { visit.left_at = @time }
+  }
+
   @sleepers.retain(sleeper => sleeper.guest != guest)
 }
 
@@ -198,6 +205,10 @@ fn Night.pass_second(edit self) {
   @bed.pass_second()
   if @is_over() { return }
   @time += 1
+  for _, edit visit in @visits {
+    if visit.left_at is none { visit.seconds += 1 }
+  }
+
   if @is_over() { return @wake_up() }
   for index in 0..@sleepers.size {
     stir = @sleepers[index].pass_second() else continue
@@ -212,7 +223,8 @@ fn Night.pass_second(edit self) {
 fn Night.wake_up(edit self) {
   @is_hurried = false
   @note(:morning)
-  @reviews = @sleepers.map(sleeper => Review(sleeper.guest, @diary))
+  @reviews =
+    Guest.all.filter_map(guest => @visits.get(guest).map(visit => Review(guest, visit, @diary)))
 }
 
 // The morning's entry is the last.

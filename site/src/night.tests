@@ -236,6 +236,86 @@ test "over a whole night, the diary gives each guest's every turn a touch of its
     == night.sleepers.map(sleeper => (sleeper.guest, sleeper.rest.turns))
 }
 
+fn Night.run_until(edit self, time: Time) {
+  while @time < time { @tick() }
+}
+
+test "a guest can't be silenced at 6:45, and one who's dropped in at 6:59 gives no stars" {
+  var night = Night([:gus, :mabel])
+  _ = night.prick(6)
+  night.run_until(hours.morning - 15 * 60)
+  night.send_off(:gus)
+  night.run_until(hours.morning - 60)
+  night.drop_in(:pip)
+  night.run_until(hours.morning)
+  expect night.reviews.map(review => review.guest) == [:gus, :mabel, :pip]
+  (gus, pip) = (night.reviews[0], night.reviews[2])
+  expect gus.stars() == 1 and gus.summary().starts_with("Met the floor at 1:09 am,")
+  expect gus.visit.left_at.map(hours.clock_text) == "6:45 am"
+  expect pip.stars() is none and pip.visit.left_at is none
+}
+
+test "two stays that add up to an hour get stars, but not if they're a second short" {
+  shortfall = each(0, 1)
+  var night = Night([:gus, :mabel])
+  expect night.prick(6) and night.patch(6)
+  night.drop_in(:pip)
+  night.run_until(1800)
+  night.send_off(:pip)
+  night.run_until(3600 + shortfall)
+  night.drop_in(:pip)
+  night.run_until(5400)
+  night.send_off(:pip)
+  night.run_until(hours.morning)
+  expect night.reviews.map(review => review.guest) == [:gus, :mabel, :pip]
+  pip = night.reviews[2]
+  expect pip.stars() == if shortfall == 0 { some(5) } else { none }
+  expect pip.summary() == "Never touched the floor."
+  expect pip.visit.left_at.map(hours.clock_text) == "11:30 pm"
+}
+
+// In a hurry, this many ticks is anything from no time to the whole night.
+type Wait = Int where 0 <= it <= 2160
+type Comings = List<(Wait, Guest, Bool)> where it.size <= 12
+
+test "however guests come and go, the book agrees with a roll call taken every tick" (
+  first_guests: List<Guest>,
+  comings: Comings,
+) {
+  var night = Night(first_guests)
+  night.toggle_hurry()
+  var seen = Set.of(first_guests), seconds = [0; 4], left_at: List<Time?> = List.filled(4, none)
+
+  // These last two come after seven, as some of the others may.
+  late: List<(Wait, Guest, Bool)> = [(2160, :pip, true), (0, :gus, false)]
+  for (ticks, guest, is_coming) in comings + late {
+    for _ in 0..ticks {
+      if night.is_over() { break }
+      before = night.time
+      night.tick()
+      for sleeper in night.sleepers { seconds[Int(sleeper.guest)] += night.time - before }
+    }
+
+    if not night.is_over() {
+      if is_coming {
+        _ = seen.add(guest)
+        left_at[Int(guest)] = none
+      } else if night.has(guest) {
+        left_at[Int(guest)] = night.time
+      }
+    }
+
+    if is_coming { night.drop_in(guest) } else { night.send_off(guest) }
+  }
+
+  expect night.reviews.map(review => review.guest) == Guest.all.filter(guest => seen.has(guest))
+  for review in night.reviews {
+    index = Int(review.guest)
+    expect review.visit == Visit { seconds: seconds[index], left_at: left_at[index] }
+    expect (review.stars() is none) == (seconds[index] < 3600)
+  }
+}
+
 test "after seven, holes let the sleepers down to the floor, but nobody turns and nothing is written" {
   var night = Night([:gus, :biscuit])
   night.time = hours.morning - 1

@@ -1,18 +1,20 @@
 // What a guest writes in the guest book, which depends on how often the floor made them turn.
 import ./diary { Entry }
 import ./guest { Guest }
-import ./hours { Time, clock_text }
+import ./hours { Time, clock_text, hour }
+import ./visit { Visit }
 
-pub data Review { key guest: Guest, first_touch: Time?, turns: Int }
+pub data Review { key guest: Guest, visit: Visit, first_touch: Time?, turns: Int }
 
 // This goes by the diary, so a spell on the sofa doesn't make anyone forget.
-pub fn Review.new(guest: Guest, entries: [Entry]) -> Review {
+pub fn Review.new(guest: Guest, visit: Visit, entries: [Entry]) -> Review {
   touch = entries.first_where(entry => entry.happening is :touched_floor(who, _) and who == guest)
   turns = entries.count(entry => entry.happening == :turned_over(guest))
-  Review { guest, first_touch: touch?.time, turns }
+  Review { guest, visit, first_touch: touch?.time, turns }
 }
 
-pub fn Review.stars(self) -> Int {
+pub fn Review.stars(self) -> Int? {
+  if @visit.seconds < hour { return none }
   if @first_touch is none { return 5 }
   match @turns {
     0..=1 => 4
@@ -33,19 +35,23 @@ pub fn Review.summary(self) -> Text {
   "Met the floor at {clock_text(time)}, and {turning}."
 }
 
-pub table remark(guest: Guest, stars: Int) -> Str {
-  :gus     | 5     => "Slept like a log. Where can I buy one?"
-  :gus     | 3..=4 => "Firm. In places, suddenly very firm."
-  :gus     | _     => "You have a beautiful floor. I got to know it well."
-  :mabel   | 5     => "Heavenly. I shall stay the whole month."
-  :mabel   | 3..=4 => "Perfectly lovely. I was going to wake up anyway."
-  :mabel   | _     => "So kind of you. Next year, you must come to us."
-  :pip     | 5     => "It didn’t even pop. Still good."
-  :pip     | 3..=4 => "I dreamed I was on a boat, and it sank."
-  :pip     | _     => "Your bed tried to eat me."
-  :biscuit | 5     => "This is my bed now."
-  :biscuit | 3..=4 => "Good bed. Went away for a bit."
-  :biscuit | _     => "I already had a floor."
+pub table remark(guest: Guest, stars: Int?) -> Str {
+  :gus     | some(5)     => "Slept like a log. Where can I buy one?"
+  :gus     | some(3..=4) => "Firm. In places, suddenly very firm."
+  :gus     | some(_)     => "You have a beautiful floor. I got to know it well."
+  :gus     | none        => "I’d hardly got my nightcap on."
+  :mabel   | some(5)     => "Heavenly. I shall stay the whole month."
+  :mabel   | some(3..=4) => "Perfectly lovely. I was going to wake up anyway."
+  :mabel   | some(_)     => "So kind of you. Next year, you must come to us."
+  :mabel   | none        => "I’m sure it would have been delightful."
+  :pip     | some(5)     => "It didn’t even pop. Still good."
+  :pip     | some(3..=4) => "I dreamed I was on a boat, and it sank."
+  :pip     | some(_)     => "Your bed tried to eat me."
+  :pip     | none        => "That wasn’t even a nap."
+  :biscuit | some(5)     => "This is my bed now."
+  :biscuit | some(3..=4) => "Good bed. Went away for a bit."
+  :biscuit | some(_)     => "I already had a floor."
+  :biscuit | none        => "I hadn’t finished sniffing it."
 }
 
 test "a review counts only its own guest's night" {
@@ -57,7 +63,9 @@ test "a review counts only its own guest's night" {
     Entry { time: 8000, happening: :touched_floor(:gus, 2) },
     Entry { time: 11_000, happening: :turned_over(:gus) },
   ]
-  (gus, mabel, pip) = (Review(:gus, entries), Review(:mabel, entries), Review(:pip, entries))
+  visit = Visit { seconds: hours.morning }
+  (gus, mabel) = (Review(:gus, visit, entries), Review(:mabel, visit, entries))
+  pip = Review(:pip, visit, entries)
   expect gus.summary() == "Met the floor at 10:01 pm, and turned over 2 times."
   expect mabel.summary() == "Met the floor at 12:05 am, and turned over once."
   expect pip.summary() == "Never touched the floor."
@@ -65,7 +73,17 @@ test "a review counts only its own guest's night" {
 }
 
 test "more turns mean fewer stars" {
-  reviews = List.filled_by(10, turns => Review { guest: :pip, first_touch: 0, turns })
+  visit = Visit { seconds: hour }
+  reviews = List.filled_by(10, turns => Review { guest: :pip, visit, first_touch: 0, turns })
   expect reviews.map(review => review.stars()) == [4, 4, 3, 3, 2, 2, 2, 2, 1, 1]
   expect reviews[0].summary() == "Met the floor at 10:00 pm, and never turned over."
+}
+
+test "a stay of under an hour gets no stars and a remark of its own, but still tells of the floor" {
+  guest = each(Guest.all)
+  short = Review { guest, visit: Visit { seconds: 3599 }, first_touch: 60, turns: 1 }
+  expect short.stars() is none
+  expect short.summary() == "Met the floor at 10:01 pm, and turned over once."
+  for stars in 1..=5 { expect remark(guest, none) != remark(guest, stars) }
+  expect Guest.all.count(other => remark(other, none) == remark(guest, none)) == 1
 }

@@ -5,5 +5,7 @@ ul { display: grid; gap: 1rem; margin: 1rem 0; padding: 0; list-style: none }
 li { display: grid; grid-template-columns: 5.2rem 1fr; gap: 0.9rem; align-items: center }
 
 .stars { margin-left: 0.6rem; letter-spacing: 0.1em; color: var(--lamp) }
+.unrated { margin-left: 0.3rem; font-size: 0.85rem; font-weight: normal; white-space: nowrap; color: var(--lamp) }
+.left { white-space: nowrap }
 q { display: block; font: italic 1.15rem var(--font-heading) }
 small { color: var(--soft-ink) }

@@ -1,6 +1,8 @@
 import widgets/dialog
+import ../hours { clock_text }
 import ../picture/faces { Portrait }
 import ../review { Review, remark }
+import ../sleeper { Mood }
 
 pub view GuestBook(reviews: [Review], on.close, on.restart) {
   <dialog.Dialog aria-label="The guest book" on.close={on.close()}>
@@ -17,19 +19,32 @@ pub view GuestBook(reviews: [Review], on.close, on.restart) {
 }
 
 view Signature(signed: Review) {
-  stars = signed.stars()
+  rating = signed.stars()
 
   <li>
-    <Portrait guest={signed.guest} mood={if stars >= 4 { :asleep } else { :sore }}/>
+    <Portrait guest={signed.guest} mood={mood_for(rating)}/>
     <div>
       <h3>
         {signed.guest.title}
-        <span class="stars" role="img" aria-label="{stars} of 5 stars">
-          "{"★".repeat(stars)}{"☆".repeat(5 - stars)}"
-        </span>
+        if rating is some(stars) {
+          <span class="stars" role="img" aria-label="{stars} of 5 stars">
+            "{"★".repeat(stars)}{"☆".repeat(5 - stars)}"
+          </span>
+        } else {
+          " " <span class="unrated">"Too short a stay to rate"</span>
+        }
       </h3>
-      <q>{remark(signed.guest, stars)}</q>
+      <q>{remark(signed.guest, rating)}</q>
       <small>{signed.summary()}</small>
+      if signed.visit.left_at is some(time) {
+        " " <small class="left">"Left at {clock_text(time)}."</small>
+      }
     </div>
   </li>
+}
+
+table mood_for(stars: Int?) -> Mood {
+  some(4..=5) => :asleep
+  some(_)     => :sore
+  none        => :startled
 }

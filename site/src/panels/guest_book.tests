@@ -28,7 +28,7 @@ test "the morning's reviews agree with the diary" {
 test "an empty guest book says so, and can be put down and picked up again" {
   set_time_limit(120s)
   tab = open_page()
-  for button in ["Gus", "Mabel", "Hurry"] { tab.click(button) }
+  for button in ["Gus", "Mabel", "Restart", "Hurry"] { tab.click(button) }
   wait(39s)
   expect tab.is_visible("Nobody stayed in bed. The sofa gets five stars.")
   tab.click("Lie in")
@@ -38,6 +38,40 @@ test "an empty guest book says so, and can be put down and picked up again" {
   expect tab.texts(css("[role=log] li"))[0] == "7:00 am “Did everyone sleep well?”"
   tab.click("Reviews")
   expect tab.is_visible("Nobody stayed in bed. The sofa gets five stars.")
+}
+
+test "guests who were sent off early still write, and one who comes after seven doesn't" {
+  set_time_limit(120s)
+  tab = open_page()
+  wait(1500ms)
+  for button in ["Gus", "Mabel", "Hurry"] { tab.click(button) }
+  wait(39s)
+  book: List<Text> = [
+    "Gus Too short a stay to rate I’d hardly got my nightcap on. Never touched the floor. Left at 10:01 pm.",
+    "Mabel Too short a stay to rate I’m sure it would have been delightful. Never touched the floor. Left at 10:01 pm.",
+  ]
+  expect tab.texts(css("dialog li")) == book and tab.count(css(".stars")) == 0
+  expect not tab.is_visible("Nobody stayed in bed. The sofa gets five stars.")
+
+  for button in ["Lie in", "Biscuit", "Reviews"] { tab.click(button) }
+  expect tab.texts(css("dialog li")) == book
+  tab.click("Stay another night")
+  expect tab.count(css(".sleeper")) == 1 and tab.count(css("#biscuit")) == 1
+}
+
+test "the book gives a rating beside a time of leaving, and no such time for someone in bed" {
+  set_time_limit(120s)
+  tab = open_page()
+  tab.click("Hurry")
+  wait(5s)
+  tab.click("Gus")
+  left_at = tab.texts(css("#time"))[0]
+  wait(29s)
+  tab.click("Pip")
+  wait(5s)
+  expect tab.texts(css("dialog h3")) == ["Gus★★★★★", "Mabel★★☆☆☆", "Pip Too short a stay to rate"]
+  expect tab.texts(css("dialog .left")) == ["Left at {left_at}."]
+  expect tab.texts(css("dialog li"))[0].ends_with("Never touched the floor. Left at {left_at}.")
 }
 
 test "a restart just after seven doesn't get the old night's guest book" {
