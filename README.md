@@ -2,7 +2,7 @@
 
 A guest bed, cut open to show its twelve chambers. It has a slow leak, and it's ten at night. By the
 small hours it will have folded around its sleepers and rolled them into the middle, unless you do
-something. At seven, they review their stay.
+something. At seven, everyone who has been in it reviews their stay.
 
 - **Hand:** press the mattress, and hold or slide. On an empty, full bed, the chamber that you press
   goes lowest. Drag a sleeper up to drop them, or down to lift the others.
@@ -77,6 +77,9 @@ written after that entry, and that no entry is ever changed or lost.
 bedroom's clock. Their review says "Too short a stay to rate" in place of stars, and still says
 whether they met the floor. From exactly an hour, they give stars.
 
+Of these two rules, it's proved who writes a review, that their time in bed is counted to the second,
+who gives a rating, and that nothing after seven changes a review. The rest is only tested.
+
 The claims about what stays the same are on the types Air, Mattress, Sleeper and Night, so they
 cover any method that's added later. They don't cover what a view draws, or replacing one of those
 values whole, as Restart does with the night. None of these rules relies on a check at run time.
@@ -90,8 +93,9 @@ values whole, as Restart does with the night. None of these rules relies on a ch
 - all of the motion, including the chambers' shapes, a push rising elsewhere, which chamber a press
   takes lowest, that sleepers stay wholly on the bed, and the roll into the middle;
 - how fast air moves, that sleepers do turn, and how soon;
-- what the diary and the reviews say, and that the diary tells of each touch and turn and no others.
-  Coming back to the floor within five minutes, without a turn, counts as the same touch.
+- the reviews' order, their words, how many stars they give, and the time of leaving;
+- what the diary says, and that it tells of each touch and turn and no others. Coming back to the
+  floor within five minutes, without a turn, counts as the same touch.
 
 ## Limits
 
@@ -109,7 +113,7 @@ It's all in site/src.
 |-|-|
 | air, rest | The rules, with their claims |
 | mattress, body, sleeper, hand, pump | The things that move, with claims that they keep the rules |
-| night, hours, guest, diary, review | A whole night, which goes forward in fixed ticks, with its claims |
+| night, hours, guest, diary, visit, review | A whole night, which goes forward in fixed ticks, with its claims |
 | play | The page's state, and what a person can do to it |
 | app, picture/, panels/ | The views |
 

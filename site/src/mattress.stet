@@ -86,6 +86,7 @@ pub fn Mattress.step(edit self) {
   // No load, however heavy, makes or loses air, or opens or closes a hole.
   claim @air.pumped == old @air.pumped and @air.escaped == old @air.escaped
   claim has_same_seals(old @air, @air)
+  claim every opening in 0..opening_count { Air.share(opening: opening) called }
 
   tension = @tension()
   for index in 0..point_count {

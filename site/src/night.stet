@@ -8,7 +8,7 @@ import ./hand { Hand }
 import ./hours { Time }
 import ./mattress { Mattress }
 import ./pump { Pump }
-import ./review { Review }
+import ./review { Review, guest_book }
 import ./sleeper { Sleeper, has_stirred, is_undisturbed }
 import ./visit { Visit }
 
@@ -55,9 +55,47 @@ pub type Night {
   }
   // Only a tick moves the clock.
   claim every pub method except [tick] { @time == old @time }
+  // Until seven, the guests who have a visit that hasn't ended are just those who are in bed.
+  claim if @time < 9 * 3600 {
+    every guest: Guest { is_staying(@visits, guest) == is_in_bed(@sleepers, guest) }
+  }
+  // Only being in bed before seven starts a visit, and nothing erases one.
+  claim every method {
+    every guest: Guest {
+      @visits.has(guest)
+        == ((old @visits).has(guest) or (old @time < 9 * 3600 and is_in_bed(@sleepers, guest)))
+    }
+  }
+  // A visit gains what the clock does while its guest is in bed, and nothing else.
+  claim every method {
+    every guest: Guest {
+      seconds_in_bed(@visits, guest)
+        == seconds_in_bed(old @visits, guest)
+          + if is_in_bed(old @sleepers, guest) { @time - old @time } else { 0 }
+    }
+  }
+  // At seven, everyone with a visit has written one review, and nobody else has.
+  claim if @time == 9 * 3600 {
+    every guest: Guest {
+      @reviews.count(review => review.guest == guest) == if @visits.has(guest) { 1 } else { 0 }
+    }
+  }
+  // A review has a rating exactly when its guest was in bed for an hour.
+  claim every review in @reviews {
+    @time == 9 * 3600 and @visits.get(review.guest) == review.visit
+  }
+  // Nothing that's done after seven changes the book.
+  claim every method {
+    if old @time == 9 * 3600 { @reviews == old @reviews }
+  }
 
 // A night begins with these guests already settled.
 pub fn Night.new(guests: [Guest]) -> Night {
+  claim result.time == 0
+  claim every guest: Guest {
+    result.visits.has(guest) == guests.has(guest) and seconds_in_bed(result.visits, guest) == 0
+  }
+
   var night = Night { bed: Mattress() }
   for guest in guests { night.drop_in(guest) }
   for _ in 0..4 * ticks_per_second * steps_per_tick { night.step() }
@@ -197,6 +235,12 @@ fn Night.pass_second(edit self) {
     if is_leaking(chamber) { @bed.air.escaped > old @bed.air.escaped }
   }
 
+  claim every chamber in 0..air.chamber_count { Air.leak(index: chamber) called }
+  claim @sleepers.size == old @sleepers.size
+  claim every i, sleeper in @sleepers {
+    sleeper.guest == old @sleepers[i].guest and sleeper.rest.turns >= old @sleepers[i].rest.turns
+  }
+
   // Nobody turns or feels the floor while the clock shows seven, even as it strikes.
   claim if @time == 9 * 3600 {
     every i, sleeper in @sleepers { sleeper.rest == old @sleepers[i].rest }
@@ -209,7 +253,12 @@ fn Night.pass_second(edit self) {
     if visit.left_at is none { visit.seconds += 1 }
   }
 
-  if @is_over() { return @wake_up() }
+  if @time == hours.morning {
+    @reviews = guest_book(@visits, @diary)
+    @is_hurried = false
+    return @note(:morning)
+  }
+
   for index in 0..@sleepers.size {
     stir = @sleepers[index].pass_second() else continue
     (guest, touches) = (@sleepers[index].guest, @sleepers[index].rest.touches)
@@ -218,13 +267,6 @@ fn Night.pass_second(edit self) {
       :turned_over => :turned_over(guest)
     })
   }
-}
-
-fn Night.wake_up(edit self) {
-  @is_hurried = false
-  @note(:morning)
-  @reviews =
-    Guest.all.filter_map(guest => @visits.get(guest).map(visit => Review(guest, visit, @diary)))
 }
 
 // The morning's entry is the last.
@@ -236,6 +278,14 @@ fn Night.step(edit self) {
   // A stroke does add air, unless the chamber is as hard as the pump.
   spec is_filling = old @pump.is_blowing() and old @bed.air.pressure(inlet) < pump_pressure
   claim (@bed.air.pumped > old @bed.air.pumped) == is_filling
+
+  claim every opening in 0..air.opening_count { Air.share(opening: opening) called }
+
+  // Moving the sleepers changes neither who they are nor how they've rested.
+  claim @sleepers.size == old @sleepers.size
+  claim every i, sleeper in @sleepers {
+    sleeper.guest == old @sleepers[i].guest and sleeper.rest == old @sleepers[i].rest
+  }
 
   if edit @hand is some(hand) {
     hand.step(edit @bed)
@@ -256,4 +306,16 @@ fn Night.jostle(edit self) {
       @sleepers[earlier].body.push(-shove)
     }
   }
+}
+
+spec fn is_in_bed(sleepers: [Sleeper], guest: Guest) -> Bool {
+  any sleeper in sleepers { sleeper.guest == guest }
+}
+
+spec fn is_staying(visits: Map<Guest, Visit>, guest: Guest) -> Bool {
+  visits.get(guest) is some(visit) and visit.left_at is none
+}
+
+spec fn seconds_in_bed(visits: Map<Guest, Visit>, guest: Guest) -> Int {
+  visits.get(guest)?.seconds else 0
 }

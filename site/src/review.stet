@@ -6,6 +6,21 @@ import ./visit { Visit }
 
 pub data Review { key guest: Guest, visit: Visit, first_touch: Time?, turns: Int }
 
+pub fn guest_book(visits: Map<Guest, Visit>, entries: [Entry]) -> List<Review> {
+  claim every guest: Guest {
+    result.count(review => review.guest == guest) == if visits.has(guest) { 1 } else { 0 }
+  }
+
+  claim every review in result { visits.get(review.guest) == review.visit }
+
+  var reviews = List<Review>()
+  for guest in Guest.all {
+    if visits.get(guest) is some(visit) { reviews.push(Review(guest, visit, entries)) }
+  }
+
+  reviews
+}
+
 // This goes by the diary, so a spell on the sofa doesn't make anyone forget.
 pub fn Review.new(guest: Guest, visit: Visit, entries: [Entry]) -> Review {
   touch = entries.first_where(entry => entry.happening is :touched_floor(who, _) and who == guest)
@@ -14,6 +29,9 @@ pub fn Review.new(guest: Guest, visit: Visit, entries: [Entry]) -> Review {
 }
 
 pub fn Review.stars(self) -> Int? {
+  // Nobody gives a rating after less than an hour in bed, and everyone else does.
+  claim (result is none) == (@visit.seconds < 3600)
+
   if @visit.seconds < hour { return none }
   if @first_touch is none { return 5 }
   match @turns {
