@@ -229,6 +229,21 @@ test "on a phone nothing spills over, and the buttons stay put as the caption ch
   expect tab.bounding_box("Pump") == button and not tab.overflows_horizontally(css("html"))
 }
 
+test "on a phone that's on its side, a chamber can be pricked without scrolling" {
+  (width, height) = each((844, 390), (667, 375))
+  tab = open_page()
+  tab.resize(width, height)
+  for box in tab.bounding_boxes(css(".face, .controls button")) {
+    expect box.y + box.height <= F64(height)
+  }
+
+  picture = tab.bounding_box(css("#scene"))
+  tab.tap("Pin")
+  tab.finger_down(css("#scene"), 355.0, 600.0)
+  tab.finger_up()
+  expect tab.count(css("#hole-2")) == 1 and tab.bounding_box(css("#scene")) == picture
+}
+
 test "clicking about at random breaks nothing" {
   set_time_limit(120s)
   open_page().run_random_steps(30)
