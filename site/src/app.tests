@@ -1,4 +1,4 @@
-import test_tabs { css, wait }
+import test_tabs { BoundingBox, BrowserTab, css, open_blank_tab, wait }
 import ./helpers {
   chamber_height, click_chamber, figure, gap_under, open_page, point, point_at_chamber, spot_of,
 }
@@ -242,6 +242,97 @@ test "on a phone that's on its side, a chamber can be pricked without scrolling"
   tab.finger_down(css("#scene"), 355.0, 600.0)
   tab.finger_up()
   expect tab.count(css("#hole-2")) == 1 and tab.bounding_box(css("#scene")) == picture
+}
+
+// These go from the smallest phone to the widest, and some have lost height to the browser's bars.
+const sideways_screens = [(568, 320), (667, 375), (750, 280), (844, 390), (956, 440), (1096, 411)]
+
+fn open_on_phone(width: Int, height: Int) -> BrowserTab {
+  tab = open_blank_tab()
+  tab.add_touch_screen()
+  tab.resize(width, height)
+  tab.visit("/")
+  tab.set_frame_rate(5)
+  tab
+}
+
+fn is_on_screen(box: BoundingBox, width: Int, height: Int) -> Bool {
+  0.0 <= box.x <= F64(width) - box.width and 0.0 <= box.y <= F64(height) - box.height
+}
+
+fn swipe_up(tab: BrowserTab, target: Str, x: F64, from_y: F64, to_y: F64) {
+  tab.finger_down(target, x, from_y)
+  tab.finger_move(target, x, to_y)
+  tab.finger_up()
+}
+
+test "any phone on its side shows the whole picture, beside ten buttons that fit a finger" {
+  set_time_limit(120s)
+  (width, height) = each(sideways_screens)
+  tab = open_on_phone(width, height)
+  picture = tab.bounding_box(css("#scene"))
+  buttons = tab.bounding_boxes(css("button"))
+  expect is_on_screen(picture, width, height) and not tab.overflows_horizontally(css("html"))
+
+  // A pointer's place is worked out from the picture's width alone.
+  expect (picture.width / picture.height).is_near(12.0 / 7.0, 0.005)
+  expect buttons.size == 10 and not tab.overflows_horizontally(css("button"))
+  for button in buttons {
+    expect is_on_screen(button, width, height) and not button.overlaps(picture)
+    expect button.width >= 44.0 and button.height >= 44.0
+  }
+
+  tab.tap("Pin")
+  point_at_chamber(tab, 11)
+  expect tab.bounding_boxes(css("button")) == buttons and tab.bounding_box(css("#scene")) == picture
+  expect is_on_screen(tab.bounding_box(css("#reading")), width, height)
+}
+
+test "on its side, a swipe on the floor or on a button reaches the air's figures and the diary" {
+  set_time_limit(120s)
+  (width, height) = each((844, 390), (667, 375))
+  tab = open_on_phone(width, height)
+  if each(true, false) {
+    swipe_up(tab, css("#scene"), 1120.0, 660.0, 10.0)
+  } else {
+    swipe_up(tab, "Restart", 20.0, 30.0, 5.0 - tab.bounding_box("Restart").y)
+  }
+
+  for box in tab.bounding_boxes(css("#inside, [role=log] li")) {
+    expect is_on_screen(box, width, height)
+  }
+
+  expect tab.texts(css("[role=log] li")).size == 2
+}
+
+test "on its side, a finger that's holding something doesn't scroll the page" {
+  set_time_limit(120s)
+  tab = open_on_phone(844, 390)
+  picture = tab.bounding_box(css("#scene"))
+  (x, y) = each(spot_of(tab, "gus"), (635.0, 600.0), (70.0, 600.0))
+  tab.finger_down(css("#scene"), x, y)
+  tab.finger_move(css("#scene"), x, y - 200.0)
+  expect tab.count(css("#scene.holding")) == 1 and tab.bounding_box(css("#scene")) == picture
+}
+
+test "on its side, a full guest book opens at its start, and a swipe reaches its end" {
+  set_time_limit(120s)
+  tab = open_on_phone(844, 390)
+  for button in ["Pip", "Biscuit", "Hurry"] { tab.tap(button) }
+  wait(3s)
+  tab.tap("Pip")
+  wait(36s)
+  for (width, height) in [(844, 390), (667, 375), (568, 320)] {
+    tab.press("escape")
+    tab.resize(width, height)
+    tab.tap("Reviews")
+    expect is_on_screen(tab.bounding_box(css("dialog h2")), width, height)
+    swipe_up(tab, css("dialog"), 100.0, F64(height) - 50.0, 5.0)
+    (last, footer) =
+      (tab.bounding_box(css("dialog li:last-child")), tab.bounding_box(css("footer")))
+    expect is_on_screen(last, width, height) and is_on_screen(footer, width, height)
+    expect not last.overlaps(footer)
+  }
 }
 
 test "clicking about at random breaks nothing" {
