@@ -14,6 +14,9 @@ something. At seven, everyone who has been in it reviews their stay.
 - **Keys:** Tab to the mattress, choose a chamber with the arrows, and use the tool with Space. Tab
   to a sleeper, and carry them with the arrows. They drop when the last arrow is let go.
 
+A phone on its side has the whole picture and all ten buttons on its first screen. The air's figures
+and the diary are below, and a swipe scrolls to them unless it has taken hold of something.
+
 It's written in Stet, whose pages are experimental. It has been tried only in Chromium.
 
     stet run --watch    # serves the page
@@ -90,6 +93,7 @@ values whole, as Restart does with the night. None of these rules relies on a ch
   arrow points, and a sleeper's swing;
 - the controls, including that a tool lands on the outlined chamber, when the keys let go, when the
   pump blows, and when a night starts over;
+- the layout on a phone, upright and on its side;
 - all of the motion, including the chambers' shapes, a push rising elsewhere, which chamber a press
   takes lowest, that sleepers stay wholly on the bed, and the roll into the middle;
 - how fast air moves, that sleepers do turn, and how soon;

@@ -67,7 +67,7 @@ dialog, .toast { border: 1px solid var(--line); background: var(--panel); color:
 dialog button:not(.primary) { border-color: var(--line); background: var(--night) }
 dialog::backdrop { background: #14132b70 }
 
-@media (width < 62rem) {
+@media (width < 62rem), (width < 70rem) and (height < 30rem) {
   main { grid-template-columns: minmax(0, 1fr) }
   aside { contain: none }
   .caption { position: static; padding-left: 1rem; background: #35233a }
@@ -79,4 +79,30 @@ dialog::backdrop { background: #14132b70 }
 
 @media (width < 36rem) {
   .stage { margin-inline: -1rem; border-radius: 0 }
+}
+
+/* A phone on its side has the buttons beside the picture, and the panels below the first screen. */
+@media (32rem <= width < 70rem) and (height < 30rem) {
+  main {
+    /* The picture is as large as it can be, with room for the buttons and for its caption. */
+    grid-template-columns: min(100% - 12.5rem, (100svh - 2.7rem) * 12 / 7) minmax(0, 1fr);
+    grid-template-rows: auto 1fr;
+    gap: 0.2rem 0.5rem;
+    padding: 0.4rem;
+  }
+
+  main > header { grid-column: 2 }
+  main > header p { display: none }
+  h1 { font-size: 1.05rem }
+
+  .bedroom { display: contents }
+  .stage { grid-area: 1 / 1 / 3; align-self: start; margin: 0; border-radius: 14px }
+  .caption { padding-block: 0.15rem }
+
+  aside { grid-column: 1 / -1; flex-direction: row; gap: 0.5rem; margin-top: 0.3rem }
+  .panel { flex: 1 }
+
+  /* In their usual corner, toasts would cover three buttons. */
+  .toasts { --toasts-inset: 0.8rem auto auto 0.8rem }
+  dialog { width: 34rem; padding-block: 0.8rem 0 }
 }

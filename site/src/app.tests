@@ -286,6 +286,11 @@ test "any phone on its side shows the whole picture, beside ten buttons that fit
   point_at_chamber(tab, 11)
   expect tab.bounding_boxes(css("button")) == buttons and tab.bounding_box(css("#scene")) == picture
   expect is_on_screen(tab.bounding_box(css("#reading")), width, height)
+
+  // Chamber 7 has a hole already, and the toast that says so mustn't get in the way.
+  click_chamber(tab, 6)
+  toast = tab.bounding_box(css(".toast"))
+  expect tab.bounding_boxes(css(".face, .controls button")).all(box => not box.overlaps(toast))
 }
 
 test "on its side, a swipe on the floor or on a button reaches the air's figures and the diary" {

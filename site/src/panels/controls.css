@@ -21,3 +21,12 @@ button:hover:enabled { border-color: var(--soft-ink) }
 button[aria-pressed="true"]:enabled { border-color: var(--lamp); background: #3d3350; color: var(--lamp) }
 button :global(svg) { flex: none; width: 1.6rem; height: 2.4rem }
 button :global(.portrait) { width: 3rem }
+
+/* On a phone that's on its side, each group is a row beside the picture. */
+@media (32rem <= width < 70rem) and (height < 30rem) {
+  .controls { flex-flow: column; justify-content: space-between; gap: 0.2rem }
+  fieldset { flex: none; gap: 0.25rem; min-width: 0 }
+  legend { margin-bottom: 0.1rem; font-size: 0.85rem }
+  button { min-width: 0; height: clamp(2.75rem, (100svh - 7.5rem) / 3, 4.3rem); padding-inline: 0; font-size: 0.75rem }
+  button :global(svg) { flex: 0 1 auto; min-height: 0; max-width: 100% }
+}

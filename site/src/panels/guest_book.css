@@ -5,7 +5,15 @@ ul { display: grid; gap: 1rem; margin: 1rem 0; padding: 0; list-style: none }
 li { display: grid; grid-template-columns: 5.2rem 1fr; gap: 0.9rem; align-items: center }
 
 .stars { margin-left: 0.6rem; letter-spacing: 0.1em; color: var(--lamp) }
-.unrated { margin-left: 0.3rem; font-size: 0.85rem; font-weight: normal; white-space: nowrap; color: var(--lamp) }
+.unrated { display: inline-block; margin-left: 0.3rem; font-size: 0.85rem; font-weight: normal; color: var(--lamp) }
 .left { white-space: nowrap }
 q { display: block; font: italic 1.15rem var(--font-heading) }
 small { color: var(--soft-ink) }
+
+/* On a phone that's on its side, the book scrolls. Its buttons have the focus, so if they were out
+   of sight it would open at its end. */
+@media (32rem <= width < 70rem) and (height < 30rem) {
+  ul { gap: 0.6rem; margin-block: 0.6rem }
+  li { grid-template-columns: 3.6rem 1fr }
+  footer { position: sticky; bottom: 0; margin: 0; padding-block: 0.5rem; background: var(--panel) }
+}

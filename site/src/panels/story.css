@@ -6,6 +6,6 @@ li { display: grid; grid-template-columns: 3.9rem 1fr; align-items: baseline; ma
 time { font-size: 0.75rem; font-variant-numeric: tabular-nums; color: var(--soft-ink) }
 .sore { color: #ffab9b }
 
-@media (width < 62rem) {
+@media (width < 62rem), (width < 70rem) and (height < 30rem) {
   [role="log"] { max-height: 14rem }
 }

@@ -15,3 +15,9 @@ svg {
 .untouchable { pointer-events: none }
 
 .sleeper:focus:not(:focus-visible) { outline: none }
+
+/* On a phone that's on its side, the picture is most of the screen, so a swipe on it scrolls.
+   Scene's touchmove handler prevents that while something is being held. */
+@media (32rem <= width < 70rem) and (height < 30rem) {
+  svg { touch-action: pan-y }
+}

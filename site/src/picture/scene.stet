@@ -55,6 +55,7 @@ pub view Scene() {
     on.pointermove={move(event)}
     on.pointerup={play.lift_pointer(event.id)}
     on.pointercancel={play.lift_pointer(event.id)}
+    on.touchmove={if play.is_holding { event.prevent_default() }}
     on.pointerleave={aim.point_away()}
   >
     <g aria-hidden="true">
