@@ -38,7 +38,7 @@ pub type Mattress {
   pub readonly flows: List<Int>,
 }
   claim @flows.size == opening_count and @points.size == point_count
-  // The air that fits in a chamber always follows its shape. Other files can change neither.
+  // The air that fits in a chamber always follows its shape.
   claim every index in 0..chamber_count { @air.chambers[index].space == space_in(@points, index) }
 
 pub fn Mattress.new() -> Mattress {

@@ -80,9 +80,13 @@ pub type Night {
       @reviews.count(review => review.guest == guest) == if @visits.has(guest) { 1 } else { 0 }
     }
   }
-  // A review has a rating exactly when its guest was in bed for an hour.
+  // There are no reviews until then, and each tells of its own guest's visit.
   claim every review in @reviews {
     @time == 9 * 3600 and @visits.get(review.guest) == review.visit
+  }
+  // Nobody gives a rating after less than an hour in bed.
+  claim every review in @reviews {
+    if seconds_in_bed(@visits, review.guest) < 3600 { review.stars() is none }
   }
   // Nothing that's done after seven changes the book.
   claim every method {
@@ -236,9 +240,16 @@ fn Night.pass_second(edit self) {
   }
 
   claim every chamber in 0..air.chamber_count { Air.leak(index: chamber) called }
+
+  // A second moves nobody, and stirs only those who are on the floor.
   claim @sleepers.size == old @sleepers.size
   claim every i, sleeper in @sleepers {
     sleeper.guest == old @sleepers[i].guest and sleeper.rest.turns >= old @sleepers[i].rest.turns
+  }
+
+  claim every i, sleeper in @sleepers {
+    sleeper.touches_floor() == old @sleepers[i].touches_floor()
+      and (sleeper.touches_floor() or not has_stirred(old @sleepers[i], sleeper))
   }
 
   // Nobody turns or feels the floor while the clock shows seven, even as it strikes.
@@ -278,7 +289,6 @@ fn Night.step(edit self) {
   // A stroke does add air, unless the chamber is as hard as the pump.
   spec is_filling = old @pump.is_blowing() and old @bed.air.pressure(inlet) < pump_pressure
   claim (@bed.air.pumped > old @bed.air.pumped) == is_filling
-
   claim every opening in 0..air.opening_count { Air.share(opening: opening) called }
 
   // Moving the sleepers changes neither who they are nor how they've rested.
