@@ -179,11 +179,13 @@ fn Point.move(edit self) {
 }
 
 fn fit_to_shape(edit inside: Air, points: [Point]) {
+  proved require points.size == point_count
+
   for index in 0..chamber_count { inside.reshape(index, space_in(points, index)) }
 }
 
 fn space_in(points: [Point], chamber: ChamberIndex) -> air.Units {
-  require points.size == point_count
+  proved require points.size == point_count
 
   // It's 10,000 units times the chamber's mean height over its full height, to the nearest unit.
   spec skin = points[4 * chamber..4 * chamber + 4]
