@@ -23,6 +23,29 @@ It's written in Stet, whose pages are experimental. It has been tried only in Ch
     stet prove          # proves the claims
     stet test           # runs the tests, some of them in Chromium
 
+## A weekend
+
+The page opens in free play, where nothing is at stake. **Weekend** starts weekend 1, and pressing it
+again goes back to a fresh night of free play with Gus and Mabel. These rules are only for weekends.
+
+- **Three nights.** Friday has Gus and Mabel, Saturday adds Pip, and Sunday adds Biscuit. Nobody can
+  be dropped in or sent off. Friday's mattress is full and whole, and Restart goes back to it.
+- **One mattress.** The book leads on to the next night, which takes the mattress as it stands at
+  that moment, with a new diary and its guests settled. Until then the host can still pump and patch.
+- **Seams.** Two give way each night, at different whole minutes from 10:10 pm to 3:00 am, and in six
+  different chambers. The weekend's number alone decides where and when, and each weekend differs
+  from the last. A seam opens a hole even through a patch. Where there's one already, nothing happens.
+- **The tin** has three patches for the whole weekend, and closing a hole uses one. A patch that's
+  pricked, split or peeled is lost.
+- **Peeling.** A patch strains while its chamber's pressure is above 1,200, and peels off after five
+  unbroken minutes of that in one night. A new patch starts from nothing. None peels at seven or after.
+- **Waking.** Everyone is awake while the pump blows, and so is a guest who's being held. They sleep
+  20 minutes after that ends. Overlaps count once, and nothing counts after seven. A review gives the
+  whole minutes awake, if there are any, and each full hour takes off a star, down to one.
+- **Hurry** ends when a seam gives way, a patch peels or the pump blows.
+- **The verdict** is in Sunday's book: each night's stars, and their total out of 45. From there the
+  host can try the same weekend again, or go on to the next.
+
 ## The rules
 
 **Air is counted in whole units, and what's inside equals what was pumped in minus what escaped.**
