@@ -85,7 +85,7 @@ dialog::backdrop { background: #14132b70 }
 @media (32rem <= width < 70rem) and (height < 30rem) {
   main {
     /* The picture is as large as it can be, with room for the buttons and for its caption. */
-    grid-template-columns: min(100% - 12.5rem, (100svh - 2.7rem) * 12 / 7) minmax(0, 1fr);
+    grid-template-columns: min(100% - 13rem, (100svh - 2.7rem) * 12 / 7) minmax(0, 1fr);
     grid-template-rows: auto 1fr;
     gap: 0.2rem 0.5rem;
     padding: 0.4rem;

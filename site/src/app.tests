@@ -266,7 +266,7 @@ fn swipe_up(tab: BrowserTab, target: Str, x: F64, from_y: F64, to_y: F64) {
   tab.finger_up()
 }
 
-test "any phone on its side shows the whole picture, beside ten buttons that fit a finger" {
+test "any phone on its side shows the whole picture, beside eleven buttons that fit a finger" {
   set_time_limit(120s)
   (width, height) = each(sideways_screens)
   tab = open_on_phone(width, height)
@@ -276,7 +276,7 @@ test "any phone on its side shows the whole picture, beside ten buttons that fit
 
   // A pointer's place is worked out from the picture's width alone.
   expect (picture.width / picture.height).is_near(12.0 / 7.0, 0.005)
-  expect buttons.size == 10 and not tab.overflows_horizontally(css("button"))
+  expect buttons.size == 11 and not tab.overflows_horizontally(css("button"))
   for button in buttons {
     expect is_on_screen(button, width, height) and not button.overlaps(picture)
     expect button.width >= 44.0 and button.height >= 44.0

@@ -11,6 +11,7 @@ pub type Happening =
   | turned_over(Guest)
   | pricked(ChamberIndex)
   | patched(ChamberIndex)
+  | split(ChamberIndex)
   | morning
 
 pub data Entry { time: Time, happening: Happening }
@@ -24,6 +25,7 @@ pub table sentence(happening: Happening) -> Text {
   :turned_over(guest)          => "{guest.title} turns over."
   :pricked(chamber)            => "Chamber {chamber + 1} springs a leak."
   :patched(chamber)            => "Chamber {chamber + 1} is patched."
+  :split(chamber)              => "A seam gives way in chamber {chamber + 1}."
   :morning                     => "“Did everyone sleep well?”"
 }
 

@@ -10,7 +10,9 @@ import ./mattress { Mattress }
 import ./pump { Pump }
 import ./review { Review, guest_book }
 import ./sleeper { Sleeper, has_stirred, is_undisturbed }
+import ./seams { WeekendNumber }
 import ./visit { Visit }
+import ./weekend { Weekend }
 
 pub const ticks_per_second = 60
 const steps_per_tick = 8
@@ -30,7 +32,17 @@ pub type Night {
   visits: Map<Guest, Visit> = Map(),
   pub readonly reviews: List<Review> = [],
   pub readonly ticks: Int = 0,
+
+  // This is none in free play.
+  pub readonly weekend: Weekend? = none,
 }
+  claim every method { @weekend == old @weekend }
+  // In a weekend, the day alone says who is in bed.
+  claim if @weekend is some(weekend) {
+    every guest: Guest {
+      is_in_bed(@sleepers, guest) == (Int(guest) <= Int(weekend.day) + 1)
+    }
+  }
   // Nobody is in bed twice.
   claim every i, one in @sleepers {
     every j, other in @sleepers { i == j or one.guest != other.guest }
@@ -43,8 +55,11 @@ pub type Night {
   }
   // Nor can they change the mattress between ticks, except with a pin or a patch.
   claim every pub method except [tick, prick, patch] { identical(@bed, old @bed) }
-  // Holes and patches last all night, and the ledger never runs backward.
-  claim every method except [prick, patch] { has_same_seals(old @bed.air, @bed.air) }
+  // In free play, holes and patches last all night.
+  claim every method except [prick, patch] {
+    if @weekend is none { has_same_seals(old @bed.air, @bed.air) }
+  }
+  // The ledger never runs backward.
   claim every method {
     @bed.air.pumped >= old @bed.air.pumped and @bed.air.escaped >= old @bed.air.escaped
   }
@@ -107,6 +122,14 @@ pub fn Night.new(guests: [Guest]) -> Night {
   night
 }
 
+// A weekend begins on a full mattress that has no hole.
+pub fn friday(number: WeekendNumber) -> Night {
+  weekend = Weekend(number)
+  var night = Night(weekend.day.guests())
+  night.weekend = weekend
+  night
+}
+
 // How long the person has been watching.
 pub fn Night.real_seconds(self) -> F64 { F64(@ticks) / F64(ticks_per_second) }
 
@@ -122,7 +145,7 @@ pub fn Night.is_carried(self, guest: Guest) -> Bool {
 
 pub fn Night.drop_in(edit self, guest: Guest) {
   // Those who were in bed are just as they were, and the newcomer has yet to feel the floor.
-  claim @has(guest)
+  claim @has(guest) or @weekend is not none
   claim every before in old @sleepers {
     any after in @sleepers { identical(after, before) }
   }
@@ -132,7 +155,7 @@ pub fn Night.drop_in(edit self, guest: Guest) {
       or any before in old @sleepers { identical(after, before) }
   }
 
-  if @has(guest) { return }
+  if @has(guest) or @weekend is not none { return }
   @note(:arrived(guest))
   if not @is_over() { @visits.get_or_insert(guest, Visit {}).left_at = none }
   @sleepers.push(Sleeper(guest))
@@ -143,8 +166,13 @@ pub fn Night.drop_in(edit self, guest: Guest) {
 
 pub fn Night.send_off(edit self, guest: Guest) {
   // Nobody else leaves, and those who stay are just as they were.
-  claim identical(@sleepers, (old @sleepers).filter(sleeper => sleeper.guest != guest))
+  claim if @weekend is none {
+    identical(@sleepers, (old @sleepers).filter(sleeper => sleeper.guest != guest))
+  } else {
+    identical(self, old self)
+  }
 
+  if @weekend is not none { return }
   if @has(guest) {
     @note(:left(guest))
     if not @is_over() and edit @visits.get(guest) is some(visit) { visit.left_at = @time }
@@ -210,9 +238,9 @@ pub fn Night.tick(edit self) {
     if has_stirred(old @sleepers[i], sleeper) { sleeper.touches_floor() }
   }
 
-  // Air comes in only during a stroke, and gets out only if there's a hole.
+  // Air comes in only during a stroke, and gets out only if there's a hole. No tick closes one.
   claim if not @pump.is_blowing() { @bed.air.pumped == old @bed.air.pumped }
-  claim if old @bed.air.chambers.all(chamber => chamber.seal != :holed) {
+  claim if @bed.air.chambers.all(chamber => chamber.seal != :holed) {
     @bed.air.escaped == old @bed.air.escaped
   }
 
@@ -270,6 +298,10 @@ fn Night.pass_second(edit self) {
     return @note(:morning)
   }
 
+  if @weekend is not none {
+    for chamber in 0..air.chamber_count { @wear(chamber) }
+  }
+
   for index in 0..@sleepers.size {
     stir = @sleepers[index].pass_second() else continue
     (guest, touches) = (@sleepers[index].guest, @sleepers[index].rest.touches)
@@ -277,6 +309,15 @@ fn Night.pass_second(edit self) {
       :touched_floor => :touched_floor(guest, touches)
       :turned_over => :turned_over(guest)
     })
+  }
+}
+
+// Gives a chamber the second of wear that has just passed.
+fn Night.wear(edit self, chamber: ChamberIndex) {
+  weekend = @weekend else return
+  if weekend.has_seam(chamber, @time) and @bed.prick(chamber) {
+    @note(:split(chamber))
+    @is_hurried = false
   }
 }
 

@@ -3,10 +3,12 @@ import widgets/toasts
 import ./body { Vector }
 import ./guest { Guest }
 import ./mattress { chamber_at }
-import ./night { Night, ticks_per_second }
+import ./night { Night, friday, ticks_per_second }
 
 // The hosts swear that there's no hole, but it's always in this chamber.
 const first_hole = 6
+
+const first_guests: List<Guest> = [:gus, :mabel]
 
 pub data Pointer { id: Int, at: Vector }
 
@@ -16,7 +18,8 @@ pub table Tool | label: Str | hint: Str {
   patch        | "Patch"    | "Pick a hissing chamber to patch."
 }
 
-pub var tonight = bedtime([:gus, :mabel])
+pub var tonight = bedtime(first_guests)
+pub live is_weekend = @tonight.weekend is not none
 pub var tool = Tool.hand
 pub var is_book_open = false
 var has_seen_book = false
@@ -81,10 +84,21 @@ pub fn open_book() {
 pub fn close_book() { @is_book_open = false }
 
 pub fn start_over() {
+  begin(match @tonight.weekend {
+    some(weekend) => friday(weekend.number)
+    none => bedtime(@tonight.sleepers.map(sleeper => sleeper.guest))
+  })
+}
+
+pub fn toggle_weekend() {
+  begin(if @is_weekend { bedtime(first_guests) } else { friday(1) })
+}
+
+fn begin(take fresh: Night) {
   let_go()
   close_book()
   @has_seen_book = false
-  @tonight = bedtime(@tonight.sleepers.map(sleeper => sleeper.guest))
+  @tonight = fresh
 }
 
 pub fn work_pump() { @tonight.work_pump() }

@@ -19,6 +19,10 @@ button {
 
 button:hover:enabled { border-color: var(--soft-ink) }
 button[aria-pressed="true"]:enabled { border-color: var(--lamp); background: #3d3350; color: var(--lamp) }
+
+/* A weekend's guests can't be changed, but their buttons still show who they are. */
+button[aria-pressed="true"]:disabled { opacity: 1 }
+
 button :global(svg) { flex: none; width: 1.6rem; height: 2.4rem }
 button :global(.portrait) { width: 3rem }
 
@@ -28,5 +32,6 @@ button :global(.portrait) { width: 3rem }
   fieldset { flex: none; gap: 0.25rem; min-width: 0 }
   legend { margin-bottom: 0.1rem; font-size: 0.85rem }
   button { min-width: 0; height: clamp(2.75rem, (100svh - 7.5rem) / 3, 4.3rem); padding-inline: 0; font-size: 0.75rem }
+  .weekend { min-width: 3.5rem }
   button :global(svg) { flex: 0 1 auto; min-height: 0; max-width: 100% }
 }

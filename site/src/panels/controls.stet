@@ -35,7 +35,11 @@ view Guests() {
     <legend>"Who’s in bed"</legend>
     for guest in Guest.all {
       is_in_bed = play.tonight.has(guest)
-      <button aria-pressed={is_in_bed} on.click={play.toggle_guest(guest)}>
+      <button
+        aria-pressed={is_in_bed}
+        disabled={play.is_weekend}
+        on.click={play.toggle_guest(guest)}
+      >
         <Portrait guest={guest} mood={if is_in_bed { :asleep } else { :startled }}/>
         {guest.title}
       </button>
@@ -49,6 +53,10 @@ view Actions() {
     <button on.click={play.work_pump()}><Icon name={icons.wind}/>"Pump"</button>
     <HurryOrReviews/>
     <button on.click={play.start_over()}><Icon name={icons.rotate_ccw}/>"Restart"</button>
+    <button class="weekend" aria-pressed={play.is_weekend} on.click={play.toggle_weekend()}>
+      <Icon name={icons.calendar_days}/>
+      "Weekend"
+    </button>
   </fieldset>
 }
 

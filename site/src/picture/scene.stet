@@ -65,7 +65,12 @@ pub view Scene() {
     <g id="clock" on.pointerdown={@under_pointer = :clock}>
       <WallClock time={play.tonight.time} is_hurried={play.tonight.is_hurried}/>
     </g>
-    <g id="basket" aria-hidden="true" on.pointerdown={@under_pointer = :basket}>
+    <g
+      id="basket"
+      class.untouchable={play.is_weekend}
+      aria-hidden="true"
+      on.pointerdown={@under_pointer = :basket}
+    >
       <Basket has_dog={not play.tonight.has(:biscuit)}/>
     </g>
     <MattressTop bed={bed}/>

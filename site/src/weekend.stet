@@ -1,0 +1,27 @@
+// Which weekend it is, and which of its three nights.
+import ./air { ChamberIndex }
+import ./guest { Guest }
+import ./hours { Time }
+import ./seams { Seam, WeekendNumber, seams_of, seams_per_night }
+
+pub table Day | title: Str | guest_count: Int {
+  friday      | "Friday"   | 2
+  saturday    | "Saturday" | 3
+  sunday      | "Sunday"   | 4
+}
+
+pub fn Day.guests(self) -> List<Guest> { Guest.all.filter(guest => Int(guest) < @guest_count) }
+
+// The seams are private, so no view can give them away.
+pub type Weekend { pub readonly number: WeekendNumber, pub readonly day: Day, seams: List<Seam> }
+  claim @seams == seams_of(@number)
+
+pub fn Weekend.new(number: WeekendNumber) -> Weekend {
+  Weekend { number, day: :friday, seams: seams_of(number) }
+}
+
+// Whether one of tonight's seams gives way in this chamber at this time.
+pub fn Weekend.has_seam(self, chamber: ChamberIndex, time: Time) -> Bool {
+  first = Int(@day) * seams_per_night
+  @seams[first..first + seams_per_night].has(Seam { chamber, time })
+}

@@ -1,0 +1,65 @@
+import ./diary { sentence }
+import ./hours { clock_text, morning }
+import ./night { Night, friday }
+
+// The time that the bedroom's clock shows as hour:minute.
+fn at(hour: Int, minute: Int) -> Time { ((hour + 2) % 12 * 60 + minute) * 60 }
+
+fn run_until(edit played: Night, time: Time) {
+  while played.time < time { played.tick() }
+}
+
+fn diary_of(played: Night) -> List<Text> {
+  played.diary.map(entry => "{clock_text(entry.time)} {sentence(entry.happening)}")
+}
+
+// Chambers are numbered from 1 here, as they are in the diary.
+fn chambers_with(played: Night, seal: air.Seal) -> List<Int> {
+  List
+    .filled_by(12, index => index + 1)
+    .filter(number => { played.bed.air.chambers[number - 1].seal == seal })
+}
+
+test "Friday's mattress loses nothing until a seam gives way, and that ends Hurry" {
+  var played = friday(1)
+  expect played.bed.air.inside() == 128_400 and chambers_with(played, :whole).size == 12
+  if each(false, true) { played.toggle_hurry() }
+  was_hurried = played.is_hurried
+  run_until(edit played, at(10, 20) - 15)
+  expect chambers_with(played, :holed).is_empty() and played.is_hurried == was_hurried
+  run_until(edit played, at(10, 20))
+  expect played.bed.air.escaped == 0 and not played.is_hurried
+  expect diary_of(played) == ["10:00 pm Lights out.", "10:20 pm A seam gives way in chamber 4."]
+  played.tick()
+  expect chambers_with(played, :holed) == [4] and played.bed.air.escaped > 0
+}
+
+test "a seam that falls in the middle of a hurried tick is still on time" {
+  var played = friday(1)
+  run_until(edit played, 7)
+  played.toggle_hurry()
+  run_until(edit played, at(10, 20))
+  expect played.diary.last()?.time == at(10, 20) and not played.is_hurried
+}
+
+test "a seam splits a patch, but does nothing where there's a hole" {
+  is_patched = each(true, false)
+  var played = friday(1)
+  run_until(edit played, at(10, 5))
+  expect played.prick(8)
+  if is_patched { expect played.patch(8) }
+  run_until(edit played, at(12, 59))
+  played.toggle_hurry()
+  run_until(edit played, at(1, 0))
+  expect chambers_with(played, :holed) == [4, 9]
+  expect diary_of(played).has("1:00 am A seam gives way in chamber 9.") == is_patched
+  expect played.is_hurried == not is_patched
+}
+
+test "nobody can be dropped in or sent off" {
+  var played = friday(1)
+  played.drop_in(:pip)
+  played.send_off(:gus)
+  expect played.sleepers.map(sleeper => sleeper.guest) == [:gus, :mabel]
+  expect diary_of(played) == ["10:00 pm Lights out."]
+}
