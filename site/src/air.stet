@@ -40,18 +40,24 @@ pub type Air {
   pub readonly chambers: List<Chamber>,
   pub readonly pumped: Units,
   pub readonly escaped: Units,
+  pub readonly patches_used: Int = 0,
+  pub readonly patches_lost: Int = 0,
 }
   claim @chambers.size == chamber_count
   // What's inside always equals what was pumped in minus what escaped.
   claim @chambers.sum(chamber => chamber.units) == @pumped - @escaped
+  // Every patch that's been used is either still on or lost.
+  claim @patches_lost >= 0
+  claim @chambers.count(chamber => chamber.seal == :patched) == @patches_used - @patches_lost
   // Each of these covers any method that's added later too.
   claim every method except [share, leak, pump] {
     every i in 0..chamber_count { gain(old self, self, i) == 0 }
   }
   claim every method except [pump] { @pumped == old @pumped }
   claim every method except [leak] { @escaped == old @escaped }
-  // Only a pin makes a hole, and only a patch closes one.
+  // Only `prick` makes a hole, and only `patch` closes one.
   claim every method except [prick, patch] { has_same_seals(old self, self) }
+  claim every method except [patch] { @patches_used == old @patches_used }
   // Nothing that moves air can make the pressures look right by changing a chamber's shape.
   claim every method except [reshape] {
     every i in 0..chamber_count { @chambers[i].space == old @chambers[i].space }
@@ -59,7 +65,7 @@ pub type Air {
 
 // A mattress that was pumped up before bedtime, with the same amount in every chamber.
 pub fn Air.new(units_each: u16) -> Air {
-  claim result.escaped == 0
+  claim result.escaped == 0 and result.patches_used == 0
   claim every chamber in result.chambers { chamber.units == units_each and chamber.seal == :whole }
 
   chambers = List.filled(chamber_count, Chamber { units: units_each, space: units_each })
@@ -142,11 +148,12 @@ pub fn Air.pump(edit self) {
   @pumped += added
 }
 
-// A pin goes through a patch too. Returns false if the chamber has a hole already.
+// Opens a hole, even through a patch, which is then lost. Returns false if there's one already.
 pub fn Air.prick(edit self, index: ChamberIndex) -> Bool {
   claim result == (old @chambers[index].seal != :holed)
   claim is_resealed(old self, self, index, :holed)
 
+  if @chambers[index].seal == :patched { @patches_lost += 1 }
   replace(edit @chambers[index].seal, :holed) != :holed
 }
 
@@ -154,9 +161,11 @@ pub fn Air.prick(edit self, index: ChamberIndex) -> Bool {
 pub fn Air.patch(edit self, index: ChamberIndex) -> Bool {
   claim result == (old @chambers[index].seal == :holed)
   claim if result { is_resealed(old self, self, index, :patched) } else { self == old self }
+  claim @patches_used == old @patches_used + if result { 1 } else { 0 }
 
   if @chambers[index].seal != :holed { return false }
   @chambers[index].seal = :patched
+  @patches_used += 1
   true
 }
 
@@ -165,10 +174,12 @@ spec fn gain(before: Air, after: Air, index: ChamberIndex) -> Int {
 }
 
 pub spec fn has_same_seals(before: Air, after: Air) -> Bool {
-  every i in 0..chamber_count { after.chambers[i].seal == before.chambers[i].seal }
+  after.patches_used == before.patches_used
+    and after.patches_lost == before.patches_lost
+    and every i in 0..chamber_count { after.chambers[i].seal == before.chambers[i].seal }
 }
 
-// One chamber now has this seal, and nothing else has changed.
+// One chamber now has this seal, and neither the others nor any air has changed.
 pub spec fn is_resealed(before: Air, after: Air, index: ChamberIndex, seal: Seal) -> Bool {
   after.chambers == before.chambers.with_item_at(index, Chamber { ..before.chambers[index], seal })
     and after.pumped == before.pumped

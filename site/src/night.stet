@@ -12,7 +12,7 @@ import ./review { Review, guest_book }
 import ./sleeper { Sleeper, has_stirred, is_undisturbed }
 import ./seams { WeekendNumber }
 import ./visit { Visit }
-import ./weekend { Weekend }
+import ./weekend { Weekend, patches_in_tin }
 
 pub const ticks_per_second = 60
 const steps_per_tick = 8
@@ -43,6 +43,16 @@ pub type Night {
       is_in_bed(@sleepers, guest) == (Int(guest) <= Int(weekend.day) + 1)
     }
   }
+  // In a weekend, the patches in the tin, on the mattress and lost add up to three.
+  claim if @weekend is not none {
+    patches_in_tin(@bed.air) >= 0
+      and patches_in_tin(@bed.air)
+          + @bed.air.chambers.count(chamber => chamber.seal == :patched)
+          + @bed.air.patches_lost
+        == 3
+  }
+  // Only patching takes from the tin, and nothing puts a patch back.
+  claim every method except [patch] { patches_in_tin(@bed.air) == patches_in_tin(old @bed.air) }
   // Nobody is in bed twice.
   claim every i, one in @sleepers {
     every j, other in @sleepers { i == j or one.guest != other.guest }
@@ -191,10 +201,13 @@ pub fn Night.prick(edit self, chamber: ChamberIndex) -> Bool {
 }
 
 pub fn Night.patch(edit self, chamber: ChamberIndex) -> Bool {
-  claim result == (old @bed.air.chambers[chamber].seal == :holed)
+  spec has_patch = (old @weekend) is none or patches_in_tin(old @bed.air) > 0
+  claim result == (old @bed.air.chambers[chamber].seal == :holed and has_patch)
+  claim patches_in_tin(@bed.air) == patches_in_tin(old @bed.air) - if result { 1 } else { 0 }
   claim if result { is_resealed(old @bed.air, @bed.air, chamber, :patched) }
   claim if not result { @bed.air == old @bed.air }
 
+  if @weekend is not none and patches_in_tin(@bed.air) == 0 { return false }
   had_hole = @bed.patch(chamber)
   if had_hole { @note(:patched(chamber)) }
   had_hole

@@ -117,7 +117,10 @@ pub fn touch_mattress(pointer: Pointer, x: F64) {
       toasts.show("Chamber {chamber + 1} has a hole already.")
     }
     :patch => if not @tonight.patch(chamber) {
-      toasts.show("Chamber {chamber + 1} has no hole to patch.")
+      has_hole = @tonight.bed.air.chambers[chamber].seal == :holed
+      toasts.show(
+        if has_hole { "The tin is empty." } else { "Chamber {chamber + 1} has no hole to patch." }
+      )
     }
   }
 }

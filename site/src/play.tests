@@ -11,6 +11,14 @@ fn open_weekend() -> BrowserTab {
 
 fn diary_lines(tab: BrowserTab) -> List<Text> { tab.texts(css("[role=log] li")) }
 
+// Uses a tool by the keys. Chambers are numbered from 1 here, as they are in the diary.
+fn use_tool(tab: BrowserTab, tool: Str, chamber: Int) {
+  tab.press_in(tool, "enter")
+  tab.press_in("Chamber", "home")
+  for _ in 1..chamber { tab.press("right") }
+  tab.press("space")
+}
+
 test "Weekend starts a whole mattress with Gus and Mabel, and Restart goes back to it" {
   tab = open_page()
   expect tab.attribute("Weekend", "aria-pressed") == "false"
@@ -36,4 +44,14 @@ test "in a weekend, neither the guests' buttons nor the basket changes who is in
   expect tab.count(css(".sleeper")) == 2 and tab.count(css("#waiting-dog")) == 1
   tab.click("Weekend")
   expect Guest.all.all(guest => tab.is_enabled(guest.title))
+}
+
+test "an empty tin says so, but only to someone who tries to patch a hole" {
+  tab = open_weekend()
+  for chamber in 1..=4 { use_tool(tab, "Pin", chamber) }
+  for chamber in [1, 2, 3, 9] { use_tool(tab, "Patch", chamber) }
+  expect tab.is_visible("Chamber 9 has no hole to patch.")
+    and not tab.is_visible("The tin is empty.")
+  use_tool(tab, "Patch", 4)
+  expect tab.is_visible("The tin is empty.") and tab.count(css("#hole-3")) == 1
 }

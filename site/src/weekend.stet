@@ -1,8 +1,10 @@
 // Which weekend it is, and which of its three nights.
-import ./air { ChamberIndex }
+import ./air { Air, ChamberIndex }
 import ./guest { Guest }
 import ./hours { Time }
 import ./seams { Seam, WeekendNumber, seams_of, seams_per_night }
+
+pub const tin_size = 3
 
 pub table Day | title: Str | guest_count: Int {
   friday      | "Friday"   | 2
@@ -25,3 +27,6 @@ pub fn Weekend.has_seam(self, chamber: ChamberIndex, time: Time) -> Bool {
   first = Int(@day) * seams_per_night
   @seams[first..first + seams_per_night].has(Seam { chamber, time })
 }
+
+// A weekend's mattress is new on Friday, so every patch that it has had came from the tin.
+pub fn patches_in_tin(inside: Air) -> Int { tin_size - inside.patches_used }

@@ -20,6 +20,15 @@ fn chambers_with(played: Night, seal: air.Seal) -> List<Int> {
     .filter(number => { played.bed.air.chambers[number - 1].seal == seal })
 }
 
+// How many patches are in the tin, on the mattress and lost.
+fn patch_count(played: Night) -> (Int, Int, Int) {
+  (
+    patches_in_tin(played.bed.air),
+    chambers_with(played, :patched).size,
+    played.bed.air.patches_lost,
+  )
+}
+
 test "Friday's mattress loses nothing until a seam gives way, and that ends Hurry" {
   var played = friday(1)
   expect played.bed.air.inside() == 128_400 and chambers_with(played, :whole).size == 12
@@ -54,6 +63,7 @@ test "a seam splits a patch, but does nothing where there's a hole" {
   expect chambers_with(played, :holed) == [4, 9]
   expect diary_of(played).has("1:00 am A seam gives way in chamber 9.") == is_patched
   expect played.is_hurried == not is_patched
+  expect patch_count(played) == if is_patched { (2, 0, 1) } else { (3, 0, 0) }
 }
 
 test "nobody can be dropped in or sent off" {
@@ -62,4 +72,15 @@ test "nobody can be dropped in or sent off" {
   played.send_off(:gus)
   expect played.sleepers.map(sleeper => sleeper.guest) == [:gus, :mabel]
   expect diary_of(played) == ["10:00 pm Lights out."]
+}
+
+test "only closing a hole uses a patch, one that's pricked is lost, and there's no fourth" {
+  var played = friday(1)
+  expect not played.patch(0) and patch_count(played) == (3, 0, 0)
+  expect played.prick(0) and played.patch(0) and patch_count(played) == (2, 1, 0)
+  expect not played.patch(0) and patch_count(played) == (2, 1, 0)
+  expect played.prick(0) and not played.prick(0) and patch_count(played) == (2, 0, 1)
+  expect played.patch(0) and played.prick(1) and played.patch(1) and played.prick(2)
+  expect not played.patch(2) and patch_count(played) == (0, 2, 1)
+  expect diary_of(played).last() == "10:00 pm Chamber 3 springs a leak."
 }
