@@ -179,6 +179,15 @@ pub spec fn has_same_seals(before: Air, after: Air) -> Bool {
     and every i in 0..chamber_count { after.chambers[i].seal == before.chambers[i].seal }
 }
 
+// The ledger, the holes and the patches are the same, though air may have moved between chambers.
+pub spec fn has_same_contents(before: Air, after: Air) -> Bool {
+  after.pumped == before.pumped
+    and after.escaped == before.escaped
+    and after.chambers.sum(chamber => chamber.units)
+      == before.chambers.sum(chamber => chamber.units)
+    and has_same_seals(before, after)
+}
+
 // One chamber now has this seal, and neither the others nor any air has changed.
 pub spec fn is_resealed(before: Air, after: Air, index: ChamberIndex, seal: Seal) -> Bool {
   after.chambers == before.chambers.with_item_at(index, Chamber { ..before.chambers[index], seal })

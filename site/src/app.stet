@@ -28,9 +28,10 @@ view Page() {
     </aside>
     if play.is_book_open {
       <GuestBook
-        reviews={play.tonight.reviews}
+        ended={play.tonight}
         on.close={play.close_book()}
         on.restart={play.start_over()}
+        on.go_on={play.go_on()}
       />
     }
     <toasts.ToastList/>

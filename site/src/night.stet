@@ -1,6 +1,9 @@
 // Everything in the room that moves. A night goes forward in fixed ticks, so it plays out the same
 // way on any screen.
-import ./air { Air, ChamberIndex, has_same_seals, inlet, is_leaking, is_resealed, pump_pressure }
+import ./air {
+  Air, ChamberIndex, has_same_contents, has_same_seals, inlet, is_leaking, is_resealed,
+  pump_pressure,
+}
 import ./body { Vector }
 import ./diary { Entry, Happening }
 import ./guest { Guest }
@@ -125,17 +128,44 @@ pub fn Night.new(guests: [Guest]) -> Night {
     result.visits.has(guest) == guests.has(guest) and seconds_in_bed(result.visits, guest) == 0
   }
 
-  var night = Night { bed: Mattress() }
-  for guest in guests { night.drop_in(guest) }
-  for _ in 0..4 * ticks_per_second * steps_per_tick { night.step() }
-  night.diary = [Entry { time: 0, happening: :lights_out }]
-  night
+  settled(Mattress(), guests, none)
 }
 
 // A weekend begins on a full mattress that has no hole.
 pub fn friday(number: WeekendNumber) -> Night {
+  claim result.weekend is some(begun) and begun.number == number and begun.day == :friday
+  claim result.time == 0 and patches_in_tin(result.bed.air) == 3
+  claim result.bed.air.inside() == 128_400 and result.bed.air.escaped == 0
+  claim every chamber in result.bed.air.chambers { chamber.seal == :whole }
+
   weekend = Weekend(number)
-  var night = Night(weekend.day.guests())
+  settled(Mattress(), weekend.day.guests(), weekend)
+}
+
+// The night that follows this one in its weekend, on the mattress as it now stands.
+pub fn Night.next(self) -> Night? {
+  claim (result is not none) == (@time == 9 * 3600 and @weekend is some(now) and now.day != :sunday)
+  claim if result is some(next) and @weekend is some(now) {
+    next.time == 0
+      and next.weekend is some(then)
+      and then.number == now.number
+      and Int(then.day) == Int(now.day) + 1
+  }
+
+  // Going on makes or loses no air, hole or patch.
+  claim if result is some(next) { has_same_contents(@bed.air, next.bed.air) }
+
+  if not @is_over() { return none }
+  weekend = try (try @weekend).next_day(@stars())
+  settled(@bed, weekend.day.guests(), weekend)
+}
+
+// The clock doesn't run while the guests settle, so nothing leaks.
+fn settled(take bed: Mattress, guests: [Guest], take weekend: Weekend?) -> Night {
+  var night = Night { bed }
+  for guest in guests { night.drop_in(guest) }
+  for _ in 0..4 * ticks_per_second * steps_per_tick { night.step() }
+  night.diary = [Entry { time: 0, happening: :lights_out }]
   night.weekend = weekend
   night
 }
@@ -144,6 +174,15 @@ pub fn friday(number: WeekendNumber) -> Night {
 pub fn Night.real_seconds(self) -> F64 { F64(@ticks) / F64(ticks_per_second) }
 
 pub fn Night.is_over(self) -> Bool { @time == hours.morning }
+
+// The stars in tonight's book, which has none until seven.
+fn Night.stars(self) -> Int { @reviews.filter_map(review => review.stars()).sum() }
+
+// What each of a weekend's nights has earned so far, up to and including this one.
+pub fn Night.stars_by_day(self) -> List<Int> {
+  weekend = @weekend else return []
+  weekend.earlier_stars + [@stars()]
+}
 
 pub fn Night.toggle_hurry(edit self) { @is_hurried = not @is_hurried and not @is_over() }
 

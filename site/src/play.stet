@@ -94,6 +94,13 @@ pub fn toggle_weekend() {
   begin(if @is_weekend { bedtime(first_guests) } else { friday(1) })
 }
 
+// After Sunday comes the next weekend.
+pub fn go_on() {
+  weekend = @tonight.weekend else return
+  if weekend.day == :sunday { return begin(friday(weekend.number + 1)) }
+  if @tonight.next() is some(tomorrow) { begin(tomorrow) }
+}
+
 fn begin(take fresh: Night) {
   let_go()
   close_book()

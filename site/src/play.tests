@@ -19,6 +19,26 @@ fn use_tool(tab: BrowserTab, tool: Str, chamber: Int) {
   tab.press("space")
 }
 
+// Hurries again each time that a seam ends the hurry, until the book opens.
+fn hurry_to_book(tab: BrowserTab) {
+  while tab.count(css("dialog")) == 0 {
+    if tab.is_visible("Hurry") and tab.attribute("Hurry", "aria-pressed") == "false" {
+      tab.press_in("Hurry", "enter")
+    }
+
+    wait(1s)
+  }
+}
+
+fn ledger_of(tab: BrowserTab) -> List<Text> { tab.texts(css("#pumped, #escaped, #inside")) }
+
+// Hurries until something ends the hurry, and returns the diary's line about it.
+fn next_mishap(tab: BrowserTab) -> Text {
+  tab.press_in("Hurry", "enter")
+  while tab.attribute("Hurry", "aria-pressed") == "true" { wait(200ms) }
+  diary_lines(tab)[0]
+}
+
 test "Weekend starts a whole mattress with Gus and Mabel, and Restart goes back to it" {
   tab = open_page()
   expect tab.attribute("Weekend", "aria-pressed") == "false"
@@ -54,4 +74,51 @@ test "an empty tin says so, but only to someone who tries to patch a hole" {
     and not tab.is_visible("The tin is empty.")
   use_tool(tab, "Patch", 4)
   expect tab.is_visible("The tin is empty.") and tab.count(css("#hole-3")) == 1
+}
+
+test "after seven the host can pump and patch, and Saturday takes the mattress as it then stands" {
+  set_time_limit(120s)
+  tab = open_weekend()
+  hurry_to_book(tab)
+  expect tab.texts(css("dialog button")) == ["Lie in", "On to Saturday"]
+  expect tab.count(css(".verdict")) == 0
+  tab.click("Lie in")
+  use_tool(tab, "Patch", 4)
+  tab.click("Pump")
+  wait(1s)
+  tab.click("Reviews")
+  ledger = ledger_of(tab)
+  tab.click("On to Saturday")
+  expect ledger_of(tab) == ledger and figure(tab, "pumped") > 128_400
+  expect tab.count(css("#patch-3, #hole-8, #gus, #mabel, #pip")) == 5
+  expect diary_lines(tab) == ["10:00 pm Lights out."] and tab.count(css("dialog")) == 0
+
+  tab.click("Restart")
+  expect figure(tab, "inside") == 128_400 and tab.count(css("#patch-3, #hole-8, #pip")) == 0
+}
+
+test "Sunday's book gives the verdict, and leads by keys to the same weekend or the next" {
+  set_time_limit(240s)
+  tab = open_weekend()
+  var stars = List<Int>()
+  for night in ["Friday", "Saturday", "Sunday"] {
+    if night != "Friday" { tab.press_in("On to {night}", "enter") }
+    hurry_to_book(tab)
+    stars.push(tab.texts(css("dialog .stars")).sum(row => row.replace("☆", "").char_count()))
+  }
+
+  // It would be 9 unhurried, but a hurried guest turns over less.
+  expect stars == [3, 3, 5]
+  expect tab.texts(css(".verdict > *"))
+    == ["11 of 45 stars", "Friday 3 of 10", "Saturday 3 of 15", "Sunday 5 of 20"]
+  expect tab.texts(css("dialog button")) == ["Lie in", "Try again", "Next weekend"]
+  choice = each("Try again", "Next weekend")
+  tab.press_in(choice, "enter")
+  expect ledger_of(tab) == ["128,400", "0", "128,400"] and tab.count(css(".hole")) == 0
+  expect tab.count(css(".sleeper")) == 2
+  first_seam = next_mishap(tab)
+  expect first_seam.contains("A seam gives way")
+  expect (first_seam == "10:20 pm A seam gives way in chamber 4.") == (choice == "Try again")
+  tab.click("Restart")
+  expect next_mishap(tab) == first_seam
 }

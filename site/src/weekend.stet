@@ -12,14 +12,31 @@ pub table Day | title: Str | guest_count: Int {
   sunday      | "Sunday"   | 4
 }
 
+pub fn Day.next(self) -> Day? { Day.all.get(Int(self) + 1) }
+
 pub fn Day.guests(self) -> List<Guest> { Guest.all.filter(guest => Int(guest) < @guest_count) }
 
+pub const most_stars = 5 * Day.all.sum(day => day.guest_count)
+
 // The seams are private, so no view can give them away.
-pub type Weekend { pub readonly number: WeekendNumber, pub readonly day: Day, seams: List<Seam> }
-  claim @seams == seams_of(@number)
+pub type Weekend {
+  pub readonly number: WeekendNumber,
+  pub readonly day: Day,
+  seams: List<Seam>,
+
+  // What each night before this one earned.
+  pub readonly earlier_stars: List<Int> = [],
+}
+  claim @seams == seams_of(@number) and @earlier_stars.size == Int(@day)
 
 pub fn Weekend.new(number: WeekendNumber) -> Weekend {
   Weekend { number, day: :friday, seams: seams_of(number) }
+}
+
+// The same weekend a day later, once tonight has earned these stars. There's nothing after Sunday.
+pub fn Weekend.next_day(self, stars: Int) -> Weekend? {
+  day = try @day.next()
+  Weekend { ..self, day, earlier_stars: @earlier_stars + [stars] }
 }
 
 // Whether one of tonight's seams gives way in this chamber at this time.

@@ -9,6 +9,22 @@ fn run_until(edit played: Night, time: Time) {
   while played.time < time { played.tick() }
 }
 
+// Plays until seven, and tries to patch each hole as it opens.
+fn patch_all_night(edit played: Night) {
+  while not played.is_over() {
+    played.tick()
+    for chamber in 0..12 { _ = played.patch(chamber) }
+  }
+}
+
+fn next_night(played: Night) -> Night { played.next() else panic("there's no next night") }
+
+fn guests_of(played: Night) -> List<Guest> { played.sleepers.map(sleeper => sleeper.guest) }
+
+fn ledger_of(played: Night) -> (Int, Int, Int) {
+  (played.bed.air.pumped, played.bed.air.escaped, played.bed.air.inside())
+}
+
 fn diary_of(played: Night) -> List<Text> {
   played.diary.map(entry => "{clock_text(entry.time)} {sentence(entry.happening)}")
 }
@@ -70,7 +86,7 @@ test "nobody can be dropped in or sent off" {
   var played = friday(1)
   played.drop_in(:pip)
   played.send_off(:gus)
-  expect played.sleepers.map(sleeper => sleeper.guest) == [:gus, :mabel]
+  expect guests_of(played) == [:gus, :mabel]
   expect diary_of(played) == ["10:00 pm Lights out."]
 }
 
@@ -83,4 +99,60 @@ test "only closing a hole uses a patch, one that's pricked is lost, and there's 
   expect played.patch(0) and played.prick(1) and played.patch(1) and played.prick(2)
   expect not played.patch(2) and patch_count(played) == (0, 2, 1)
   expect diary_of(played).last() == "10:00 pm Chamber 3 springs a leak."
+}
+
+test "Saturday takes Friday's mattress and what's left of the tin, and the third patch is the last" {
+  set_time_limit(120s)
+  var played = friday(1)
+  expect played.next() is none
+  patch_all_night(edit played)
+  expect played.reviews.map(review => review.stars()) == [5, 5]
+  ledger = ledger_of(played)
+
+  played = next_night(played)
+  expect guests_of(played) == [:gus, :mabel, :pip] and diary_of(played) == ["10:00 pm Lights out."]
+  expect chambers_with(played, :patched) == [4, 9] and ledger_of(played) == ledger
+  expect not played.patch(0) and patch_count(played) == (1, 2, 0)
+  run_until(edit played, at(11, 0))
+  expect played.patch(1) and patch_count(played) == (0, 3, 0)
+  run_until(edit played, at(12, 31))
+  escaped = played.bed.air.escaped
+  expect not played.patch(10) and chambers_with(played, :holed) == [11]
+  played.tick()
+  expect played.bed.air.escaped > escaped
+}
+
+test "a host who does nothing sees all six seams give way, and gets one star from everyone" {
+  set_time_limit(120s)
+  var played = friday(1), seams = List<Text>()
+  for day in Day.all {
+    if day != :friday { played = next_night(played) }
+    expect played.sleepers.all(sleeper => sleeper.mood() != :startled and sleeper.rest.touches == 0)
+    run_until(edit played, morning)
+    expect played.reviews.all(review => review.stars() == 1)
+    seams += diary_of(played)
+      .filter(line => line.contains("seam"))
+      .map(line => "{day.title} {line}")
+  }
+
+  expect played.stars_by_day() == [2, 3, 4] and played.next() is none
+  expect seams == [
+    "Friday 10:20 pm A seam gives way in chamber 4.",
+    "Friday 1:00 am A seam gives way in chamber 9.",
+    "Saturday 11:00 pm A seam gives way in chamber 2.",
+    "Saturday 12:30 am A seam gives way in chamber 11.",
+    "Sunday 11:30 pm A seam gives way in chamber 7.",
+    "Sunday 2:30 am A seam gives way in chamber 5.",
+  ]
+}
+
+test "patching the first three holes earns 10 stars on Friday, but only 4 on Sunday" {
+  set_time_limit(120s)
+  var played = friday(1)
+  for day in Day.all {
+    if day != :friday { played = next_night(played) }
+    patch_all_night(edit played)
+  }
+
+  expect played.stars_by_day() is [10, _, 4]
 }

@@ -4,6 +4,11 @@ h3 { margin: 0; font-size: 1rem }
 ul { display: grid; gap: 1rem; margin: 1rem 0; padding: 0; list-style: none }
 li { display: grid; grid-template-columns: 5.2rem 1fr; gap: 0.9rem; align-items: center }
 
+.verdict { display: grid; grid-template-columns: repeat(3, 1fr); margin-top: 0.6rem; padding: 0.5rem; border-radius: var(--radius); background: var(--night); text-align: center }
+.verdict strong { grid-column: 1 / -1; font: bold 1.7rem var(--font-heading); color: var(--lamp) }
+.verdict p { margin: 0; color: var(--soft-ink) }
+.verdict b { display: block; color: var(--ink) }
+
 .stars { margin-left: 0.6rem; letter-spacing: 0.1em; color: var(--lamp) }
 .unrated { display: inline-block; margin-left: 0.3rem; font-size: 0.85rem; font-weight: normal; color: var(--lamp) }
 .left { white-space: nowrap }

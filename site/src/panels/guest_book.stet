@@ -1,21 +1,43 @@
 import widgets/dialog
 import ../hours { clock_text }
+import ../night { Night }
 import ../picture/faces { Portrait }
 import ../review { Review, remark }
 import ../sleeper { Mood }
+import ../weekend { Day, most_stars }
 
-pub view GuestBook(reviews: [Review], on.close, on.restart) {
+pub view GuestBook(ended: Night, on.close, on.restart, on.go_on) {
   <dialog.Dialog aria-label="The guest book" on.close={on.close()}>
     <h2>"Good morning! The reviews are in."</h2>
-    if reviews.is_empty() { <p>"Nobody stayed in bed. The sofa gets five stars."</p> }
+    if ended.weekend?.day == :sunday { <Verdict stars_by_day={ended.stars_by_day()}/> }
+    if ended.reviews.is_empty() { <p>"Nobody stayed in bed. The sofa gets five stars."</p> }
     <ul>
-      for signed in reviews { <Signature signed={signed}/> }
+      for signed in ended.reviews { <Signature signed={signed}/> }
     </ul>
     <footer>
       <button on.click={on.close()}>"Lie in"</button>
-      <button class="primary" on.click={on.restart()}>"Stay another night"</button>
+      match ended.weekend.map(current => current.day.next()) {
+        none => <button class="primary" on.click={on.restart()}>"Stay another night"</button>
+        some(some(tomorrow)) => <button class="primary" on.click={on.go_on()}>
+          "On to {tomorrow.title}"
+        </button>
+        some(none) => {
+          <button on.click={on.restart()}>"Try again"</button>
+          <button class="primary" on.click={on.go_on()}>"Next weekend"</button>
+        }
+      }
     </footer>
   </dialog.Dialog>
+}
+
+view Verdict(stars_by_day: [Int]) {
+  <section class="verdict" aria-label="The verdict">
+    <strong>"{stars_by_day.sum()} of {most_stars} stars"</strong>
+    for index, stars in stars_by_day key index {
+      day = Day.all[index]
+      <p>"{day.title} " <b>"{stars} of {5 * day.guest_count}"</b></p>
+    }
+  </section>
 }
 
 view Signature(signed: Review) {
