@@ -23,7 +23,7 @@ view Page() {
       <Controls/>
     </div>
     <aside>
-      <Ledger counted={play.tonight.bed.air}/>
+      <Ledger counted={play.tonight.bed.air} can_peel={play.is_weekend}/>
       <Story entries={play.tonight.diary}/>
     </aside>
     if play.is_book_open {

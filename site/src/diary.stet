@@ -12,6 +12,7 @@ pub type Happening =
   | pricked(ChamberIndex)
   | patched(ChamberIndex)
   | split(ChamberIndex)
+  | peeled(ChamberIndex)
   | morning
 
 pub data Entry { time: Time, happening: Happening }
@@ -26,6 +27,7 @@ pub table sentence(happening: Happening) -> Text {
   :pricked(chamber)            => "Chamber {chamber + 1} springs a leak."
   :patched(chamber)            => "Chamber {chamber + 1} is patched."
   :split(chamber)              => "A seam gives way in chamber {chamber + 1}."
+  :peeled(chamber)             => "The patch peels off chamber {chamber + 1}."
   :morning                     => "“Did everyone sleep well?”"
 }
 

@@ -15,7 +15,7 @@ import ./review { Review, guest_book }
 import ./sleeper { Sleeper, has_stirred, is_undisturbed }
 import ./seams { WeekendNumber }
 import ./visit { Visit }
-import ./weekend { Weekend, patches_in_tin }
+import ./weekend { Weekend, patches_in_tin, peeling_seconds, straining_pressure }
 
 pub const ticks_per_second = 60
 const steps_per_tick = 8
@@ -38,7 +38,11 @@ pub type Night {
 
   // This is none in free play.
   pub readonly weekend: Weekend? = none,
+
+  // How many seconds each chamber's patch has now strained for, without a break.
+  strains: List<Int> = List.filled(air.chamber_count, 0),
 }
+  claim @strains.size == air.chamber_count
   claim every method { @weekend == old @weekend }
   // In a weekend, the day alone says who is in bed.
   claim if @weekend is some(weekend) {
@@ -192,6 +196,12 @@ pub fn Night.is_carried(self, guest: Guest) -> Bool {
   @sleepers.any(sleeper => sleeper.guest == guest and sleeper.carried_to is not none)
 }
 
+pub fn Night.is_straining(self, chamber: ChamberIndex) -> Bool {
+  @weekend is not none
+    and @bed.air.chambers[chamber].seal == :patched
+    and @bed.air.pressure(chamber) > straining_pressure
+}
+
 pub fn Night.drop_in(edit self, guest: Guest) {
   // Those who were in bed are just as they were, and the newcomer has yet to feel the floor.
   claim @has(guest) or @weekend is not none
@@ -248,7 +258,11 @@ pub fn Night.patch(edit self, chamber: ChamberIndex) -> Bool {
 
   if @weekend is not none and patches_in_tin(@bed.air) == 0 { return false }
   had_hole = @bed.patch(chamber)
-  if had_hole { @note(:patched(chamber)) }
+  if had_hole {
+    @strains[chamber] = 0
+    @note(:patched(chamber))
+  }
+
   had_hole
 }
 
@@ -367,8 +381,10 @@ fn Night.pass_second(edit self) {
 // Gives a chamber the second of wear that has just passed.
 fn Night.wear(edit self, chamber: ChamberIndex) {
   weekend = @weekend else return
-  if weekend.has_seam(chamber, @time) and @bed.prick(chamber) {
-    @note(:split(chamber))
+  @strains[chamber] = if @is_straining(chamber) { @strains[chamber] + 1 } else { 0 }
+  is_splitting = weekend.has_seam(chamber, @time)
+  if (is_splitting or @strains[chamber] >= peeling_seconds) and @bed.prick(chamber) {
+    @note(if is_splitting { :split(chamber) } else { :peeled(chamber) })
     @is_hurried = false
   }
 }

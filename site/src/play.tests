@@ -122,3 +122,23 @@ test "Sunday's book gives the verdict, and leads by keys to the same weekend or 
   tab.click("Restart")
   expect next_mishap(tab) == first_seam
 }
+
+test "a patch is seen to strain before it peels, and the scale marks where that begins" {
+  set_time_limit(120s)
+  tab = open_page()
+  expect tab.count(css(".scale b")) == 0
+  tab.click("Weekend")
+  expect tab.texts(css(".scale b")) == ["1,200"]
+  (bar, mark) = (tab.bounding_box(css(".scale span")), tab.bounding_box(css(".scale b")))
+  expect (mark.x + mark.width / 2.0).is_near(bar.x + bar.width * 1200.0 / 1500.0, 1.0)
+
+  for tool in ["Pin", "Patch"] { use_tool(tab, tool, 4) }
+  expect tab.count(css(".strain")) == 0
+  point(tab, 70.0, 600.0)
+  tab.pointer_down()
+  wait(5s)
+  expect tab.count(css(".strain")) == 1 and tab.count(css("#strain-3, #patch-3")) == 2
+  wait(5s)
+  expect tab.count(css(".strain")) == 0 and tab.count(css("#hole-3")) == 1
+  expect diary_lines(tab)[0].ends_with("The patch peels off chamber 4.")
+}

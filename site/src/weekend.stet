@@ -6,6 +6,10 @@ import ./seams { Seam, WeekendNumber, seams_of, seams_per_night }
 
 pub const tin_size = 3
 
+// A patch peels once its chamber has been above this pressure for this long without a break.
+pub const straining_pressure = 1200
+pub const peeling_seconds = 5 * 60
+
 pub table Day | title: Str | guest_count: Int {
   friday      | "Friday"   | 2
   saturday    | "Saturday" | 3

@@ -1,6 +1,7 @@
 import ./diary { sentence }
 import ./hours { clock_text, morning }
 import ./night { Night, friday }
+import ./mattress
 
 // The time that the bedroom's clock shows as hour:minute.
 fn at(hour: Int, minute: Int) -> Time { ((hour + 2) % 12 * 60 + minute) * 60 }
@@ -155,4 +156,89 @@ test "patching the first three holes earns 10 stars on Friday, but only 4 on Sun
   }
 
   expect played.stars_by_day() is [10, _, 4]
+}
+
+fn patched_until_half_past_ten() -> Night {
+  var played = friday(1)
+  run_until(edit played, at(10, 20))
+  expect played.patch(3)
+  run_until(edit played, at(10, 30))
+  played
+}
+
+fn pump_each_minute(edit played: Night, strokes: Int) {
+  for _ in 0..strokes {
+    played.work_pump()
+    run_until(edit played, played.time + 60)
+  }
+}
+
+test "a patch holds after four strokes" {
+  var played = patched_until_half_past_ten()
+  pump_each_minute(edit played, 4)
+  run_until(edit played, at(11, 0))
+  expect (played.bed.air.pressure(3) - 1120).abs() <= 15 and not played.is_straining(3)
+  expect chambers_with(played, :patched) == [4]
+}
+
+test "after six it strains and peels, which ends Hurry and takes nothing from the tin" {
+  var played = patched_until_half_past_ten()
+  pump_each_minute(edit played, 6)
+  expect played.is_straining(3)
+  if each(false, true) { played.toggle_hurry() }
+  run_until(edit played, at(10, 44))
+  expect diary_of(played).count(line => line.ends_with("The patch peels off chamber 4.")) == 1
+  expect chambers_with(played, :holed) == [4] and patch_count(played) == (2, 0, 1)
+  expect not played.is_hurried
+}
+
+test "a hand on chamber 7 peels the patch on chamber 4 in ten seconds, but not in two or in bursts" {
+  (seconds, presses, peels) = each((2, 1, false), (10, 1, true), (4, 3, false))
+  var played = patched_until_half_past_ten(), strained = 0
+  for _ in 0..presses {
+    played.press(mattress.chamber_middle(6))
+    for tick in 0..(seconds + 3) * 60 {
+      if tick == seconds * 60 { played.let_go() }
+      played.tick()
+      if played.is_straining(3) { strained += 1 }
+    }
+  }
+
+  expect chambers_with(played, if peels { :holed } else { :patched }) == [4]
+  expect strained > 0 and (presses == 1 or strained > 300)
+}
+
+// The mattress is too hard for a patch, and has no hole yet.
+fn overfilled() -> Night {
+  var played = friday(1)
+  pump_each_minute(edit played, 8)
+  played
+}
+
+test "a patch lasts exactly five minutes of strain, whatever the one before it had borne" {
+  var played = overfilled()
+  for seconds in [200, 299] {
+    expect played.prick(0) and played.patch(0)
+    run_until(edit played, played.time + seconds)
+    expect played.is_straining(0)
+  }
+
+  played.tick()
+  expect chambers_with(played, :holed) == [1]
+}
+
+test "no patch peels at seven or after, and the next night counts its five minutes afresh" {
+  var played = friday(1)
+  while played.time < morning - 240 {
+    played.tick()
+    for chamber in [3, 8] { _ = played.patch(chamber) }
+  }
+
+  played.hold_pump()
+  for _ in 0..1200 { played.tick() }
+  expect played.is_over() and played.is_straining(3) and chambers_with(played, :patched) == [4, 9]
+  played = next_night(played)
+  run_until(edit played, at(10, 5))
+  expect diary_of(played)[1..]
+    == ["10:05 pm The patch peels off chamber 4.", "10:05 pm The patch peels off chamber 9."]
 }

@@ -1,6 +1,7 @@
 // Holes and patches, which sit on top of their chambers just behind the cut.
 import ../air { ChamberIndex, chamber_count }
 import ../mattress { Mattress, chamber_middle }
+import ../night { Night }
 import ../play { Tool }
 import ./shapes
 import ./stage { Spot, place }
@@ -47,6 +48,19 @@ view Patch() {
       stroke-width="1.5"
       transform="rotate({angle})"
     />
+  }
+}
+
+// A straining patch is drawn again in front of the sleepers, since one of them may be lying on it.
+pub view Strains(tonight: Night) {
+  for chamber in 0..chamber_count {
+    if not tonight.is_straining(chamber) { continue }
+    <g id="strain-{chamber}" class="strain" transform={onto_top(tonight.bed, chamber)}>
+      <g>
+        <Patch/>
+        <path d="M -30 -17 l -9 -8 M -35 0 h -12 M 30 -17 l 9 -8 M 35 0 h 12 M 0 -15 v -12"/>
+      </g>
+    </g>
   }
 }
 

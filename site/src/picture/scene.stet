@@ -10,7 +10,7 @@ import ./fist { Fist }
 import ./grumbles { Grumble, SoreSpot }
 import ./hand_pump { HandPump }
 import ./keyboard { ChamberPicker }
-import ./punctures { Aim, Jets, Punctures }
+import ./punctures { Aim, Jets, Punctures, Strains }
 import ./room { Room }
 import ./stage
 import ./timepieces { NightWindow, WallClock }
@@ -82,6 +82,7 @@ pub view Scene() {
     <ChamberPicker/>
     <Sleepers/>
     <g class="untouchable" aria-hidden="true">
+      <Strains tonight={play.tonight}/>
       <Jets bed={bed}/>
       if aim.shown is some(chamber) and not play.is_holding {
         <Aim bed={bed} chamber={chamber} tool={play.tool}/>
