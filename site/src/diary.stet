@@ -3,12 +3,15 @@ import ./air { ChamberIndex }
 import ./guest { Guest }
 import ./hours { Time }
 
+pub type Disturbance = pump | picking_up
+
 pub type Happening =
   | lights_out
   | arrived(Guest)
   | left(Guest)
   | touched_floor(Guest, touch: Int)
   | turned_over(Guest)
+  | woke(Guest, Disturbance)
   | pricked(ChamberIndex)
   | patched(ChamberIndex)
   | split(ChamberIndex)
@@ -24,6 +27,8 @@ pub table sentence(happening: Happening) -> Text {
   :left(guest)                 => "{guest.title} leaves for the sofa."
   :touched_floor(guest, touch) => "{guest.title}’s {sore_part(guest, touch)} finds the floor."
   :turned_over(guest)          => "{guest.title} turns over."
+  :woke(guest, :pump)          => "The pump wakes {guest.title}."
+  :woke(guest, :picking_up)    => "{guest.title} is picked up, and wakes."
   :pricked(chamber)            => "Chamber {chamber + 1} springs a leak."
   :patched(chamber)            => "Chamber {chamber + 1} is patched."
   :split(chamber)              => "A seam gives way in chamber {chamber + 1}."

@@ -5,17 +5,17 @@ import ./air {
   pump_pressure,
 }
 import ./body { Vector }
-import ./diary { Entry, Happening }
+import ./diary { Disturbance, Entry, Happening }
 import ./guest { Guest }
 import ./hand { Hand }
 import ./hours { Time }
 import ./mattress { Mattress }
 import ./pump { Pump }
 import ./review { Review, guest_book }
-import ./sleeper { Sleeper, has_stirred, is_undisturbed }
+import ./sleeper { Mood, Sleeper, has_stirred, is_undisturbed }
 import ./seams { WeekendNumber }
 import ./visit { Visit }
-import ./weekend { Weekend, patches_in_tin, peeling_seconds, straining_pressure }
+import ./weekend { Weekend, patches_in_tin, peeling_seconds, straining_pressure, waking_seconds }
 
 pub const ticks_per_second = 60
 const steps_per_tick = 8
@@ -41,6 +41,9 @@ pub type Night {
 
   // How many seconds each chamber's patch has now strained for, without a break.
   strains: List<Int> = List.filled(air.chamber_count, 0),
+
+  // When each guest who has been woken goes back to sleep. That may be later than the clock goes.
+  awake_until: Map<Guest, Int> = Map(),
 }
   claim @strains.size == air.chamber_count
   claim every method { @weekend == old @weekend }
@@ -196,6 +199,12 @@ pub fn Night.is_carried(self, guest: Guest) -> Bool {
   @sleepers.any(sleeper => sleeper.guest == guest and sleeper.carried_to is not none)
 }
 
+fn Night.is_awake(self, guest: Guest) -> Bool { @time < (@awake_until.get(guest) else 0) }
+
+pub fn Night.mood_of(self, sleeper: Sleeper) -> Mood {
+  if sleeper.mood() == :asleep and @is_awake(sleeper.guest) { :awake } else { sleeper.mood() }
+}
+
 pub fn Night.is_straining(self, chamber: ChamberIndex) -> Bool {
   @weekend is not none
     and @bed.air.chambers[chamber].seal == :patched
@@ -279,6 +288,9 @@ pub fn Night.pick_up(edit self, guest: Guest) {
   for edit sleeper in @sleepers {
     if sleeper.guest == guest { sleeper.carried_to = sleeper.body.position }
   }
+
+  // They may be let go before a second has passed.
+  if @has(guest) { @wake(guest, :picking_up, 0) }
 }
 
 // Moves whatever the person is holding, which is the hand or a sleeper.
@@ -315,13 +327,19 @@ pub fn Night.tick(edit self) {
   claim every chamber in 0..air.chamber_count { Air.leak(index: chamber) called }
 
   // The clock gains a second, or fifteen in a hurry. At seven it stops, and then nobody turns.
-  claim @time == min(old @time + if old @is_hurried { 15 } else { 1 }, 9 * 3600)
+  // In a weekend, a stroke of the pump ends the hurry at once.
+  claim @time == min(
+    old @time
+      + if old @is_hurried and not (@weekend is not none and @pump.is_blowing()) { 15 } else { 1 },
+    9 * 3600,
+  )
   claim if old @time == 9 * 3600 {
     every i, sleeper in @sleepers { sleeper.rest == old @sleepers[i].rest }
   }
 
   @ticks += 1
   @pump.tick()
+  if @weekend is not none and @pump.is_blowing() { @is_hurried = false }
   for _ in 0..steps_per_tick { @step() }
   seconds = if @is_hurried { hurried_seconds_per_tick } else { 1 }
   for _ in 0..seconds { @pass_second() }
@@ -352,11 +370,14 @@ fn Night.pass_second(edit self) {
   }
 
   @bed.pass_second()
+  @disturb_sleepers()
   if @is_over() { return }
-  @time += 1
-  for _, edit visit in @visits {
+  for guest, edit visit in @visits {
     if visit.left_at is none { visit.seconds += 1 }
+    if @time < (@awake_until.get(guest) else 0) { visit.seconds_awake += 1 }
   }
+
+  @time += 1
 
   if @time == hours.morning {
     @reviews = guest_book(@visits, @diary)
@@ -376,6 +397,22 @@ fn Night.pass_second(edit self) {
       :turned_over => :turned_over(guest)
     })
   }
+}
+
+// Wakes whoever is disturbed during the second that's about to pass.
+fn Night.disturb_sleepers(edit self) {
+  for index in 0..@sleepers.size {
+    guest = @sleepers[index].guest
+    if @pump.is_blowing() { @wake(guest, :pump, 1) }
+    if @sleepers[index].carried_to is not none { @wake(guest, :picking_up, 1) }
+  }
+}
+
+// The disturbance starts now, and lasts for this many seconds.
+fn Night.wake(edit self, guest: Guest, disturbance: Disturbance, seconds: Int) {
+  if @weekend is none { return }
+  if not @is_awake(guest) { @note(:woke(guest, disturbance)) }
+  @awake_until[guest] = @time + seconds + waking_seconds
 }
 
 // Gives a chamber the second of wear that has just passed.

@@ -142,3 +142,15 @@ test "a patch is seen to strain before it peels, and the scale marks where that 
   expect tab.count(css(".strain")) == 0 and tab.count(css("#hole-3")) == 1
   expect diary_lines(tab)[0].ends_with("The patch peels off chamber 4.")
 }
+
+test "after a stroke the guests lie with their eyes open, but only in a weekend" {
+  tab = open_page()
+  for is_weekend in [false, true] {
+    if is_weekend { tab.click("Weekend") }
+    for button in ["Hurry", "Pump"] { tab.click(button) }
+    wait(2s)
+    expect tab.attribute("Hurry", "aria-pressed") == if is_weekend { "false" } else { "true" }
+    expect tab.count(css(".sleeper .awake")) == if is_weekend { 2 } else { 0 }
+    expect tab.count(css(".snore")) == if is_weekend { 0 } else { 2 }
+  }
+}

@@ -26,7 +26,7 @@ const fabric_thickness = 1.0
 const turning_seconds = 0.6
 const heaving_speed = 260.0
 
-pub type Mood = asleep | startled | sore
+pub type Mood = asleep | awake | startled | sore
 
 // These parts show which side a sleeper is on, by tilting this many degrees toward it.
 pub table Part | tilt: F64 {

@@ -10,6 +10,9 @@ pub const tin_size = 3
 pub const straining_pressure = 1200
 pub const peeling_seconds = 5 * 60
 
+// A guest goes back to sleep this long after the pump stops, or after they're put down.
+pub const waking_seconds = 20 * 60
+
 pub table Day | title: Str | guest_count: Int {
   friday      | "Friday"   | 2
   saturday    | "Saturday" | 3

@@ -242,3 +242,32 @@ test "no patch peels at seven or after, and the next night counts its five minut
   expect diary_of(played)[1..]
     == ["10:05 pm The patch peels off chamber 4.", "10:05 pm The patch peels off chamber 9."]
 }
+
+test "the pump wakes everyone and ends Hurry, and the diary tells only of waking from sleep" {
+  var played = patched_until_half_past_ten()
+  for time in [at(10, 30), at(10, 40), at(11, 10)] {
+    run_until(edit played, time)
+    played.toggle_hurry()
+    played.work_pump()
+    played.tick()
+    expect not played.is_hurried and played.time == time + 1
+  }
+
+  expect diary_of(played)[3..] == [
+    "10:30 pm The pump wakes Gus.",
+    "10:30 pm The pump wakes Mabel.",
+    "11:10 pm The pump wakes Gus.",
+    "11:10 pm The pump wakes Mabel.",
+  ]
+}
+
+test "even the briefest hold wakes its guest, and no other, for 20 minutes" {
+  var played = friday(1)
+  played.pick_up(:mabel)
+  played.let_go()
+  expect diary_of(played)[1..] == ["10:00 pm Mabel is picked up, and wakes."]
+  run_until(edit played, at(10, 20) - 1)
+  expect played.sleepers.map(sleeper => played.mood_of(sleeper)) == [:asleep, :awake]
+  played.tick()
+  expect played.sleepers.map(sleeper => played.mood_of(sleeper)) == [:asleep, :asleep]
+}

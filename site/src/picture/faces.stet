@@ -4,7 +4,7 @@ import ../guest { Guest }
 import ../sleeper { Mood, Part }
 
 pub view Head(guest: Guest, mood: Mood, facing: F64) {
-  <g class="head" transform="rotate({(facing * Part.head.tilt).round()})">
+  <g class="head {mood.name}" transform="rotate({(facing * Part.head.tilt).round()})">
     match guest {
       :gus => <Gus mood={mood} facing={facing}/>
       :mabel => <Mabel mood={mood} facing={facing}/>
@@ -110,6 +110,11 @@ view Eyes(mood: Mood) {
     <g transform="scale({side} 1) translate(15 -2)" fill="none" stroke="#33222f" stroke-width="3">
       match mood {
         :asleep => <path d="M -7 0 q 7 7 14 0"/>
+        :awake => {
+          <ellipse rx="9" ry="8" fill="#fff" stroke="none"/>
+          <circle r="3" fill="#33222f"/>
+          <path d="M -7 11 q 7 4 14 0" stroke-width="2" opacity="0.5"/>
+        }
         :startled => {
           <circle r="9" fill="#fff" stroke="none"/>
           <circle r="2" fill="#33222f"/>
@@ -128,6 +133,7 @@ view Mouth(mood: Mood) {
   <g fill="none" stroke="#5c2733" stroke-width="3">
     match mood {
       :asleep => <path d="M -7 22 q 7 6 14 0"/>
+      :awake => <path d="M -7 24 h 14"/>
       :startled => <ellipse cy="25" rx="4" ry="5" fill="#5c2733"/>
       :sore => <path d="M -8 26 q 8 -6 16 0"/>
     }

@@ -1,7 +1,7 @@
 // The sleepers, seen from the foot of the bed. The nearest circle of each is the body that the
 // mattress feels, so what seems to touch the floor does.
 import ../guest { Guest }
-import ../sleeper { Part, Sleeper }
+import ../sleeper { Mood, Part, Sleeper }
 import ./faces { Head }
 import ./stage { Spot, place, scale_at }
 
@@ -29,11 +29,15 @@ pub fn head_spot(sleeper: Sleeper) -> Spot {
 
 fn lean_degrees(sleeper: Sleeper) -> Text { sleeper.lean.to_degrees().to_fixed(1) }
 
-pub view Figure(sleeper: Sleeper) {
-  if sleeper.guest == :biscuit { <Dog sleeper={sleeper}/> } else { <Person sleeper={sleeper}/> }
+pub view Figure(sleeper: Sleeper, mood: Mood) {
+  if sleeper.guest == :biscuit {
+    <Dog sleeper={sleeper} mood={mood}/>
+  } else {
+    <Person sleeper={sleeper} mood={mood}/>
+  }
 }
 
-view Person(sleeper: Sleeper) {
+view Person(sleeper: Sleeper, mood: Mood) {
   colors = outfit(sleeper.guest)
   radius = sleeper.body.radius
 
@@ -47,7 +51,7 @@ view Person(sleeper: Sleeper) {
       transform="rotate({lean_degrees(sleeper)})"
     />
     <g transform="rotate({sleeper.lean_of(:head).to_fixed(1)})">
-      <Head guest={sleeper.guest} mood={sleeper.mood()} facing={sleeper.facing()}/>
+      <Head guest={sleeper.guest} mood={mood} facing={sleeper.facing()}/>
     </g>
   </g>
   <g fill={colors.cloth} stroke={colors.seam} stroke-width="3">
@@ -104,7 +108,7 @@ view Foot(color: Literal) {
   </g>
 }
 
-view Dog(sleeper: Sleeper) {
+view Dog(sleeper: Sleeper, mood: Mood) {
   colors = outfit(sleeper.guest)
 
   <g class="body" transform="translate({center(sleeper).pair()}) rotate({lean_degrees(sleeper)})">
@@ -138,7 +142,7 @@ view Dog(sleeper: Sleeper) {
     </g>
   </g>
   <g transform="translate({head_spot(sleeper).pair()}) rotate({sleeper.lean_of(:head).to_fixed(1)}) scale(0.88)">
-    <Head guest={:biscuit} mood={sleeper.mood()} facing={sleeper.facing()}/>
+    <Head guest={:biscuit} mood={mood} facing={sleeper.facing()}/>
   </g>
 }
 

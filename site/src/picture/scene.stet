@@ -109,11 +109,11 @@ view Sleepers() {
       on.pointerdown={@under_pointer = :sleeper(sleeper.guest)}
       on.pointermove={@under_pointer = :sleeper(sleeper.guest)}
     >
-      <Figure sleeper={sleeper}/>
+      <Figure sleeper={sleeper} mood={play.tonight.mood_of(sleeper)}/>
     </g>
   }
   for sleeper in play.tonight.sleepers {
-    if sleeper.mood() == :asleep { <Snore sleeper={sleeper}/> }
+    if play.tonight.mood_of(sleeper) == :asleep { <Snore sleeper={sleeper}/> }
     if sleeper.touches_floor() { <SoreSpot sleeper={sleeper}/> }
   }
 }
