@@ -154,3 +154,52 @@ test "after a stroke the guests lie with their eyes open, but only in a weekend"
     expect tab.count(css(".snore")) == if is_weekend { 0 } else { 2 }
   }
 }
+
+test "the book tells of a guest's time awake, and she complains of it" {
+  set_time_limit(120s)
+  tab = open_weekend()
+  tab.focus(css("#mabel"))
+  tab.key_down("up")
+  tab.key_up("up")
+  _ = next_mishap(tab)
+  use_tool(tab, "Patch", 4)
+  for _ in 0..2 {
+    tab.press_in("Hurry", "enter")
+    wait(2s)
+    tab.press_in("Pump", "enter")
+    wait(1s)
+  }
+
+  _ = next_mishap(tab)
+  use_tool(tab, "Patch", 9)
+  hurry_to_book(tab)
+  expect tab.texts(css("dialog li")) == [
+    "Gus★★★★★ Slept like a log. Where can I buy one? Never touched the floor. Awake for 40 minutes.",
+    "Mabel★★★★☆ Such an attentive host. Who needs sleep, after all? Never touched the floor. Awake for 60 minutes.",
+  ]
+}
+
+test "Weekend leaves Saturday for free play, which has no tin, seams, peeling or lost sleep" {
+  set_time_limit(240s)
+  tab = open_weekend()
+  hurry_to_book(tab)
+  tab.press_in("On to Saturday", "enter")
+  tab.press_in("Weekend", "enter")
+  expect tab.texts(css("#time")) == ["10:00 pm"] and tab.count(css(".sleeper")) == 2
+  expect tab.count(css("#gus, #mabel, #hole-6")) == 3 and tab.count(css(".hole")) == 1
+  for chamber in [1, 2, 4, 9, 11] {
+    for tool in ["Pin", "Patch"] { use_tool(tab, tool, chamber) }
+  }
+
+  use_tool(tab, "Patch", 7)
+  entries = diary_lines(tab)
+  tab.press_in("Hurry", "enter")
+  point(tab, 70.0, 600.0)
+  tab.pointer_down()
+  wait(8s)
+  expect tab.texts(css("#time")) == ["12:00 am"] and tab.count(css(".strain")) == 0
+  tab.pointer_up()
+  hurry_to_book(tab)
+  expect tab.count(css("[id^=patch-]")) == 6 and diary_lines(tab)[1..] == entries
+  expect tab.texts(css(".stars")) == ["★★★★★", "★★★★★"] and tab.count(css(".lost-sleep")) == 0
+}

@@ -1,4 +1,5 @@
-// What a guest writes in the guest book, which depends on how often the floor made them turn.
+// What a guest writes in the guest book, which depends on how often the floor made them turn, and
+// on how long they lay awake.
 import ./diary { Entry }
 import ./guest { Guest }
 import ./hours { Time, clock_text, hour }
@@ -32,7 +33,21 @@ pub fn Review.stars(self) -> Int? {
   // Nobody gives a rating after less than an hour in bed, and everyone else does.
   claim (result is none) == (@visit.seconds < 3600)
 
+  // Each full hour awake takes off a star, down to one.
+  claim if result is some(stars) {
+    stars == max(@stars_for_comfort() - @visit.seconds_awake / 3600, 1)
+  }
+
+  // Nobody is left with no stars, and five take a night off the floor and under an hour awake.
+  claim if result is some(stars) {
+    1 <= stars <= 5 and (stars == 5) == (@first_touch is none and @visit.seconds_awake < 3600)
+  }
+
   if @visit.seconds < hour { return none }
+  max(@stars_for_comfort() - @visit.seconds_awake / hour, 1)
+}
+
+fn Review.stars_for_comfort(self) -> Int {
   if @first_touch is none { return 5 }
   match @turns {
     0..=1 => 4
@@ -53,7 +68,26 @@ pub fn Review.summary(self) -> Text {
   "Met the floor at {clock_text(time)}, and {turning}."
 }
 
-pub table remark(guest: Guest, stars: Int?) -> Str {
+pub fn Review.time_awake(self) -> Text? {
+  minutes = @visit.seconds_awake / 60
+  if minutes == 0 { none } else { "Awake for {minutes.with_noun("minute", "minutes")}." }
+}
+
+// They lost stars without ever meeting the floor.
+pub fn Review.is_sleepless(self) -> Bool { @first_touch is none and @stars() is some(1..=4) }
+
+pub fn Review.quote(self) -> Str {
+  if @is_sleepless() { complaint(@guest) } else { remark(@guest, @stars()) }
+}
+
+table complaint(guest: Guest) -> Str {
+  :gus     => "Fine bed. I’d have liked to sleep in it."
+  :mabel   => "Such an attentive host. Who needs sleep, after all?"
+  :pip     => "I didn’t get to sleep for ages. I counted nine hundred sheep."
+  :biscuit => "Kept waking up. Need eleven naps to fix it."
+}
+
+table remark(guest: Guest, stars: Int?) -> Str {
   :gus     | some(5)     => "Slept like a log. Where can I buy one?"
   :gus     | some(3..=4) => "Firm. In places, suddenly very firm."
   :gus     | some(_)     => "You have a beautiful floor. I got to know it well."
@@ -104,4 +138,24 @@ test "a stay of under an hour gets no stars and a remark of its own, but still t
   expect short.summary() == "Met the floor at 10:01 pm, and turned over once."
   for stars in 1..=5 { expect remark(guest, none) != remark(guest, stars) }
   expect Guest.all.count(other => remark(other, none) == remark(guest, none)) == 1
+}
+
+test "each full hour awake costs a star, down to one, and the minutes are rounded down" {
+  (seconds_awake, line, off_floor, after_two_turns) = each(
+    (59, none, 5, 3),
+    (119, some("Awake for 1 minute."), 5, 3),
+    (3599, some("Awake for 59 minutes."), 5, 3),
+    (3600, some("Awake for 60 minutes."), 4, 2),
+    (3 * 3600, some("Awake for 180 minutes."), 2, 1),
+    (9 * 3600, some("Awake for 540 minutes."), 1, 1),
+  )
+  visit = Visit { seconds: hours.morning, seconds_awake }
+  for guest in Guest.all {
+    spared = Review { guest, visit, first_touch: none, turns: 0 }
+    sore = Review { guest, visit, first_touch: 60, turns: 2 }
+    expect spared.stars() == off_floor and sore.stars() == after_two_turns
+    expect spared.time_awake() == line and sore.time_awake() == line
+    expect spared.quote() == if off_floor == 5 { remark(guest, 5) } else { complaint(guest) }
+    expect sore.quote() == remark(guest, after_two_turns)
+  }
 }

@@ -2,4 +2,4 @@
 import ./hours { Time }
 
 // `seconds` go by the bedroom's clock. `left_at` is when they last left, if they're out of bed.
-pub data Visit { seconds: Int = 0, seconds_awake: Int = 0, left_at: Time? = none }
+pub data Visit { seconds: Int = 0, seconds_awake: Int where it >= 0 = 0, left_at: Time? = none }

@@ -10,9 +10,9 @@ fn run_until(edit played: Night, time: Time) {
   while played.time < time { played.tick() }
 }
 
-// Plays until seven, and tries to patch each hole as it opens.
-fn patch_all_night(edit played: Night) {
-  while not played.is_over() {
+// Tries to patch each hole as it opens.
+fn patch_until(edit played: Night, time: Time) {
+  while played.time < time {
     played.tick()
     for chamber in 0..12 { _ = played.patch(chamber) }
   }
@@ -106,8 +106,9 @@ test "Saturday takes Friday's mattress and what's left of the tin, and the third
   set_time_limit(120s)
   var played = friday(1)
   expect played.next() is none
-  patch_all_night(edit played)
-  expect played.reviews.map(review => review.stars()) == [5, 5]
+  patch_until(edit played, morning)
+  expect played.reviews.map(review => (review.stars(), review.time_awake()))
+    == [(5, none), (5, none)]
   ledger = ledger_of(played)
 
   played = next_night(played)
@@ -152,7 +153,7 @@ test "patching the first three holes earns 10 stars on Friday, but only 4 on Sun
   var played = friday(1)
   for day in Day.all {
     if day != :friday { played = next_night(played) }
-    patch_all_night(edit played)
+    patch_until(edit played, morning)
   }
 
   expect played.stars_by_day() is [10, _, 4]
@@ -229,13 +230,10 @@ test "a patch lasts exactly five minutes of strain, whatever the one before it h
 
 test "no patch peels at seven or after, and the next night counts its five minutes afresh" {
   var played = friday(1)
-  while played.time < morning - 240 {
-    played.tick()
-    for chamber in [3, 8] { _ = played.patch(chamber) }
-  }
-
+  patch_until(edit played, morning - 240)
   played.hold_pump()
   for _ in 0..1200 { played.tick() }
+  expect played.reviews.all(review => review.time_awake() == "Awake for 4 minutes.")
   expect played.is_over() and played.is_straining(3) and chambers_with(played, :patched) == [4, 9]
   played = next_night(played)
   run_until(edit played, at(10, 5))
@@ -270,4 +268,33 @@ test "even the briefest hold wakes its guest, and no other, for 20 minutes" {
   expect played.sleepers.map(sleeper => played.mood_of(sleeper)) == [:asleep, :awake]
   played.tick()
   expect played.sleepers.map(sleeper => played.mood_of(sleeper)) == [:asleep, :asleep]
+}
+
+test "three strokes cost each guest a star, but two that overlap count once" {
+  (strokes, stars, line) = each(
+    ([at(11, 0), at(12, 0), at(2, 0)].list(), 4, "Awake for 60 minutes."),
+    ([at(11, 0), at(11, 10)].list(), 5, "Awake for 30 minutes."),
+  )
+  var played = friday(1)
+  for time in strokes {
+    patch_until(edit played, time)
+    played.work_pump()
+  }
+
+  patch_until(edit played, morning)
+  expect played.reviews.size == 2
+  for review in played.reviews {
+    expect review.stars() == stars and review.time_awake() == line
+    expect review.summary() == "Never touched the floor." and review.is_sleepless() == (stars == 4)
+  }
+}
+
+test "Mabel is awake for the five minutes that she's held and 20 more, and Gus sleeps on" {
+  var played = friday(1)
+  patch_until(edit played, at(11, 0))
+  played.pick_up(:mabel)
+  patch_until(edit played, at(11, 5))
+  played.let_go()
+  patch_until(edit played, morning)
+  expect played.reviews.map(review => review.time_awake()) == [none, "Awake for 25 minutes."]
 }

@@ -11,7 +11,7 @@ li { display: grid; grid-template-columns: 5.2rem 1fr; gap: 0.9rem; align-items:
 
 .stars { margin-left: 0.6rem; letter-spacing: 0.1em; color: var(--lamp) }
 .unrated { display: inline-block; margin-left: 0.3rem; font-size: 0.85rem; font-weight: normal; color: var(--lamp) }
-.left { white-space: nowrap }
+.left, .lost-sleep { white-space: nowrap }
 q { display: block; font: italic 1.15rem var(--font-heading) }
 small { color: var(--soft-ink) }
 

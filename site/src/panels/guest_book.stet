@@ -2,7 +2,7 @@ import widgets/dialog
 import ../hours { clock_text }
 import ../night { Night }
 import ../picture/faces { Portrait }
-import ../review { Review, remark }
+import ../review { Review }
 import ../sleeper { Mood }
 import ../weekend { Day, most_stars }
 
@@ -44,7 +44,10 @@ view Signature(signed: Review) {
   rating = signed.stars()
 
   <li>
-    <Portrait guest={signed.guest} mood={mood_for(rating)}/>
+    <Portrait
+      guest={signed.guest}
+      mood={if signed.is_sleepless() { :awake } else { mood_for(rating) }}
+    />
     <div>
       <h3>
         {signed.guest.title}
@@ -56,8 +59,9 @@ view Signature(signed: Review) {
           " " <span class="unrated">"Too short a stay to rate"</span>
         }
       </h3>
-      <q>{remark(signed.guest, rating)}</q>
+      <q>{signed.quote()}</q>
       <small>{signed.summary()}</small>
+      if signed.time_awake() is some(line) { " " <small class="lost-sleep">{line}</small> }
       if signed.visit.left_at is some(time) {
         " " <small class="left">"Left at {clock_text(time)}."</small>
       }
