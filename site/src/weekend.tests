@@ -1,3 +1,4 @@
+import random
 import ./diary { sentence }
 import ./hours { clock_text, morning }
 import ./night { Night, friday }
@@ -297,4 +298,121 @@ test "Mabel is awake for the five minutes that she's held and 20 more, and Gus s
   played.let_go()
   patch_until(edit played, morning)
   expect played.reviews.map(review => review.time_awake()) == [none, "Awake for 25 minutes."]
+}
+
+type Deed = prick(ChamberIndex) | patch(ChamberIndex) | stroke | hold_pump | press | pick_up(Guest)
+
+// The ticket's rules, written out plainly. It takes only the pressures and the pump from the night.
+data Model {
+  number: WeekendNumber,
+  day: Int = 0,
+  seals: List<air.Seal> = List.filled(12, :whole),
+  tin: Int = 3,
+  lost: Int = 0,
+  calm_at: List<Int> = List.filled(12, 0),
+  is_held: List<Bool> = List.filled(4, false),
+  awake: List<List<Bool>> = List.filled(4, List.filled(9 * 3600, false)),
+}
+
+fn Model.open_hole(edit self, chamber: Int) {
+  if @seals[chamber] == :patched { @lost += 1 }
+  @seals[chamber] = :holed
+}
+
+// Marks the seconds in a range as ones when the guest is awake, starting from the last.
+fn Model.keep_awake(edit self, guest: Guest, from: Int, to: Int) {
+  for second in reverse from..min(to, 9 * 3600) {
+    if replace(edit @awake[Int(guest)][second], true) { break }
+  }
+}
+
+fn Model.tick(edit self, edit played: Night) {
+  start = played.time
+  played.tick()
+  for guest in guests_of(played) {
+    if played.pump.is_blowing() or @is_held[Int(guest)] { @keep_awake(guest, start, start + 1201) }
+  }
+
+  if played.time < 9 * 3600 {
+    for chamber in 0..12 {
+      if @seals[chamber] != :patched or played.bed.air.pressure(chamber) <= 1200 {
+        @calm_at[chamber] = played.time
+      }
+
+      if played.time - @calm_at[chamber] == 300 { @open_hole(chamber) }
+    }
+
+    // Every seam is on a whole minute.
+    if played.time % 60 == 0 {
+      for seam in seams_of(@number)[2 * @day..2 * @day + 2] {
+        if seam.time == played.time { @open_hole(seam.chamber) }
+      }
+    }
+  }
+
+  expect every chamber in 0..12 { played.bed.air.chambers[chamber].seal == @seals[chamber] }
+  expect (patches_in_tin(played.bed.air), played.bed.air.patches_lost) == (@tin, @lost)
+}
+
+fn Model.do(edit self, edit played: Night, deed: Deed) {
+  match deed {
+    :prick(chamber) => {
+      _ = played.prick(chamber)
+      @open_hole(chamber)
+    }
+    :patch(chamber) => {
+      _ = played.patch(chamber)
+      if @seals[chamber] != :holed or @tin == 0 { return }
+      @seals[chamber] = :patched
+      @calm_at[chamber] = played.time
+      @tin -= 1
+    }
+    :stroke => played.work_pump()
+    :hold_pump => played.hold_pump()
+    :press => played.press(450.0)
+    :pick_up(guest) => {
+      played.pick_up(guest)
+      @is_held[Int(guest)] = true
+      @keep_awake(guest, played.time, played.time + 1200)
+    }
+  }
+}
+
+// The host keeps to three chambers, so that pins and patches often meet.
+fn random_deed(edit rng: random.Rng, chambers: [ChamberIndex]) -> Deed {
+  chamber = chambers[rng.below(chambers.size)]
+  match rng.below(9) {
+    0 => :prick(chamber)
+    1..=4 => :patch(chamber)
+    5 => :stroke
+    6 => :hold_pump
+    7 => :press
+    else => :pick_up(Guest.all[rng.below(4)])
+  }
+}
+
+test "whatever the host does, the holes, the tin and the time awake agree with a plain model" {
+  set_time_limit(120s)
+  number = each(1..=8)
+  var played = friday(number), model = Model { number }, rng = random.new(number)
+  for day in 0..3 {
+    if day > 0 {
+      ledger = ledger_of(played)
+      played = next_night(played)
+      expect ledger_of(played) == ledger
+      model = Model { number, day, seals: model.seals, tin: model.tin, lost: model.lost }
+    }
+
+    chambers = seams_of(number)[day..day + 3].map(seam => seam.chamber)
+    while not played.is_over() {
+      model.do(edit played, random_deed(edit rng, chambers))
+      for _ in 0..rng.below(700) { model.tick(edit played) }
+      played.let_go()
+      model.is_held.fill(false)
+      for _ in 0..rng.below(700) { model.tick(edit played) }
+    }
+
+    expect played.reviews.map(review => review.visit.seconds_awake)
+      == model.awake[..day + 2].map(seconds => seconds.count(is_awake => is_awake))
+  }
 }
