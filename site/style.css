@@ -20,7 +20,7 @@ main {
   grid-template-columns: minmax(0, 1fr) 18rem;
   gap: 0.8rem 1rem;
   /* The picture keeps its shape, so this is what leaves room for the controls in a short window. */
-  max-width: max(62rem, (100dvh - 12.5rem) * 12 / 7 + 21rem);
+  max-width: max(62rem, (100dvh - 14.5rem) * 12 / 7 + 21rem);
   margin: 0 auto;
   padding: 1rem;
   background: none;
@@ -42,18 +42,16 @@ main > header p { font: italic 1.1rem var(--font-heading); color: var(--soft-ink
 .stage { position: relative; overflow: hidden; border-radius: 14px }
 
 .caption {
-  position: absolute;
-  inset: auto 0 0;
   display: flex;
-  flex-wrap: wrap;
   justify-content: space-between;
   gap: 0 1rem;
-  padding: 0.35rem 1rem 0.35rem 15%;
+  padding: 0.25rem 1rem;
+  background: #35233a;
   font-variant-numeric: tabular-nums;
-  pointer-events: none;
 }
 
-.caption p { font-size: 0.95rem }
+/* There is room for one line, and a second would move the buttons. */
+.caption p { margin: 0; font-size: 0.95rem; white-space: nowrap }
 #reading { color: var(--lamp) }
 
 /* The picture sets the height of the row, and the panels fit beside it. */
@@ -70,10 +68,6 @@ dialog::backdrop { background: #14132b70 }
 @media (width < 62rem), (width < 70rem) and (height < 30rem) {
   main { grid-template-columns: minmax(0, 1fr) }
   aside { contain: none }
-  .caption { position: static; padding-left: 1rem; background: #35233a }
-
-  /* There is room for one line, and a second would move the buttons. */
-  .caption p { white-space: nowrap }
   .caption p:has(+ p) { display: none }
 }
 

@@ -244,6 +244,16 @@ test "on a phone that's on its side, a chamber can be pricked without scrolling"
   expect tab.count(css("#hole-2")) == 1 and tab.bounding_box(css("#scene")) == picture
 }
 
+test "in a laptop's window, the buttons make one row on the first screen" {
+  tab = open_page()
+  for (width, height) in [(1366, 768), (1366, 650), (1280, 600), (1024, 768)] {
+    tab.resize(width, height)
+    buttons = tab.bounding_boxes(css("button"))
+    expect buttons.all(box => box.y == buttons[0].y and is_on_screen(box, width, height))
+    expect not tab.overflows_horizontally(css("button"))
+  }
+}
+
 // These go from the smallest phone to the widest, and some have lost height to the browser's bars.
 const sideways_screens = [(568, 320), (667, 375), (750, 280), (844, 390), (956, 440), (1096, 411)]
 

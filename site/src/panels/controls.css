@@ -1,4 +1,4 @@
-.controls { display: flex; flex-wrap: wrap; gap: 0.6rem 1.4rem }
+.controls { display: flex; flex-wrap: wrap; gap: 0.6rem 1rem }
 
 fieldset { display: flex; flex: auto; flex-direction: row; gap: 0.4rem; margin: 0; padding: 0; border: 0 }
 legend { margin-bottom: 0.3rem; padding: 0; font: italic 1rem var(--font-heading); color: var(--soft-ink) }
@@ -9,7 +9,7 @@ button {
   justify-content: end;
   gap: 0.1rem;
   height: 4.3rem;
-  padding: 0.3rem 0.4rem;
+  padding: 0.3rem 0.1rem;
   border: 1px solid var(--line);
   background: var(--panel);
   color: var(--ink);

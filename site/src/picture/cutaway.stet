@@ -1,7 +1,7 @@
 // The mattress, cut across so that its chambers show.
 import colors { rgb }
 import ../air { ChamberIndex, chamber_count, opening_count }
-import ../mattress { Mattress }
+import ../mattress { Mattress, chamber_middle }
 import ./paint { blend }
 import ./shapes
 import ./stage { place }
@@ -26,6 +26,17 @@ pub view MattressTop(bed: Mattress) {
 pub view Cutaway(bed: Mattress, seconds: F64) {
   for chamber in 0..chamber_count { <Chamber bed={bed} index={chamber} seconds={seconds}/> }
   for opening in 0..opening_count { <Opening bed={bed} index={opening}/> }
+}
+
+// These are on the floor in front of the cut, where nobody can lie on them.
+pub view ChamberNumbers() {
+  <g class="chamber-numbers">
+    for chamber in 0..chamber_count {
+      <text x={place(chamber_middle(chamber), 0.0).x} y={stage.floor + 10.0} dy="0.75em">
+        {chamber + 1}
+      </text>
+    }
+  </g>
 }
 
 view Chamber(bed: Mattress, index: ChamberIndex, seconds: F64) {

@@ -51,3 +51,14 @@ test "in the middle of a commotion, the captions, ledger, dots, colors and arrow
     expect (lightness(tab, index) > lightness(tab, index + 1)) == (drop > 0)
   }
 }
+
+test "each chamber has its number under it" {
+  tab = open_page()
+  expect tab.texts(css(".chamber-numbers text")) == List.filled_by(12, index => "{index + 1}")
+  faces = tab.bounding_boxes(css(".face"))
+  for index, number in tab.bounding_boxes(css(".chamber-numbers text")) {
+    face = faces[index]
+    expect face.x < number.x and number.x + number.width < face.x + face.width
+    expect number.y >= face.y + face.height
+  }
+}

@@ -27,6 +27,17 @@ pub fn head_spot(sleeper: Sleeper) -> Spot {
   place(x + sleeper.lean * 34.0, y + sleeper.body.radius * 1.4 - 24.0, depth: 0.6)
 }
 
+// The part of the picture that a sleeper's face takes up, however it's tilted.
+pub data Face { center: Spot, radius: F64 }
+
+pub fn face_of(sleeper: Sleeper) -> Face {
+  Face { center: head_spot(sleeper), radius: 54.0 * head_scale(sleeper) }
+}
+
+fn head_scale(sleeper: Sleeper) -> F64 {
+  if sleeper.guest == :biscuit { 0.88 } else { 0.5 + sleeper.body.radius / 140.0 }
+}
+
 fn lean_degrees(sleeper: Sleeper) -> Text { sleeper.lean.to_degrees().to_fixed(1) }
 
 pub view Figure(sleeper: Sleeper, mood: Mood) {
@@ -41,7 +52,7 @@ view Person(sleeper: Sleeper, mood: Mood) {
   colors = outfit(sleeper.guest)
   radius = sleeper.body.radius
 
-  <g transform="translate({head_spot(sleeper).pair()}) scale({0.5 + radius / 140.0})">
+  <g transform="translate({head_spot(sleeper).pair()}) scale({head_scale(sleeper)})">
     <path
       class="pillow"
       d="M -70 -30 Q 0 -50 70 -30 Q 60 14 72 58 Q 0 72 -72 58 Q -60 14 -70 -30"
@@ -141,7 +152,7 @@ view Dog(sleeper: Sleeper, mood: Mood) {
       }
     </g>
   </g>
-  <g transform="translate({head_spot(sleeper).pair()}) rotate({sleeper.lean_of(:head).to_fixed(1)}) scale(0.88)">
+  <g transform="translate({head_spot(sleeper).pair()}) rotate({sleeper.lean_of(:head).to_fixed(1)}) scale({head_scale(sleeper)})">
     <Head guest={:biscuit} mood={mood} facing={sleeper.facing()}/>
   </g>
 }

@@ -80,7 +80,7 @@ pub view ChamberPicker() {
     x="146"
     y="430"
     width="908"
-    height="226"
+    height="260"
     rx="20"
     fill="none"
     tabindex="0"

@@ -3,8 +3,15 @@ import ../air { ChamberIndex, chamber_count }
 import ../mattress { Mattress, chamber_middle }
 import ../night { Night }
 import ../play { Tool }
+import ../sleeper { Sleeper }
+import ./figures { Face, face_of }
 import ./shapes
 import ./stage { Spot, place }
+
+// A jet is a spray with a word above it.
+const spray_height = 84.0
+const word_height = 30.0
+const jet_half_width = 26.0
 
 fn top_of(bed: Mattress, chamber: Int) -> Spot {
   x = chamber_middle(chamber)
@@ -65,16 +72,38 @@ pub view Strains(tonight: Night) {
 }
 
 // The jets are drawn in front of the sleepers, so a hole can be found even if someone lies on it.
-pub view Jets(bed: Mattress) {
+pub view Jets(bed: Mattress, sleepers: [Sleeper]) {
   for chamber in 0..chamber_count {
     pressure = bed.air.pressure(chamber)
     if bed.air.chambers[chamber].seal != :holed or pressure == 0 { continue }
-    size = 0.4 + F64(pressure).sqrt() / 40.0
-    <g class="jet" transform="translate({top_of(bed, chamber).pair()}) scale({size.to_fixed(2)})">
-      <path d="M 0 -4 V -84 M -3 -4 Q -6 -44 -24 -70 M 3 -4 Q 6 -44 24 -70"/>
-      <text y="-94">"psss"</text>
+    (hole, size) = (top_of(bed, chamber), 0.4 + F64(pressure).sqrt() / 40.0)
+    drop = drop_below_faces(hole, size, sleepers.map(face_of))
+    <g class="jet" transform="translate({hole.pair()}) scale({size.to_fixed(2)})">
+      if drop < spray_height {
+        <path
+          d="M 0 -4 V -84 M -3 -4 Q -6 -44 -24 -70 M 3 -4 Q 6 -44 24 -70"
+          transform="scale(1 {(1.0 - drop / spray_height).to_fixed(2)})"
+        />
+      }
+      <text y={(drop - 94.0).to_fixed(1)}>"psss"</text>
     </g>
   }
+}
+
+// How far a jet's word has to come down, pushing its spray before it, for neither to be on a face.
+// That's in the jet's own units, which `size` scales.
+fn drop_below_faces(hole: Spot, size: F64, faces: [Face]) -> F64 {
+  free_top = hole.y - (spray_height + word_height) * size
+  var top = free_top
+  for face in faces.sorted_by(face => face.center.y - face.radius) {
+    bottom = max(hole.y, top + word_height * size)
+    is_in_line = (face.center.x - hole.x).abs() < face.radius + jet_half_width * size
+    if is_in_line and face.center.y - face.radius < bottom {
+      top = max(top, face.center.y + face.radius)
+    }
+  }
+
+  (top - free_top) / size
 }
 
 // Outlines the chamber that a tool would be used on, and holds the tool over it.

@@ -104,3 +104,23 @@ test "a pin or a patch goes past a sleeper, and a pin goes through a patch" {
     expect tab.count(css(".hole")) == holes and tab.count(css("[id^=patch-]")) == patches
   }
 }
+
+test "as the bed sinks under everyone, each hole's hiss is still seen, but never on a face" {
+  set_time_limit(120s)
+  tab = open_page()
+  for button in ["Pip", "Biscuit", "Pin"] { tab.click(button) }
+  tab.press_in("Chamber", "home")
+  for _ in 0..12 {
+    for key in ["space", "right"] { tab.press(key) }
+  }
+
+  for step in 0..16 {
+    wait(if step < 4 { 400ms } else { 3s })
+    faces = tab.bounding_boxes(css(".sleeper .features"))
+    for hiss in tab.bounding_boxes(css(".jet > *")) {
+      expect faces.all(face => not face.overlaps(hiss))
+    }
+
+    expect faces.size == 4 and tab.count(css(".jet text")) == 12
+  }
+}

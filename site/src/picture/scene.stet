@@ -4,7 +4,7 @@ import ../hours
 import ../play { Pointer }
 import ./aim
 import ./basket { Basket }
-import ./cutaway { Cutaway, MattressTop }
+import ./cutaway { ChamberNumbers, Cutaway, MattressTop }
 import ./figures { Figure, Snore }
 import ./fist { Fist }
 import ./grumbles { Grumble, SoreSpot }
@@ -82,8 +82,9 @@ pub view Scene() {
     <ChamberPicker/>
     <Sleepers/>
     <g class="untouchable" aria-hidden="true">
+      <ChamberNumbers/>
       <Strains tonight={play.tonight}/>
-      <Jets bed={bed}/>
+      <Jets bed={bed} sleepers={play.tonight.sleepers}/>
       if aim.shown is some(chamber) and not play.is_holding {
         <Aim bed={bed} chamber={chamber} tool={play.tool}/>
       }
