@@ -62,6 +62,7 @@ aside { display: flex; flex-direction: column; gap: 0.8rem; contain: size }
 .panel h2 small { font: italic 1rem var(--font-heading); color: var(--soft-ink) }
 
 dialog, .toast { border: 1px solid var(--line); background: var(--panel); color: var(--ink) }
+dialog { padding-bottom: 0 }
 dialog button:not(.primary) { border-color: var(--line); background: var(--night) }
 dialog::backdrop { background: #14132b70 }
 
@@ -79,7 +80,7 @@ dialog::backdrop { background: #14132b70 }
 @media (32rem <= width < 70rem) and (height < 30rem) {
   main {
     /* The picture is as large as it can be, with room for the buttons and for its caption. */
-    grid-template-columns: min(100% - 13rem, (100svh - 2.7rem) * 12 / 7) minmax(0, 1fr);
+    grid-template-columns: min(100% - 13.5rem, (100svh - 2.7rem) * 12 / 7) minmax(0, 1fr);
     grid-template-rows: auto 1fr;
     gap: 0.2rem 0.5rem;
     padding: 0.4rem;
@@ -93,10 +94,11 @@ dialog::backdrop { background: #14132b70 }
   .stage { grid-area: 1 / 1 / 3; align-self: start; margin: 0; border-radius: 14px }
   .caption { padding-block: 0.15rem }
 
-  aside { grid-column: 1 / -1; flex-direction: row; gap: 0.5rem; margin-top: 0.3rem }
+  aside { grid-column: 1 / -1; flex-flow: row wrap; gap: 0.5rem; margin-top: 0.3rem }
   .panel { flex: 1 }
+  .how-to { flex-basis: 100% }
 
-  /* In their usual corner, toasts would cover three buttons. */
-  .toasts { --toasts-inset: 0.8rem auto auto 0.8rem }
-  dialog { width: 34rem; padding-block: 0.8rem 0 }
+  /* In their usual corner, toasts would cover three buttons. They leave room for the tin. */
+  .toasts { --toasts-inset: 1.9rem auto auto 0.8rem }
+  dialog { width: 34rem; padding-top: 0.8rem }
 }

@@ -2,6 +2,7 @@ import widgets/toasts
 import ./night { Night }
 import ./panels/controls { Controls }
 import ./panels/guest_book { GuestBook }
+import ./panels/hosting { HowToHost, Standing }
 import ./panels/ledger { Ledger }
 import ./panels/story { Story }
 import ./picture/aim
@@ -19,10 +20,11 @@ view Page() {
       <p>"“It’s really very comfortable,” said your hosts."</p>
     </header>
     <div class="bedroom">
-      <div class="stage"><Scene/><Caption/></div>
+      <div class="stage"><Scene/><Standing tonight={play.tonight}/><Caption/></div>
       <Controls/>
     </div>
     <aside>
+      if play.is_weekend { <HowToHost/> }
       <Ledger counted={play.tonight.bed.air} can_peel={play.is_weekend}/>
       <Story entries={play.tonight.diary}/>
     </aside>
@@ -39,8 +41,17 @@ view Page() {
 }
 
 view Caption() {
+  // On a phone, the rest of how to host is below the first screen.
+  live is_opening = play.tonight.weekend?.day == :friday and play.tonight.time < 10 * 60
+
   <div class="caption">
-    <p>{play.tool.hint}</p>
+    <p>
+      if @is_opening and play.tool == :hand {
+        "Patch the seams, and let them sleep."
+      } else {
+        {play.tool.hint}
+      }
+    </p>
     if aim.shown is some(index) {
       chamber = play.tonight.bed.air.chambers[index]
       <p id="reading">

@@ -1,6 +1,7 @@
-import test_tabs { BoundingBox, BrowserTab, css, open_blank_tab, wait }
+import test_tabs { BrowserTab, css, open_blank_tab, wait }
 import ./helpers {
-  chamber_height, click_chamber, figure, gap_under, open_page, point, point_at_chamber, spot_of,
+  chamber_height, click_chamber, figure, gap_under, is_on_screen, open_page, point,
+  point_at_chamber, spot_of,
 }
 
 with test_tabs
@@ -266,10 +267,6 @@ fn open_on_phone(width: Int, height: Int) -> BrowserTab {
   tab
 }
 
-fn is_on_screen(box: BoundingBox, width: Int, height: Int) -> Bool {
-  0.0 <= box.x <= F64(width) - box.width and 0.0 <= box.y <= F64(height) - box.height
-}
-
 fn swipe_up(tab: BrowserTab, target: Str, x: F64, from_y: F64, to_y: F64) {
   tab.finger_down(target, x, from_y)
   tab.finger_move(target, x, to_y)
@@ -340,6 +337,7 @@ test "on its side, a full guest book opens at its start, and a swipe reaches its
   for (width, height) in [(844, 390), (667, 375), (568, 320)] {
     tab.press("escape")
     tab.resize(width, height)
+    expect not tab.overflows_horizontally(css("button", text: "Reviews"))
     tab.tap("Reviews")
     expect is_on_screen(tab.bounding_box(css("dialog h2")), width, height)
     swipe_up(tab, css("dialog"), 100.0, F64(height) - 50.0, 5.0)

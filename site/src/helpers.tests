@@ -1,5 +1,5 @@
 // Steps and readings that the page tests share. Places are in the picture's own units.
-import test_tabs { BrowserTab, css, open_tab }
+import test_tabs { BoundingBox, BrowserTab, css, open_tab }
 
 // The night runs in fixed ticks, so a low frame rate only makes the tests quicker.
 pub fn open_page() -> BrowserTab {
@@ -46,4 +46,8 @@ pub fn click_chamber(tab: BrowserTab, chamber: Int) {
   point_at_chamber(tab, chamber)
   tab.pointer_down()
   tab.pointer_up()
+}
+
+pub fn is_on_screen(box: BoundingBox, width: Int, height: Int) -> Bool {
+  0.0 <= box.x <= F64(width) - box.width and 0.0 <= box.y <= F64(height) - box.height
 }

@@ -1,5 +1,5 @@
-import test_tabs { BrowserTab, css, wait }
-import ./helpers { figure, open_page, point }
+import test_tabs { BrowserTab, becomes_true, css, wait }
+import ./helpers { figure, is_on_screen, open_page, point }
 
 with test_tabs
 
@@ -29,6 +29,8 @@ fn hurry_to_book(tab: BrowserTab) {
     wait(1s)
   }
 }
+
+fn standing_of(tab: BrowserTab) -> List<Text> { tab.texts(css(".standing p")) }
 
 fn ledger_of(tab: BrowserTab) -> List<Text> { tab.texts(css("#pumped, #escaped, #inside")) }
 
@@ -92,9 +94,12 @@ test "after seven the host can pump and patch, and Saturday takes the mattress a
   expect ledger_of(tab) == ledger and figure(tab, "pumped") > 128_400
   expect tab.count(css("#patch-3, #hole-8, #gus, #mabel, #pip")) == 5
   expect diary_lines(tab) == ["10:00 pm Lights out."] and tab.count(css("dialog")) == 0
+  expect standing_of(tab) == ["Weekend 1 · Saturday", "2 in the tin", "3 stars"]
+  expect tab.count(css("#tin .used")) == 1
 
   tab.click("Restart")
   expect figure(tab, "inside") == 128_400 and tab.count(css("#patch-3, #hole-8, #pip")) == 0
+  expect standing_of(tab) == ["Weekend 1 · Friday", "3 in the tin", "0 stars"]
 }
 
 test "Sunday's book gives the verdict, and leads by keys to the same weekend or the next" {
@@ -112,15 +117,23 @@ test "Sunday's book gives the verdict, and leads by keys to the same weekend or 
   expect tab.texts(css(".verdict > *"))
     == ["11 of 45 stars", "Friday 3 of 10", "Saturday 3 of 15", "Sunday 5 of 20"]
   expect tab.texts(css("dialog button")) == ["Lie in", "Try again", "Next weekend"]
+  expect standing_of(tab) == ["Weekend 1 · Sunday", "3 in the tin", "11 stars"]
   choice = each("Try again", "Next weekend")
   tab.press_in(choice, "enter")
   expect ledger_of(tab) == ["128,400", "0", "128,400"] and tab.count(css(".hole")) == 0
   expect tab.count(css(".sleeper")) == 2
+  standing = standing_of(tab)
+  number = if choice == "Try again" { 1 } else { 2 }
+  expect standing == ["Weekend {number} · Friday", "3 in the tin", "0 stars"]
   first_seam = next_mishap(tab)
   expect first_seam.contains("A seam gives way")
   expect (first_seam == "10:20 pm A seam gives way in chamber 4.") == (choice == "Try again")
   tab.click("Restart")
-  expect next_mishap(tab) == first_seam
+  expect next_mishap(tab) == first_seam and standing_of(tab) == standing
+
+  // The button always starts the first weekend.
+  for _ in 0..2 { tab.click("Weekend") }
+  expect standing_of(tab)[0] == "Weekend 1 · Friday"
 }
 
 test "a patch is seen to strain before it peels, and the scale marks where that begins" {
@@ -202,4 +215,62 @@ test "Weekend leaves Saturday for free play, which has no tin, seams, peeling or
   hurry_to_book(tab)
   expect tab.count(css("[id^=patch-]")) == 6 and diary_lines(tab)[1..] == entries
   expect tab.texts(css(".stars")) == ["★★★★★", "★★★★★"] and tab.count(css(".lost-sleep")) == 0
+}
+
+// The ticket names the first four, and the others are the smallest that the page is made for.
+const screens = [(1366, 768), (390, 800), (844, 390), (667, 375), (568, 320), (320, 640)]
+
+test "a weekend's first screen has every button, the day, the tin and twelve readable numbers" {
+  set_time_limit(120s)
+  tab = open_page()
+  for (width, height) in screens {
+    tab.resize(width, height)
+    buttons = tab.bounding_boxes(css("button"))
+    expect tab.count(css(".standing, .how-to")) == 0
+    tab.press_in("Weekend", "enter")
+    expect buttons.size == 11 and tab.bounding_boxes(css("button")) == buttons
+    expect tab.is_visible("Patch the seams, and let them sleep.") and tab.is_visible(css(".how-to"))
+    numbers = tab.bounding_boxes(css(".chamber-numbers text"))
+    expect numbers.size == 12 and numbers.all(number => number.height >= 12.0)
+    boxes = buttons + numbers + tab.bounding_boxes(css("#day, #tin, #score, #time"))
+    for index, box in boxes {
+      expect is_on_screen(box, width, height)
+        and boxes[..index].all(other => not other.overlaps(box))
+    }
+
+    for part in ["html", ".standing", ".caption"] {
+      expect not tab.overflows_horizontally(css(part))
+    }
+
+    tab.press_in("Weekend", "space")
+  }
+}
+
+test "on every screen, Sunday's book opens at its verdict, and the keys reach its end" {
+  set_time_limit(240s)
+  tab = open_weekend()
+  for button in ["On to Saturday", "On to Sunday"] {
+    hurry_to_book(tab)
+    tab.press_in(button, "enter")
+  }
+
+  // This makes every review a line longer.
+  tab.press_in("Pump", "enter")
+  hurry_to_book(tab)
+  for (width, height) in screens {
+    tab.press("escape")
+    tab.resize(width, height)
+    tab.press_in("Reviews", "enter")
+    for box in tab.bounding_boxes(css(".verdict, dialog button")) {
+      expect is_on_screen(box, width, height)
+    }
+
+    tab.press("end")
+    expect becomes_true(5s, () => {
+      last = tab.bounding_box(css("dialog li:last-child"))
+      last.y >= 0.0 and last.y + last.height <= tab.bounding_box(css("footer")).y
+    })
+
+    expect not tab.overflows_horizontally(css("dialog"))
+  }
 }

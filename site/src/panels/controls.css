@@ -32,6 +32,6 @@ button :global(.portrait) { width: 3rem }
   fieldset { flex: none; gap: 0.25rem; min-width: 0 }
   legend { margin-bottom: 0.1rem; font-size: 0.85rem }
   button { min-width: 0; height: clamp(2.75rem, (100svh - 7.5rem) / 3, 4.3rem); padding-inline: 0; font-size: 0.75rem }
-  .weekend { min-width: 3.5rem }
+  .weekend { min-width: 3.35rem }
   button :global(svg) { flex: 0 1 auto; min-height: 0; max-width: 100% }
 }

@@ -15,10 +15,12 @@ li { display: grid; grid-template-columns: 5.2rem 1fr; gap: 0.9rem; align-items:
 q { display: block; font: italic 1.15rem var(--font-heading) }
 small { color: var(--soft-ink) }
 
-/* On a phone that's on its side, the book scrolls. Its buttons have the focus, so if they were out
-   of sight it would open at its end. */
+/* A long book scrolls. Its buttons have the focus, so if they were out of sight it would open at
+   its end. */
+footer { position: sticky; bottom: 0; margin: 0; padding-block: 0.6rem 1.2rem; background: var(--panel) }
+
 @media (32rem <= width < 70rem) and (height < 30rem) {
   ul { gap: 0.6rem; margin-block: 0.6rem }
   li { grid-template-columns: 3.6rem 1fr }
-  footer { position: sticky; bottom: 0; margin: 0; padding-block: 0.5rem; background: var(--panel) }
+  footer { padding-block: 0.5rem }
 }
