@@ -14,7 +14,7 @@ import ./pump { Pump }
 import ./review { Review, guest_book }
 import ./sleeper { Mood, Sleeper, has_stirred, is_undisturbed }
 import ./seams { WeekendNumber }
-import ./visit { Visit }
+import ./visit { Visit, count_second }
 import ./weekend { Weekend, patches_in_tin, peeling_seconds, straining_pressure, waking_seconds }
 
 pub const ticks_per_second = 60
@@ -45,8 +45,8 @@ pub type Night {
   // When each guest who has been woken goes back to sleep. That may be later than the clock goes.
   awake_until: Map<Guest, Int> = Map(),
 }
-  claim @strains.size == air.chamber_count
-  claim every method { @weekend == old @weekend }
+  claim @strains.size == air.chamber_count and every seconds in @strains { seconds >= 0 }
+  claim every method { identical(@weekend, old @weekend) }
   // In a weekend, the day alone says who is in bed.
   claim if @weekend is some(weekend) {
     every guest: Guest {
@@ -79,6 +79,31 @@ pub type Night {
   claim every method except [prick, patch] {
     if @weekend is none { has_same_seals(old @bed.air, @bed.air) }
   }
+  // In a weekend, only a patch closes a hole. Other than by a pin, one opens only by a seam as the
+  // clock reaches its minute, or by a patch that has had time to strain for five minutes.
+  claim every method except [prick, patch, wear_mattress, wear] {
+    every chamber in 0..air.chamber_count { is_same_or_worn_through(old self, self, chamber) }
+  }
+  // Strain builds no faster than the clock runs.
+  claim every method except [wear_mattress, wear] {
+    every chamber in 0..air.chamber_count {
+      @strains[chamber] <= old @strains[chamber] + @time - old @time
+    }
+  }
+  // Nobody loses sleep in free play.
+  claim if @weekend is none {
+    every guest: Guest {
+      seconds_awake(@visits, guest) == 0 and not @awake_until.has(guest)
+    }
+  }
+  // Nobody is counted awake for longer than the clock runs.
+  claim every method {
+    every guest: Guest {
+      0 <= seconds_awake(@visits, guest) - seconds_awake(old @visits, guest) <= @time - old @time
+    }
+  }
+  // Between ticks, only picking a guest up wakes them.
+  claim every pub method except [tick, pick_up] { identical(@awake_until, old @awake_until) }
   // The ledger never runs backward.
   claim every method {
     @bed.air.pumped >= old @bed.air.pumped and @bed.air.escaped >= old @bed.air.escaped
@@ -142,7 +167,7 @@ pub fn Night.new(guests: [Guest]) -> Night {
 pub fn friday(number: WeekendNumber) -> Night {
   claim result.weekend is some(begun) and begun.number == number and begun.day == :friday
   claim result.time == 0 and patches_in_tin(result.bed.air) == 3
-  claim result.bed.air.inside() == 128_400 and result.bed.air.escaped == 0
+  claim result.bed.air.pumped == 128_400 and result.bed.air.escaped == 0
   claim every chamber in result.bed.air.chambers { chamber.seal == :whole }
 
   weekend = Weekend(number)
@@ -162,6 +187,12 @@ pub fn Night.next(self) -> Night? {
   // Going on makes or loses no air, hole or patch.
   claim if result is some(next) { has_same_contents(@bed.air, next.bed.air) }
 
+  // No strain is carried over, and nobody has yet felt the floor.
+  claim if result is some(next) {
+    next.strains.all(seconds => seconds == 0)
+      and next.sleepers.all(sleeper => sleeper.rest.touches == 0)
+  }
+
   if not @is_over() { return none }
   weekend = try (try @weekend).next_day(@stars())
   settled(@bed, weekend.day.guests(), weekend)
@@ -169,9 +200,31 @@ pub fn Night.next(self) -> Night? {
 
 // The clock doesn't run while the guests settle, so nothing leaks.
 fn settled(take bed: Mattress, guests: [Guest], take weekend: Weekend?) -> Night {
+  proved require if weekend is some(current) {
+    patches_in_tin(bed.air) >= 0
+      and every guest: Guest { guests.has(guest) == (Int(guest) <= Int(current.day) + 1) }
+  }
+
+  claim result.time == 0 and identical(result.weekend, weekend)
+  claim has_same_contents(bed.air, result.bed.air) and result.strains.all(seconds => seconds == 0)
+  claim result.sleepers.all(sleeper => sleeper.rest.touches == 0)
+  claim every guest: Guest {
+    result.visits.has(guest) == guests.has(guest) and seconds_in_bed(result.visits, guest) == 0
+  }
+
   var night = Night { bed }
-  for guest in guests { night.drop_in(guest) }
-  for _ in 0..4 * ticks_per_second * steps_per_tick { night.step() }
+  for index, guest in guests {
+    invariant every one: Guest { is_in_bed(night.sleepers, one) == guests[..index].has(one) }
+
+    night.drop_in(guest)
+  }
+
+  for _ in 0..4 * ticks_per_second * steps_per_tick {
+    invariant every one: Guest { is_in_bed(night.sleepers, one) == guests.has(one) }
+
+    night.step()
+  }
+
   night.diary = [Entry { time: 0, happening: :lights_out }]
   night.weekend = weekend
   night
@@ -265,6 +318,9 @@ pub fn Night.patch(edit self, chamber: ChamberIndex) -> Bool {
   claim if result { is_resealed(old @bed.air, @bed.air, chamber, :patched) }
   claim if not result { @bed.air == old @bed.air }
 
+  // A new patch has yet to strain.
+  claim if result { @strains[chamber] == 0 }
+
   if @weekend is not none and patches_in_tin(@bed.air) == 0 { return false }
   had_hole = @bed.patch(chamber)
   if had_hole {
@@ -285,11 +341,13 @@ pub fn Night.hold_pump(edit self) {
 pub fn Night.press(edit self, x: F64) { @hand = Hand(x, @bed) }
 
 pub fn Night.pick_up(edit self, guest: Guest) {
+  // In a weekend, that wakes them for 20 minutes, however soon they're let go.
+  claim if @weekend is not none and @has(guest) { @awake_until.get(guest) == @time + 20 * 60 }
+
   for edit sleeper in @sleepers {
     if sleeper.guest == guest { sleeper.carried_to = sleeper.body.position }
   }
 
-  // They may be let go before a second has passed.
   if @has(guest) { @wake(guest, :picking_up, 0) }
 }
 
@@ -340,9 +398,32 @@ pub fn Night.tick(edit self) {
   @ticks += 1
   @pump.tick()
   if @weekend is not none and @pump.is_blowing() { @is_hurried = false }
-  for _ in 0..steps_per_tick { @step() }
   seconds = if @is_hurried { hurried_seconds_per_tick } else { 1 }
-  for _ in 0..seconds { @pass_second() }
+  spec pump_now = @pump
+  for _ in 0..steps_per_tick {
+    invariant identical(@pump, pump_now) and @time == old @time and @strains == old @strains
+    invariant has_same_seals(old @bed.air, @bed.air)
+
+    @step()
+  }
+
+  for passed in 0..seconds {
+    invariant identical(@pump, pump_now) and @time == min(old @time + passed, 9 * 3600)
+    invariant identical(@weekend, old @weekend)
+    invariant every chamber in 0..air.chamber_count {
+      @strains[chamber] <= old @strains[chamber] + @time - old @time
+    }
+
+    invariant every chamber in 0..air.chamber_count {
+      is_same_or_worn_through(old self, self, chamber)
+    }
+
+    invariant if @bed.air.chambers.all(chamber => chamber.seal != :holed) {
+      @bed.air.escaped == old @bed.air.escaped
+    }
+
+    @pass_second()
+  }
 }
 
 // The clock stops in the morning, but a hole goes on leaking.
@@ -352,6 +433,11 @@ fn Night.pass_second(edit self) {
   }
 
   claim every chamber in 0..air.chamber_count { Air.leak(index: chamber) called }
+
+  claim identical(@pump, old @pump) and @time == min(old @time + 1, 9 * 3600)
+  claim if @bed.air.chambers.all(chamber => chamber.seal != :holed) {
+    @bed.air.escaped == old @bed.air.escaped
+  }
 
   // A second moves nobody, and stirs only those who are on the floor.
   claim @sleepers.size == old @sleepers.size
@@ -369,24 +455,64 @@ fn Night.pass_second(edit self) {
     every i, sleeper in @sleepers { sleeper.rest == old @sleepers[i].rest }
   }
 
+  // Until seven in a weekend, every chamber wears by a second.
+  claim if @weekend is not none and @time < 9 * 3600 {
+    every chamber in 0..air.chamber_count { has_worn(old self, self, chamber) }
+  }
+
+  // A guest is awake for this second if they're disturbed now, or were in the last 20 minutes.
+  claim every sleeper in old @sleepers { has_been_disturbed(old self, self, sleeper) }
+  claim every sleeper in old @sleepers {
+    seconds_awake(@visits, sleeper.guest)
+      == seconds_awake(old @visits, sleeper.guest)
+        + if old @time < min(@awake_until.get(sleeper.guest) else 0, 9 * 3600) { 1 } else { 0 }
+  }
+
   @bed.pass_second()
   @disturb_sleepers()
   if @is_over() { return }
-  for guest, edit visit in @visits {
-    if visit.left_at is none { visit.seconds += 1 }
-    if @time < (@awake_until.get(guest) else 0) { visit.seconds_awake += 1 }
+  @move_clock()
+  if @is_over() { return }
+  if @weekend is not none { @wear_mattress() }
+  @stir_sleepers()
+}
+
+fn Night.move_clock(edit self) {
+  proved require @time < 9 * 3600
+  claim identical(self, Night {
+    ..old self,
+    time: old @time + 1,
+    visits: @visits,
+    reviews: @reviews,
+    is_hurried: @is_hurried,
+    diary: @diary,
+  })
+
+  claim every sleeper in @sleepers {
+    seconds_awake(@visits, sleeper.guest)
+      == seconds_awake(old @visits, sleeper.guest)
+        + if old @time < (@awake_until.get(sleeper.guest) else 0) { 1 } else { 0 }
   }
 
+  count_second(edit @visits, @awake_until, @time)
   @time += 1
-
   if @time == hours.morning {
     @reviews = guest_book(@visits, @diary)
     @is_hurried = false
-    return @note(:morning)
+    @note(:morning)
+  }
+}
+
+fn Night.stir_sleepers(edit self) {
+  claim identical(self, Night { ..old self, sleepers: @sleepers, diary: @diary })
+  claim @sleepers.size == old @sleepers.size
+  claim every i, sleeper in @sleepers {
+    sleeper.guest == old @sleepers[i].guest and sleeper.rest.turns >= old @sleepers[i].rest.turns
   }
 
-  if @weekend is not none {
-    for chamber in 0..air.chamber_count { @wear(chamber) }
+  claim every i, sleeper in @sleepers {
+    sleeper.touches_floor() == old @sleepers[i].touches_floor()
+      and (sleeper.touches_floor() or not has_stirred(old @sleepers[i], sleeper))
   }
 
   for index in 0..@sleepers.size {
@@ -401,10 +527,25 @@ fn Night.pass_second(edit self) {
 
 // Wakes whoever is disturbed during the second that's about to pass.
 fn Night.disturb_sleepers(edit self) {
+  claim identical(self, Night { ..old self, awake_until: @awake_until, diary: @diary })
+  claim every sleeper in @sleepers { has_been_disturbed(old self, self, sleeper) }
+
   for index in 0..@sleepers.size {
+    invariant identical(self, Night { ..old self, awake_until: @awake_until, diary: @diary })
+    invariant every i, sleeper in @sleepers {
+      if i < index {
+        has_been_disturbed(old self, self, sleeper)
+      } else {
+        @awake_until.get(sleeper.guest) == (old @awake_until).get(sleeper.guest)
+      }
+    }
+
     guest = @sleepers[index].guest
-    if @pump.is_blowing() { @wake(guest, :pump, 1) }
-    if @sleepers[index].carried_to is not none { @wake(guest, :picking_up, 1) }
+    if @pump.is_blowing() {
+      @wake(guest, :pump, 1)
+    } else if @sleepers[index].carried_to is not none {
+      @wake(guest, :picking_up, 1)
+    }
   }
 }
 
@@ -415,8 +556,49 @@ fn Night.wake(edit self, guest: Guest, disturbance: Disturbance, seconds: Int) {
   @awake_until[guest] = @time + seconds + waking_seconds
 }
 
+fn Night.wear_mattress(edit self) {
+  proved require @weekend is not none
+  claim identical(self, Night {
+    ..old self,
+    bed: @bed,
+    strains: @strains,
+    is_hurried: @is_hurried,
+    diary: @diary,
+  })
+
+  claim @bed.air.pumped == old @bed.air.pumped and @bed.air.escaped == old @bed.air.escaped
+  claim every chamber in 0..air.chamber_count { has_worn(old self, self, chamber) }
+
+  for chamber in 0..air.chamber_count {
+    invariant identical(self, Night {
+      ..old self,
+      bed: @bed,
+      strains: @strains,
+      is_hurried: @is_hurried,
+      diary: @diary,
+    })
+
+    invariant every done in 0..chamber { has_worn(old self, self, done) }
+    invariant every later in chamber..air.chamber_count { is_unworn(old self, self, later) }
+
+    @wear(chamber)
+  }
+}
+
 // Gives a chamber the second of wear that has just passed.
 fn Night.wear(edit self, chamber: ChamberIndex) {
+  claim identical(self, Night {
+    ..old self,
+    bed: @bed,
+    strains: @strains,
+    is_hurried: @is_hurried,
+    diary: @diary,
+  })
+
+  claim @bed.air.pumped == old @bed.air.pumped and @bed.air.escaped == old @bed.air.escaped
+  claim if @weekend is not none { has_worn(old self, self, chamber) }
+  claim every other in 0..air.chamber_count { other == chamber or is_unworn(old self, self, other) }
+
   weekend = @weekend else return
   @strains[chamber] = if @is_straining(chamber) { @strains[chamber] + 1 } else { 0 }
   is_splitting = weekend.has_seam(chamber, @time)
@@ -435,6 +617,8 @@ fn Night.step(edit self) {
   // A stroke does add air, unless the chamber is as hard as the pump.
   spec is_filling = old @pump.is_blowing() and old @bed.air.pressure(inlet) < pump_pressure
   claim (@bed.air.pumped > old @bed.air.pumped) == is_filling
+  claim @bed.air.escaped == old @bed.air.escaped and has_same_seals(old @bed.air, @bed.air)
+  claim identical(self, Night { ..old self, bed: @bed, sleepers: @sleepers, hand: @hand })
   claim every opening in 0..air.opening_count { Air.share(opening: opening) called }
 
   // Moving the sleepers changes neither who they are nor how they've rested.
@@ -474,4 +658,52 @@ spec fn is_staying(visits: Map<Guest, Visit>, guest: Guest) -> Bool {
 
 spec fn seconds_in_bed(visits: Map<Guest, Visit>, guest: Guest) -> Int {
   visits.get(guest)?.seconds else 0
+}
+
+spec fn seconds_awake(visits: Map<Guest, Visit>, guest: Guest) -> Int {
+  visits.get(guest)?.seconds_awake else 0
+}
+
+spec fn seal_of(night: Night, chamber: ChamberIndex) -> air.Seal {
+  night.bed.air.chambers[chamber].seal
+}
+
+// The chamber's seal is as it was, unless it had cause to open.
+spec fn is_same_or_worn_through(before: Night, after: Night, chamber: ChamberIndex) -> Bool {
+  seal_of(after, chamber) == seal_of(before, chamber)
+    or (seal_of(after, chamber) == :holed and may_open(before, after.time, chamber))
+}
+
+// Whether a chamber could open by itself, between this night's time and a later one.
+spec fn may_open(night: Night, later: Time, chamber: ChamberIndex) -> Bool {
+  night.weekend is some(current)
+    and (current.has_seam_between(chamber, night.time, later)
+      or (seal_of(night, chamber) == :patched
+        and night.strains[chamber] + later - night.time >= 5 * 60))
+}
+
+// A patch's strain has grown by a second if its pressure is above 1,200, and otherwise has ended.
+// The chamber has opened just if that makes five minutes, or one of tonight's seams is due.
+spec fn has_worn(before: Night, after: Night, chamber: ChamberIndex) -> Bool {
+  is_strained = seal_of(before, chamber) == :patched and after.bed.air.pressure(chamber) > 1200
+  is_due =
+    after.weekend is some(current) and current.has_seam_between(chamber, after.time - 1, after.time)
+  after.strains[chamber] == (if is_strained { before.strains[chamber] + 1 } else { 0 })
+    and seal_of(after, chamber)
+      == if is_due or after.strains[chamber] >= 5 * 60 { :holed } else { seal_of(before, chamber) }
+}
+
+spec fn is_unworn(before: Night, after: Night, chamber: ChamberIndex) -> Bool {
+  after.bed.air.chambers[chamber] == before.bed.air.chambers[chamber]
+    and after.strains[chamber] == before.strains[chamber]
+}
+
+// In a weekend, the pump or a hand has kept this sleeper awake for a second and 20 minutes more.
+// Nothing else has changed when they'll sleep.
+spec fn has_been_disturbed(before: Night, after: Night, sleeper: Sleeper) -> Bool {
+  if before.weekend is not none and (before.pump.is_blowing() or sleeper.carried_to is not none) {
+    after.awake_until.get(sleeper.guest) == before.time + 1 + 20 * 60
+  } else {
+    after.awake_until.get(sleeper.guest) == before.awake_until.get(sleeper.guest)
+  }
 }

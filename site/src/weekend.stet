@@ -52,5 +52,12 @@ pub fn Weekend.has_seam(self, chamber: ChamberIndex, time: Time) -> Bool {
   @seams[first..first + seams_per_night].has(Seam { chamber, time })
 }
 
+// Whether one of them is due there after one time, and no later than another.
+pub spec fn Weekend.has_seam_between(self, chamber: ChamberIndex, after: Int, until: Int) -> Bool {
+  (one, other) = (@seams[2 * Int(@day)], @seams[2 * Int(@day) + 1])
+  (one.chamber == chamber and after < one.time <= until)
+    or (other.chamber == chamber and after < other.time <= until)
+}
+
 // A weekend's mattress is new on Friday, so every patch that it has had came from the tin.
 pub fn patches_in_tin(inside: Air) -> Int { tin_size - inside.patches_used }
