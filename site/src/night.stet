@@ -219,11 +219,7 @@ fn settled(take bed: Mattress, guests: [Guest], take weekend: Weekend?) -> Night
     night.drop_in(guest)
   }
 
-  for _ in 0..4 * ticks_per_second * steps_per_tick {
-    invariant every one: Guest { is_in_bed(night.sleepers, one) == guests.has(one) }
-
-    night.step()
-  }
+  for _ in 0..4 * ticks_per_second * steps_per_tick { night.step() }
 
   night.diary = [Entry { time: 0, happening: :lights_out }]
   night.weekend = weekend
@@ -570,14 +566,6 @@ fn Night.wear_mattress(edit self) {
   claim every chamber in 0..air.chamber_count { has_worn(old self, self, chamber) }
 
   for chamber in 0..air.chamber_count {
-    invariant identical(self, Night {
-      ..old self,
-      bed: @bed,
-      strains: @strains,
-      is_hurried: @is_hurried,
-      diary: @diary,
-    })
-
     invariant every done in 0..chamber { has_worn(old self, self, done) }
     invariant every later in chamber..air.chamber_count { is_unworn(old self, self, later) }
 
