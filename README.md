@@ -11,10 +11,11 @@ something. At seven, everyone who has been in it reviews their stay.
 - **Gus, Mabel, Pip** and **Biscuit** the dog: drop them on the bed, or send them off.
 - **Pump:** press the button for a stroke, or hold the pump in the picture.
 - **Hurry,** or the clock on the wall: the night takes 36 seconds in place of nine minutes.
+- **Weekend:** host three nights that can be won or lost, as described below.
 - **Keys:** Tab to the mattress, choose a chamber with the arrows, and use the tool with Space. Tab
   to a sleeper, and carry them with the arrows. They drop when the last arrow is let go.
 
-A phone on its side has the whole picture and all ten buttons on its first screen. The air's figures
+A phone on its side has the whole picture and all eleven buttons on its first screen. The air's figures
 and the diary are below, and a swipe scrolls to them unless it has taken hold of something.
 
 It's written in Stet, whose pages are experimental. It has been tried only in Chromium.
@@ -46,6 +47,9 @@ again goes back to a fresh night of free play with Gus and Mabel. These rules ar
 - **The verdict** is in Sunday's book: each night's stars, and their total out of 45. From there the
   host can try the same weekend again, or go on to the next.
 
+The top of the picture shows the weekend's number, the day, the tin and the stars so far. A night's
+stars count from seven. The mark at 1,200 on the pressure scale is there only in a weekend.
+
 ## The rules
 
 **Air is counted in whole units, and what's inside equals what was pumped in minus what escaped.**
@@ -70,8 +74,30 @@ the chamber's mean height over its full height, to the nearest unit. This is pro
 that the mattress can be in, so long as the chamber's skin is between the floor and a million units
 up. That the skin stays there is only tested.
 
-**Only a pin makes a hole, and only a patch closes one.** It's proved that each does its job on the
-chamber that it's given and on no other, and that nothing else in a night changes a hole or a patch.
+**A hole opens only by a pin, a seam at its minute, or a patch that has strained for five minutes.
+Only a patch closes one.** These are proved:
+
+- A pin and a patch each do their job on the chamber that they're given, and on no other.
+- In free play nothing else changes a hole or a patch, so it has no seams or peeling.
+- In each second of a weekend's night, a chamber opens exactly when one of that night's seams is due
+  there, or its patch has been above 1,200 for 300 seconds running. Nothing opens by itself from seven.
+- A new patch starts with no strain, and so does a new night.
+- Every weekend has six seams in six chambers, two a night, at different whole minutes from 10:10 pm
+  to 3:00 am. They depend only on its number, and are never the same as the last weekend's.
+
+**In a weekend, the patches in the tin, on the mattress and lost always add up to three.** This is
+proved, and so is that the tin loses one exactly when a hole is closed, and that a hole can be
+patched unless the tin is empty.
+
+**Going on to the next night makes or loses no air, hole or patch.** It's proved that the ledger's
+three figures, the tin and every chamber's hole or patch stay the same. Air does move between the
+chambers as the guests settle. A weekend's nights are the same type as any other, so the rules for air
+and for turning over are proved for them too. So are who is in bed each day, and that Friday's
+mattress is full and whole.
+
+**Each full hour awake takes off a star, down to one.** This is proved. So is that each second before
+seven counts once for a guest exactly when the pump is blowing, they're being held, or one of those
+was so in the last 20 minutes, and that nobody loses sleep in free play.
 
 **A sleeper turns over only after some part of them has touched the floor.** The dog keeps the same
 rule. These are proved:
@@ -116,11 +142,13 @@ values whole, as Restart does with the night. None of these rules relies on a ch
   arrow points, and a sleeper's swing;
 - the controls, including that a tool lands on the outlined chamber, when the keys let go, when the
   pump blows, and when a night starts over;
-- the layout on a phone, upright and on its side;
+- the layout on a laptop and on a phone, upright and on its side, and that no hiss is on a face;
+- weekend 1's own seams, that a seam or a peel ends Hurry, which night each button leads to, and the
+  verdict's sums;
 - all of the motion, including the chambers' shapes, a push rising elsewhere, which chamber a press
   takes lowest, that sleepers stay wholly on the bed, and the roll into the middle;
 - how fast air moves, that sleepers do turn, and how soon;
-- the reviews' order, their words, how many stars they give, and the time of leaving;
+- the reviews' order, their words, how many stars the floor costs, and the time of leaving;
 - what the diary says, and that it tells of each touch and turn and no others. Coming back to the
   floor within five minutes, without a turn, counts as the same touch.
 
@@ -128,7 +156,9 @@ values whole, as Restart does with the night. None of these rules relies on a ch
 
 - The physics is a cartoon's, and is tuned by eye.
 - Hurrying speeds up the clock and the leaks, but not the motion, so it can change the ending. Left
-  alone, 11 of the 15 sets of guests have someone give one more star when hurried.
+  alone, 11 of the 15 sets of guests have someone give one more star when hurried. So a weekend left
+  alone earns 11 stars if it's hurried, and 9 if it isn't.
+- A seam or a peel ends Hurry when its tick is over, which is up to 14 seconds later by the clock.
 - An arrow shows the air that last moved. In a commotion the pressures can cross just after a move,
   so about 1 arrow in 2,000 is drawn pointing at the higher one.
 
@@ -141,6 +171,7 @@ It's all in site/src.
 | air, rest | The rules, with their claims |
 | mattress, body, sleeper, hand, pump | The things that move, with claims that they keep the rules |
 | night, hours, guest, diary, visit, review | A whole night, which goes forward in fixed ticks, with its claims |
+| weekend, seams | A weekend's days, limits and seams, which a night follows if it's part of one |
 | play | The page's state, and what a person can do to it |
 | app, picture/, panels/ | The views |
 

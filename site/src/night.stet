@@ -337,8 +337,11 @@ pub fn Night.hold_pump(edit self) {
 pub fn Night.press(edit self, x: F64) { @hand = Hand(x, @bed) }
 
 pub fn Night.pick_up(edit self, guest: Guest) {
-  // In a weekend, that wakes them for 20 minutes, however soon they're let go.
+  // In a weekend, that wakes them for 20 minutes, however soon they're let go, and nobody else.
   claim if @weekend is not none and @has(guest) { @awake_until.get(guest) == @time + 20 * 60 }
+  claim every other: Guest {
+    other == guest or @awake_until.get(other) == (old @awake_until).get(other)
+  }
 
   for edit sleeper in @sleepers {
     if sleeper.guest == guest { sleeper.carried_to = sleeper.body.position }
@@ -455,6 +458,9 @@ fn Night.pass_second(edit self) {
   claim if @weekend is not none and @time < 9 * 3600 {
     every chamber in 0..air.chamber_count { has_worn(old self, self, chamber) }
   }
+
+  // From seven on, nothing gives way.
+  claim if @time == 9 * 3600 { has_same_seals(old @bed.air, @bed.air) }
 
   // A guest is awake for this second if they're disturbed now, or were in the last 20 minutes.
   claim every sleeper in old @sleepers { has_been_disturbed(old self, self, sleeper) }

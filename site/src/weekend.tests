@@ -300,6 +300,19 @@ test "Mabel is awake for the five minutes that she's held and 20 more, and Gus s
   expect played.reviews.map(review => review.time_awake()) == [none, "Awake for 25 minutes."]
 }
 
+test "in free play, pumping on six patches until midnight peels none and costs no sleep" {
+  var played = Night([:gus, :mabel])
+  for chamber in [0, 1, 3, 8, 10, 6] { expect played.prick(chamber) and played.patch(chamber) }
+  played.hold_pump()
+  run_until(edit played, at(12, 0))
+  expect played.bed.air.pressure(3) > 1200
+  played.let_go()
+  run_until(edit played, morning)
+  expect chambers_with(played, :patched) == [1, 2, 4, 7, 9, 11]
+  expect played.reviews.map(review => (review.stars(), review.time_awake()))
+    == [(5, none), (5, none)]
+}
+
 type Deed = prick(ChamberIndex) | patch(ChamberIndex) | stroke | hold_pump | press | pick_up(Guest)
 
 // The ticket's rules, written out plainly. It takes only the pressures and the pump from the night.
