@@ -33,6 +33,10 @@ again goes back to a fresh night of free play with Gus and Mabel. These rules ar
   be dropped in or sent off. Friday's mattress is full and whole, and Restart goes back to it.
 - **One mattress.** The book leads on to the next night, which takes the mattress as it stands at
   that moment, with a new diary and its guests settled. Until then the host can still pump and patch.
+- **Top up and go on,** in Friday's and Saturday's books, first fills the mattress back up to Friday's
+  128,400 units, or a little over. It's instant, and works however flat the mattress is and however
+  many holes are open. It changes no hole, patch, review or star, takes nothing from the tin and costs
+  nobody any sleep. The new air counts as pumped in. A mattress that's fuller already keeps what it has.
 - **Seams.** Two give way each night, at different whole minutes from 10:10 pm to 3:00 am, and in six
   different chambers. The weekend's number alone decides where and when, and each weekend differs
   from the last. A seam opens a hole even through a patch. Where there's one already, nothing happens.
