@@ -18,6 +18,10 @@ pub const point_spacing = width / F64(point_count)
 // A chamber at its full height has this much space, and holds this much more air than fits.
 const full_space = 10_000
 pub const full_pressure = 700
+const full_units = chamber_count * (full_space + full_pressure)
+
+// Pumping leaves the hose's end higher, and this is long enough for the mattress to level out.
+const leveling_steps = 4 * 480
 
 const point_mass = 0.02
 const point_damping = 0.9
@@ -81,6 +85,18 @@ pub fn Mattress.prick(edit self, chamber: ChamberIndex) -> Bool { @air.prick(cha
 pub fn Mattress.patch(edit self, chamber: ChamberIndex) -> Bool { @air.patch(chamber) }
 
 pub fn Mattress.pump(edit self) { @air.pump() }
+
+// Pumps until there's as much air as in a new mattress. The clock doesn't run, so nothing leaks.
+pub fn Mattress.top_up(edit self) {
+  claim is_topped_up(old @air, @air)
+
+  while @air.inside() < full_units {
+    @pump()
+    @step()
+  }
+
+  for _ in 0..leveling_steps { @step() }
+}
 
 pub fn Mattress.step(edit self) {
   // No load, however heavy, makes or loses air, or opens or closes a hole.
@@ -199,4 +215,16 @@ fn space_in(points: [Point], chamber: ChamberIndex) -> air.Units {
   for index in first..first + points_per_chamber { total += points[index].height }
   fullness = total / F64(points_per_chamber) / full_height
   (fullness * F64(full_space)).round().to_int_clamped(low: 0)
+}
+
+// There are now 128,400 to 131,400 units inside, unless there were enough already and none were
+// added. None have escaped, and the holes and patches are the same.
+pub spec fn is_topped_up(before: Air, after: Air) -> Bool {
+  has_right_amount = if before.inside() < 128_400 {
+    128_400 <= after.inside() <= 131_400
+  } else {
+    after.inside() == before.inside()
+  }
+
+  has_right_amount and after.escaped == before.escaped and has_same_seals(before, after)
 }

@@ -38,6 +38,48 @@ test "a dent fills in again" {
   expect mattress.points.all(point => point.height.is_near(160.0, 2.0))
 }
 
+type AtMostFull = Int where 0 <= it <= 10_700
+
+test "topping up leaves a mattress full and level, however flat, dented and holed it was" (
+  units_each: AtMostFull,
+  holes: List<ChamberIndex>,
+  pressed_steps: u8,
+) {
+  var mattress = Mattress()
+  mattress.air = Air(u16(units_each))
+  fit_to_shape(edit mattress.air, mattress.points)
+  for chamber in holes { _ = mattress.prick(chamber) }
+  press_left_end(edit mattress, 4 * Int(pressed_steps))
+
+  mattress.top_up()
+  expect 128_400 <= mattress.air.inside() <= 131_400 and mattress.air.escaped == 0
+  expect mattress.points.all(point => point.height.is_near(160.0, 2.0))
+}
+
+test "topping up fills a mattress that has no air at all, and twelve holes" {
+  var mattress = Mattress()
+  let_all_air_out(edit mattress)
+  for chamber in 0..12 { expect mattress.prick(chamber) }
+  for _ in 0..4800 { mattress.step() }
+  expect mattress.points.all(point => point.height == 0.0)
+
+  mattress.top_up()
+  expect 128_400 <= mattress.air.pumped <= 131_400 and mattress.air.escaped == 0
+  expect mattress.air.chambers.all(chamber => chamber.seal == :holed)
+}
+
+test "topping up neither adds to a mattress that's full enough nor lets any out" {
+  var mattress = Mattress()
+  for _ in 0..each(0, 2000) {
+    mattress.pump()
+    mattress.step()
+  }
+
+  inside = mattress.air.inside()
+  mattress.top_up()
+  expect mattress.air.inside() == inside and (inside == 128_400 or inside > 131_400)
+}
+
 test "a patch goes on the nearest hole, if that's no more than a chamber away" {
   var mattress = Mattress()
   for chamber in [3, 5, 6] { _ = mattress.prick(chamber) }
