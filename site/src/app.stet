@@ -34,6 +34,7 @@ view Page() {
         on.close={play.close_book()}
         on.restart={play.start_over()}
         on.go_on={play.go_on()}
+        on.top_up={play.top_up_and_go_on()}
       />
     }
     <toasts.ToastList/>

@@ -9,7 +9,7 @@ import ./diary { Disturbance, Entry, Happening }
 import ./guest { Guest }
 import ./hand { Hand }
 import ./hours { Time }
-import ./mattress { Mattress }
+import ./mattress { Mattress, is_topped_up }
 import ./pump { Pump }
 import ./review { Review, guest_book }
 import ./sleeper { Mood, Sleeper, has_stirred, is_undisturbed }
@@ -174,18 +174,30 @@ pub fn friday(number: WeekendNumber) -> Night {
   settled(Mattress(), weekend.day.guests(), weekend)
 }
 
-// The night that follows this one in its weekend, on the mattress as it now stands.
-pub fn Night.next(self) -> Night? {
+// The night that follows this one in its weekend, on the mattress as it now stands or topped up.
+pub fn Night.next(self, should_top_up: Bool = false) -> Night? {
   claim (result is not none) == (@time == 9 * 3600 and @weekend is some(now) and now.day != :sunday)
   claim if result is some(next) and @weekend is some(now) {
     next.time == 0
       and next.weekend is some(then)
       and then.number == now.number
       and Int(then.day) == Int(now.day) + 1
+      and then.earlier_stars == now.earlier_stars + [@stars()]
   }
 
-  // Going on makes or loses no air, hole or patch.
-  claim if result is some(next) { has_same_contents(@bed.air, next.bed.air) }
+  // Going on makes or loses no hole or patch, and no air except what a top-up adds.
+  claim if result is some(next) {
+    if should_top_up {
+      is_topped_up(@bed.air, next.bed.air)
+    } else {
+      has_same_contents(@bed.air, next.bed.air)
+    }
+  }
+
+  // It costs no patch from the tin, and nobody any sleep.
+  claim if result is some(next) {
+    patches_in_tin(next.bed.air) == patches_in_tin(@bed.air) and is_unwoken(next)
+  }
 
   // No strain is carried over, and nobody has yet felt the floor.
   claim if result is some(next) {
@@ -195,7 +207,9 @@ pub fn Night.next(self) -> Night? {
 
   if not @is_over() { return none }
   weekend = try (try @weekend).next_day(@stars())
-  settled(@bed, weekend.day.guests(), weekend)
+  var bed = @bed
+  if should_top_up { bed.top_up() }
+  settled(bed, weekend.day.guests(), weekend)
 }
 
 // The clock doesn't run while the guests settle, so nothing leaks.
@@ -207,7 +221,7 @@ fn settled(take bed: Mattress, guests: [Guest], take weekend: Weekend?) -> Night
 
   claim result.time == 0 and identical(result.weekend, weekend)
   claim has_same_contents(bed.air, result.bed.air) and result.strains.all(seconds => seconds == 0)
-  claim result.sleepers.all(sleeper => sleeper.rest.touches == 0)
+  claim result.sleepers.all(sleeper => sleeper.rest.touches == 0) and is_unwoken(result)
   claim every guest: Guest {
     result.visits.has(guest) == guests.has(guest) and seconds_in_bed(result.visits, guest) == 0
   }
@@ -656,6 +670,14 @@ spec fn seconds_in_bed(visits: Map<Guest, Visit>, guest: Guest) -> Int {
 
 spec fn seconds_awake(visits: Map<Guest, Visit>, guest: Guest) -> Int {
   visits.get(guest)?.seconds_awake else 0
+}
+
+// Nobody has been woken or lost any sleep, and the pump is at rest.
+spec fn is_unwoken(night: Night) -> Bool {
+  night.pump == Pump()
+    and every guest: Guest {
+      not night.awake_until.has(guest) and seconds_awake(night.visits, guest) == 0
+    }
 }
 
 spec fn seal_of(night: Night, chamber: ChamberIndex) -> air.Seal {

@@ -101,6 +101,10 @@ pub fn go_on() {
   if @tonight.next() is some(tomorrow) { begin(tomorrow) }
 }
 
+pub fn top_up_and_go_on() {
+  if @tonight.next(should_top_up: true) is some(tomorrow) { begin(tomorrow) }
+}
+
 fn begin(take fresh: Night) {
   let_go()
   close_book()

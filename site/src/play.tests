@@ -82,7 +82,7 @@ test "after seven the host can pump and patch, and Saturday takes the mattress a
   set_time_limit(120s)
   tab = open_weekend()
   hurry_to_book(tab)
-  expect tab.texts(css("dialog button")) == ["Lie in", "On to Saturday"]
+  expect tab.texts(css("dialog button")) == ["Lie in", "On to Saturday", "Top up and go on"]
   expect tab.count(css(".verdict")) == 0
   tab.click("Lie in")
   use_tool(tab, "Patch", 4)

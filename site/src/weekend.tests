@@ -21,6 +21,26 @@ fn patch_until(edit played: Night, time: Time) {
 
 fn next_night(played: Night) -> Night { played.next() else panic("there's no next night") }
 
+// Whatever the night was like, a top-up has to keep the things that are checked here.
+fn topped_up(played: Night) -> Night {
+  next = played.next(should_top_up: true) else panic("there's no next night")
+  (before, after) = (played.bed.air.inside(), next.bed.air.inside())
+  expect if before < 128_400 { 128_400 <= after <= 131_400 } else { after == before }
+  expect ledger_of(next) == (played.bed.air.pumped + after - before, played.bed.air.escaped, after)
+  expect chambers_with(next, :holed) == chambers_with(played, :holed)
+  expect patch_count(next) == patch_count(played)
+  expect next.stars_by_day() == played.stars_by_day() + [0]
+  expect diary_of(next) == ["10:00 pm Lights out."] and next.time == 0
+
+  // Settled guests still drift, at about 7 on a new mattress and 18 on a hard one. It takes 130 to
+  // startle them.
+  for sleeper in next.sleepers {
+    expect next.mood_of(sleeper) == :asleep and sleeper.body.velocity.length() < 20.0
+  }
+
+  next
+}
+
 fn guests_of(played: Night) -> List<Guest> { played.sleepers.map(sleeper => sleeper.guest) }
 
 fn ledger_of(played: Night) -> (Int, Int, Int) {
@@ -158,6 +178,83 @@ test "patching the first three holes earns 10 stars on Friday, but only 4 on Sun
   }
 
   expect played.stars_by_day() is [10, _, 4]
+}
+
+test "a top-up fills Friday's flat mattress, and costs Saturday's guests no sleep" {
+  set_time_limit(120s)
+  var played = friday(1)
+  expect played.next(should_top_up: true) is none
+  run_until(edit played, morning)
+  expect (played.bed.air.inside() - 15_000).abs() < 1000
+
+  played = topped_up(played)
+  expect 128_400 <= played.bed.air.inside() <= 131_400 and chambers_with(played, :holed) == [4, 9]
+  expect patch_count(played) == (3, 0, 0) and played.stars_by_day() == [2, 0]
+  run_until(edit played, morning)
+  expect played.reviews.map(review => review.guest) == [:gus, :mabel, :pip]
+  for review in played.reviews {
+    expect review.first_touch is some(time) and time >= at(11, 0)
+    expect review.time_awake() is none and review.visit.seconds_awake == 0
+  }
+}
+
+test "without one, Saturday's guests all meet the floor at ten" {
+  var played = friday(1)
+  run_until(edit played, morning)
+  played = next_night(played)
+  expect played.bed.air.inside() < 16_000
+  run_until(edit played, at(10, 1))
+  for name in ["Gus", "Mabel", "Pip"] {
+    expect diary_of(played).has("10:00 pm {name}’s hip finds the floor.")
+  }
+}
+
+test "a top-up for Sunday keeps three patches on, and everyone off the floor until midnight" {
+  set_time_limit(120s)
+  var played = friday(1)
+  patch_until(edit played, morning)
+  played = next_night(played)
+  patch_until(edit played, morning)
+
+  played = topped_up(played)
+  expect 128_400 <= played.bed.air.inside() <= 131_400 and patch_count(played) == (0, 3, 0)
+  expect chambers_with(played, :patched) == [2, 4, 9] and chambers_with(played, :holed) == [11]
+  run_until(edit played, at(12, 0))
+  expect played.sleepers.size == 4 and played.sleepers.all(sleeper => sleeper.rest.touches == 0)
+  run_until(edit played, morning)
+  expect chambers_with(played, :patched) == [2, 4, 9] and played.next(should_top_up: true) is none
+}
+
+test "a top-up works on both mornings with all twelve chambers pricked" {
+  set_time_limit(120s)
+  var played = friday(1)
+  for chamber in 0..12 { expect played.prick(chamber) }
+  for _ in 0..2 {
+    run_until(edit played, morning)
+    played = topped_up(played)
+    expect 128_400 <= played.bed.air.inside() <= 131_400
+    expect chambers_with(played, :holed).size == 12
+  }
+}
+
+test "a top-up leaves the guests asleep, even if the host is still pumping, pressing or lifting" {
+  set_time_limit(120s)
+  var played = friday(1)
+  if each(false, true) {
+    patch_until(edit played, morning)
+  } else {
+    run_until(edit played, morning)
+  }
+
+  played.hold_pump()
+  played.press(mattress.chamber_middle(0))
+  played.pick_up(:gus)
+  for _ in 0..each(30, 1200) { played.tick() }
+
+  played = topped_up(played)
+  pumped = played.bed.air.pumped
+  run_until(edit played, at(10, 2))
+  expect played.bed.air.pumped == pumped and diary_of(played) == ["10:00 pm Lights out."]
 }
 
 fn patched_until_half_past_ten() -> Night {
@@ -406,13 +503,13 @@ fn random_deed(edit rng: random.Rng, chambers: [ChamberIndex]) -> Deed {
 
 test "whatever the host does, the holes, the tin and the time awake agree with a plain model" {
   set_time_limit(120s)
-  number = each(1..=8)
+  (number, should_top_up) = (each(1..=8), each(false, true))
   var played = friday(number), model = Model { number }, rng = random.new(number)
   for day in 0..3 {
     if day > 0 {
       ledger = ledger_of(played)
-      played = next_night(played)
-      expect ledger_of(played) == ledger
+      played = if should_top_up { topped_up(played) } else { next_night(played) }
+      expect should_top_up or ledger_of(played) == ledger
       model = Model { number, day, seals: model.seals, tin: model.tin, lost: model.lost }
     }
 

@@ -6,7 +6,7 @@ import ../review { Review }
 import ../sleeper { Mood }
 import ../weekend { Day, most_stars }
 
-pub view GuestBook(ended: Night, on.close, on.restart, on.go_on) {
+pub view GuestBook(ended: Night, on.close, on.restart, on.go_on, on.top_up) {
   <dialog.Dialog aria-label="The guest book" on.close={on.close()}>
     <h2>"Good morning! The reviews are in."</h2>
     if ended.weekend?.day == :sunday { <Verdict stars_by_day={ended.stars_by_day()}/> }
@@ -18,9 +18,10 @@ pub view GuestBook(ended: Night, on.close, on.restart, on.go_on) {
       <button on.click={on.close()}>"Lie in"</button>
       match ended.weekend.map(current => current.day.next()) {
         none => <button class="primary" on.click={on.restart()}>"Stay another night"</button>
-        some(some(tomorrow)) => <button class="primary" on.click={on.go_on()}>
-          "On to {tomorrow.title}"
-        </button>
+        some(some(tomorrow)) => {
+          <button on.click={on.go_on()}>"On to {tomorrow.title}"</button>
+          <button class="primary" on.click={on.top_up()}>"Top up and go on"</button>
+        }
         some(none) => {
           <button on.click={on.restart()}>"Try again"</button>
           <button class="primary" on.click={on.go_on()}>"Next weekend"</button>
