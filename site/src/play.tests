@@ -102,6 +102,39 @@ test "after seven the host can pump and patch, and Saturday takes the mattress a
   expect standing_of(tab) == ["Weekend 1 · Friday", "3 in the tin", "0 stars"]
 }
 
+test "a top-up starts Saturday full and asleep, and leaves nothing behind after a Restart" {
+  set_time_limit(240s)
+  tab = open_weekend()
+  tab.set_frame_rate(4)
+  wait(545s)
+  escaped = figure(tab, "escaped")
+  tab.press_in("Top up and go on", "enter")
+  expect 128_400 <= figure(tab, "inside") <= 131_400 and figure(tab, "escaped") == escaped
+  expect figure(tab, "pumped") == figure(tab, "inside") + escaped
+  expect standing_of(tab) == ["Weekend 1 · Saturday", "3 in the tin", "2 stars"]
+  expect tab.count(css(".hole")) == 2 and tab.count(css("#hole-3, #hole-8")) == 2
+  expect diary_lines(tab) == ["10:00 pm Lights out."] and tab.count(css("dialog")) == 0
+  expect tab.texts(css("#time")) == ["10:00 pm"] and tab.count(css(".snore")) == 3
+
+  tab.press_in("Restart", "enter")
+  expect tab.texts(css("#time")) == ["10:00 pm"] and ledger_of(tab) == ["128,400", "0", "128,400"]
+  expect standing_of(tab) == ["Weekend 1 · Friday", "3 in the tin", "0 stars"]
+  wait(1m)
+  expect standing_of(tab)[0] == "Weekend 1 · Friday" and figure(tab, "pumped") == 128_400
+  expect diary_lines(tab) == ["10:20 pm A seam gives way in chamber 4.", "10:00 pm Lights out."]
+}
+
+test "a top-up is instant, even with twelve holes and after a long read of the book" {
+  set_time_limit(120s)
+  tab = open_weekend()
+  for chamber in 1..=12 { use_tool(tab, "Pin", chamber) }
+  hurry_to_book(tab)
+  wait(20s)
+  tab.press_in("Top up and go on", "space")
+  expect standing_of(tab)[0] == "Weekend 1 · Saturday" and tab.count(css(".hole")) == 12
+  expect 128_400 <= figure(tab, "inside") <= 131_400
+}
+
 test "Sunday's book gives the verdict, and leads by keys to the same weekend or the next" {
   set_time_limit(240s)
   tab = open_weekend()
@@ -243,6 +276,36 @@ test "a weekend's first screen has every button, the day, the tin and twelve rea
     }
 
     tab.press_in("Weekend", "space")
+  }
+}
+
+test "on every screen, Friday's and Saturday's three buttons are whole, and can be reached" {
+  set_time_limit(240s)
+  tab = open_weekend()
+  for tomorrow in ["Saturday", "Sunday"] {
+    hurry_to_book(tab)
+    labels: List<Text> = ["Lie in", "On to {tomorrow}", "Top up and go on"]
+    expect tab.texts(css("dialog button")) == labels
+    for (width, height) in screens {
+      tab.click("Lie in")
+      tab.resize(width, height)
+      tab.press_in("Reviews", "enter")
+      boxes = tab.bounding_boxes(css("dialog button"))
+      for index, box in boxes {
+        expect is_on_screen(box, width, height)
+          and boxes[..index].all(other => not other.overlaps(box))
+        if index > 0 { tab.press("tab") }
+        expect tab.is_focused(labels[index])
+        tab.hover(labels[index])
+        expect tab.texts(css("dialog button:hover")) == [labels[index]]
+      }
+
+      expect not tab.overflows_horizontally(css("dialog, dialog button"))
+    }
+
+    tab.click("Top up and go on")
+    expect standing_of(tab)[0] == "Weekend 1 · {tomorrow}"
+    expect 128_400 <= figure(tab, "inside") <= 131_400
   }
 }
 

@@ -19,6 +19,7 @@ test "the morning's reviews agree with the diary" {
   }
 
   expect tab.texts(css(".stars")) == ["★★☆☆☆", "★☆☆☆☆"]
+  expect tab.texts(css("dialog button")) == ["Lie in", "Stay another night"]
 
   tab.click("Stay another night")
   expect tab.count(css("dialog")) == 0 and tab.count(css("[role=log] li")) == 2
