@@ -91,11 +91,20 @@ pub fn Mattress.top_up(edit self) {
   claim is_topped_up(old @air, @air)
 
   while @air.inside() < full_units {
+    invariant @air.escaped == old @air.escaped and has_same_seals(old @air, @air)
+    invariant old @air.pumped <= @air.pumped
+    invariant @air.pumped == old @air.pumped
+      or (old @air.pumped - @air.escaped < 128_400 and @air.pumped - @air.escaped <= 131_400)
+
     @pump()
     @step()
   }
 
-  for _ in 0..leveling_steps { @step() }
+  for _ in 0..leveling_steps {
+    invariant is_topped_up(old @air, @air)
+
+    @step()
+  }
 }
 
 pub fn Mattress.step(edit self) {
@@ -220,11 +229,8 @@ fn space_in(points: [Point], chamber: ChamberIndex) -> air.Units {
 // There are now 128,400 to 131,400 units inside, unless there were enough already and none were
 // added. None have escaped, and the holes and patches are the same.
 pub spec fn is_topped_up(before: Air, after: Air) -> Bool {
-  has_right_amount = if before.inside() < 128_400 {
-    128_400 <= after.inside() <= 131_400
-  } else {
-    after.inside() == before.inside()
-  }
-
+  had = before.chambers.sum(chamber => chamber.units)
+  has = after.chambers.sum(chamber => chamber.units)
+  has_right_amount = if had < 128_400 { 128_400 <= has <= 131_400 } else { has == had }
   has_right_amount and after.escaped == before.escaped and has_same_seals(before, after)
 }

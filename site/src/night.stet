@@ -674,10 +674,9 @@ spec fn seconds_awake(visits: Map<Guest, Visit>, guest: Guest) -> Int {
 
 // Nobody has been woken or lost any sleep, and the pump is at rest.
 spec fn is_unwoken(night: Night) -> Bool {
-  night.pump == Pump()
-    and every guest: Guest {
-      not night.awake_until.has(guest) and seconds_awake(night.visits, guest) == 0
-    }
+  night.pump == Pump() and every guest: Guest {
+    not night.awake_until.has(guest) and seconds_awake(night.visits, guest) == 0
+  }
 }
 
 spec fn seal_of(night: Night, chamber: ChamberIndex) -> air.Seal {
