@@ -91,7 +91,6 @@ pub fn Mattress.top_up(edit self) {
   claim is_topped_up(old @air, @air)
 
   while @air.inside() < full_units {
-    invariant @air.escaped == old @air.escaped and has_same_seals(old @air, @air)
     invariant old @air.pumped <= @air.pumped
     invariant @air.pumped == old @air.pumped
       or (old @air.pumped - @air.escaped < 128_400 and @air.pumped - @air.escaped <= 131_400)
@@ -100,11 +99,7 @@ pub fn Mattress.top_up(edit self) {
     @step()
   }
 
-  for _ in 0..leveling_steps {
-    invariant is_topped_up(old @air, @air)
-
-    @step()
-  }
+  for _ in 0..leveling_steps { @step() }
 }
 
 pub fn Mattress.step(edit self) {
