@@ -68,7 +68,8 @@ ways, and the rule is proved for each:
 - Through an opening, it goes toward the lower pressure and never overshoots. Some always goes if
   the two differ by more than 1.
 - Through a hole, it leaves exactly when the chamber's pressure is above the room's.
-- While the pump is blowing, it comes in exactly when the pump's pressure is above the chamber's.
+- While the pump is blowing, it comes in exactly when the pump's pressure is above the chamber's. A
+  top-up's air comes in the same way.
 
 The openings and holes take turns, and the rule is about the pressures as each one's turn comes.
 It's proved that no tick of the simulation skips one.
@@ -93,11 +94,22 @@ Only a patch closes one.** These are proved:
 proved, and so is that the tin loses one exactly when a hole is closed, and that a hole can be
 patched unless the tin is empty.
 
-**Going on to the next night makes or loses no air, hole or patch.** It's proved that the ledger's
-three figures, the tin and every chamber's hole or patch stay the same. Air does move between the
-chambers as the guests settle. A weekend's nights are the same type as any other, so the rules for air
-and for turning over are proved for them too. So are who is in bed each day, and that Friday's
-mattress is full and whole.
+**Going on to the next night without a top-up makes or loses no air, hole or patch.** It's proved that
+the ledger's three figures, the tin and every chamber's hole or patch stay the same. Air does move
+between the chambers as the guests settle. A weekend's nights are the same type as any other, so the
+rules for air and for turning over are proved for them too. So are who is in bed each day, and that
+Friday's mattress is full and whole.
+
+**Topping up changes no hole, patch, review or star, takes nothing from the tin, and costs nobody any
+sleep.** These are proved of the night that follows a top-up:
+
+- It starts with 128,400 to 131,400 units inside, or with just what there was if that's more than
+  128,400. None has escaped meanwhile.
+- The tin and every chamber's hole or patch are the same, and each night's stars are carried over. The
+  night that has ended is only read, so its reviews can't change.
+- It starts at 10:00 pm with the pump at rest, and nobody has been woken or has felt the floor.
+
+That the filling always finishes, and that the guests then lie still and look asleep, is only tested.
 
 **Each full hour awake takes off a star, down to one.** This is proved. So is that each second before
 seven counts once for a guest exactly when the pump is blowing, they're being held, or one of those
@@ -145,7 +157,7 @@ values whole, as Restart does with the night. None of these rules relies on a ch
 - that the picture and the figures show what the rules hold, including which way each head, foot and
   arrow points, and a sleeper's swing;
 - the controls, including that a tool lands on the outlined chamber, when the keys let go, when the
-  pump blows, and when a night starts over;
+  pump blows, when a night starts over, and which button tops up;
 - the layout on a laptop and on a phone, upright and on its side, and that no hiss is on a face;
 - weekend 1's own seams, that a seam or a peel ends Hurry, which night each button leads to, and the
   verdict's sums;
@@ -163,6 +175,8 @@ values whole, as Restart does with the night. None of these rules relies on a ch
   alone, 11 of the 15 sets of guests have someone give one more star when hurried. So a weekend left
   alone earns 11 stars if it's hurried, and 9 if it isn't.
 - A seam or a peel ends Hurry when its tick is over, which is up to 14 seconds later by the clock.
+- A top-up lets no air out. So a mattress that the host has pumped too hard stays so, and its patches
+  may peel five minutes into the night, as they would without one.
 - An arrow shows the air that last moved. In a commotion the pressures can cross just after a move,
   so about 1 arrow in 2,000 is drawn pointing at the higher one.
 
