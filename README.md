@@ -56,6 +56,9 @@ stars count from seven. The mark at 1,200 on the pressure scale is there only in
 
 ## The rules
 
+A night goes forward in *ticks*, sixty to a real second. Each tick adds a second to the bedroom's
+clock, or fifteen in a hurry. The times below are by that clock.
+
 **Air is counted in whole units, and what's inside equals what was pumped in minus what escaped.**
 This is proved for every state that the air can be in. The air that it starts with counts as pumped
 in. It's also proved that during a night air comes in only while the pump is blowing, that a
@@ -72,7 +75,7 @@ ways, and the rule is proved for each:
   top-up's air comes in the same way.
 
 The openings and holes take turns, and the rule is about the pressures as each one's turn comes.
-It's proved that no tick of the simulation skips one.
+It's proved that no tick skips one.
 
 **The air that fits in a chamber always follows that chamber's whole shape.** It's 10,000 units times
 the chamber's mean height over its full height, to the nearest unit. This is proved for every state
@@ -84,8 +87,9 @@ Only a patch closes one.** These are proved:
 
 - A pin and a patch each do their job on the chamber that they're given, and on no other.
 - In free play nothing else changes a hole or a patch, so it has no seams or peeling.
-- In each second of a weekend's night, a chamber opens exactly when one of that night's seams is due
-  there, or its patch has been above 1,200 for 300 seconds running. Nothing opens by itself from seven.
+- In a weekend, a chamber opens by itself exactly when one of that night's seams is due there, or its
+  patch has been above 1,200 for five minutes running. This is proved for one second at a time.
+- Nothing opens by itself at seven or after.
 - A new patch starts with no strain, and so does a new night.
 - Every weekend has six seams in six chambers, two a night, at different whole minutes from 10:10 pm
   to 3:00 am. They depend only on its number, and are never the same as the last weekend's.
@@ -95,25 +99,27 @@ proved, and so is that the tin loses one exactly when a hole is closed, and that
 patched unless the tin is empty.
 
 **Going on to the next night without a top-up makes or loses no air, hole or patch.** It's proved that
-the ledger's three figures, the tin and every chamber's hole or patch stay the same. Air does move
-between the chambers as the guests settle. A weekend's nights are the same type as any other, so the
-rules for air and for turning over are proved for them too. So are who is in bed each day, and that
-Friday's mattress is full and whole.
+the air pumped in, escaped and inside stays the same, and so do the tin and every hole and patch. Air
+does move between the chambers as the guests settle.
+
+The rules for air and for turning over are proved for a weekend's nights too. So is who is in bed
+each night, and that Friday's mattress is full and whole.
 
 **Topping up changes no hole, patch, review or star, takes nothing from the tin, and costs nobody any
 sleep.** These are proved of the night that follows a top-up:
 
 - It starts with 128,400 to 131,400 units inside, or with just what there was if that's more than
   128,400. None has escaped meanwhile.
-- The tin and every chamber's hole or patch are the same, and each night's stars are carried over. The
-  night that has ended is only read, so its reviews can't change.
-- It starts at 10:00 pm with the pump at rest, and nobody has been woken or has felt the floor.
+- The tin and every hole and patch are the same. Earlier reviews don't change, and each night's total
+  of stars is carried over. Adding up that total is only tested.
+- It starts at 10:00 pm with the pump at rest, and nobody has been woken.
 
-That the filling always finishes, and that the guests then lie still and look asleep, is only tested.
+It's only tested that the filling finishes, and that the guests then lie clear of the floor, keep
+still and stay asleep.
 
-**Each full hour awake takes off a star, down to one.** This is proved. So is that each second before
-seven counts once for a guest exactly when the pump is blowing, they're being held, or one of those
-was so in the last 20 minutes, and that nobody loses sleep in free play.
+**Each full hour awake takes off a star, down to one.** This is proved, and so is that nobody loses
+sleep in free play. In a weekend, a guest is awake while the pump blows or they're held, and for 20
+minutes after, until seven. That's proved for one second at a time.
 
 **A sleeper turns over only after some part of them has touched the floor.** The dog keeps the same
 rule. These are proved:
@@ -122,10 +128,10 @@ rule. These are proved:
   height.
 - Anyone who turns in a tick is touching the floor, and each turn needs an earlier touch of its own.
 - Between ticks, nothing that a person does turns, moves or replaces a sleeper who stays in bed.
-- The picture is told that a sleeper faces the way that the rules have them lying, except during the
-  swing of a turn. Only a turn starts a swing.
-- Rolling into the middle tips a sleeper by less than 45 degrees. The picture is told to tip their
-  head and feet so little that both stay tilted toward the side that they're lying on.
+- A sleeper faces the side that they're lying on, except while they swing over in a turn. Only a turn
+  starts a swing.
+- Rolling into the middle tips a sleeper by less than 45 degrees, and leaves their head and feet
+  tilted toward the side that they're lying on.
 
 These cover one stay in bed. A guest who gets up and comes back starts on their first side again,
 as everyone does on a new night. That's a new stay, and not a turn.
@@ -148,19 +154,22 @@ whether they met the floor. From exactly an hour, they give stars.
 Of these two rules, it's proved who writes a review, that their time in bed is counted to the second,
 who gives a rating, and that nothing after seven changes a review. The rest is only tested.
 
-The claims about what stays the same are on the types Air, Mattress, Sleeper and Night, so they
-cover any method that's added later. They don't cover what a view draws, or replacing one of those
-values whole, as Restart does with the night. None of these rules relies on a check at run time.
+The proofs are about the simulation, and not about what the page draws or what a click does. Those
+about what stays the same are on the types Air, Mattress, Sleeper and Night, so they cover any method
+that's added later. They don't cover replacing one of those values whole, as Restart does with the
+night. None of these rules relies on a check at run time.
 
 **Only tested:**
 
+- that the rules proved for one second at a time hold over a whole night, hurried or not: no seam is
+  missed, nothing else clears a patch's strain, and no time awake goes uncounted;
 - that the picture and the figures show what the rules hold, including which way each head, foot and
   arrow points, and a sleeper's swing;
 - the controls, including that a tool lands on the outlined chamber, when the keys let go, when the
   pump blows, when a night starts over, and which button tops up;
 - the layout on a laptop and on a phone, upright and on its side, and that no hiss is on a face;
-- weekend 1's own seams, that a seam or a peel ends Hurry, which night each button leads to, and the
-  verdict's sums;
+- weekend 1's own seams, that a seam or a peel ends Hurry, which night each button leads to, and adding
+  up the stars for a night and for the verdict;
 - all of the motion, including the chambers' shapes, a push rising elsewhere, which chamber a press
   takes lowest, that sleepers stay wholly on the bed, and the roll into the middle;
 - how fast air moves, that sleepers do turn, and how soon;
