@@ -1,7 +1,7 @@
-import test_tabs { BrowserTab, css, open_blank_tab, wait }
+import test_tabs { css, wait }
 import ./helpers {
-  chamber_height, click_chamber, figure, gap_under, is_on_screen, open_page, point,
-  point_at_chamber, spot_of,
+  chamber_height, click_chamber, figure, gap_under, is_on_screen, open_on_phone, open_page, point,
+  point_at_chamber, spot_of, swipe_up,
 }
 
 with test_tabs
@@ -257,21 +257,6 @@ test "in a laptop's window, the buttons make one row on the first screen" {
 
 // These go from the smallest phone to the widest, and some have lost height to the browser's bars.
 const sideways_screens = [(568, 320), (667, 375), (750, 280), (844, 390), (956, 440), (1096, 411)]
-
-fn open_on_phone(width: Int, height: Int) -> BrowserTab {
-  tab = open_blank_tab()
-  tab.add_touch_screen()
-  tab.resize(width, height)
-  tab.visit("/")
-  tab.set_frame_rate(5)
-  tab
-}
-
-fn swipe_up(tab: BrowserTab, target: Str, x: F64, from_y: F64, to_y: F64) {
-  tab.finger_down(target, x, from_y)
-  tab.finger_move(target, x, to_y)
-  tab.finger_up()
-}
 
 test "any phone on its side shows the whole picture, beside eleven buttons that fit a finger" {
   set_time_limit(120s)

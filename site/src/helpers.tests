@@ -1,10 +1,25 @@
 // Steps and readings that the page tests share. Places are in the picture's own units.
-import test_tabs { BoundingBox, BrowserTab, css, open_tab }
+import test_tabs { BoundingBox, BrowserTab, css, open_blank_tab, open_tab, wait }
 
 // The night runs in fixed ticks, so a low frame rate only makes the tests quicker.
 pub fn open_page() -> BrowserTab {
   tab = open_tab("/")
   tab.set_frame_rate(5)
+  tab
+}
+
+pub fn open_on_phone(width: Int, height: Int) -> BrowserTab {
+  tab = open_blank_tab()
+  tab.add_touch_screen()
+  tab.resize(width, height)
+  tab.visit("/")
+  tab.set_frame_rate(5)
+  tab
+}
+
+pub fn open_weekend() -> BrowserTab {
+  tab = open_page()
+  tab.click("Weekend")
   tab
 }
 
@@ -50,4 +65,40 @@ pub fn click_chamber(tab: BrowserTab, chamber: Int) {
 
 pub fn is_on_screen(box: BoundingBox, width: Int, height: Int) -> Bool {
   0.0 <= box.x <= F64(width) - box.width and 0.0 <= box.y <= F64(height) - box.height
+}
+
+pub fn swipe_up(tab: BrowserTab, target: Str, x: F64, from_y: F64, to_y: F64) {
+  tab.finger_down(target, x, from_y)
+  tab.finger_move(target, x, to_y)
+  tab.finger_up()
+}
+
+pub fn diary_lines(tab: BrowserTab) -> List<Text> { tab.texts(css("[role=log] li")) }
+
+// Uses a tool by the keys. Chambers are numbered from 1 here, as they are in the diary.
+pub fn use_tool(tab: BrowserTab, tool: Str, chamber: Int) {
+  tab.press_in(tool, "enter")
+  tab.press_in("Chamber", "home")
+  for _ in 1..chamber { tab.press("right") }
+  tab.press("space")
+}
+
+// Hurries again each time that a seam ends the hurry, until the book opens.
+pub fn hurry_to_book(tab: BrowserTab) {
+  while tab.count(css("dialog")) == 0 {
+    if tab.is_visible("Hurry") and tab.attribute("Hurry", "aria-pressed") == "false" {
+      tab.press_in("Hurry", "enter")
+    }
+
+    wait(1s)
+  }
+}
+
+pub fn standing_of(tab: BrowserTab) -> List<Text> { tab.texts(css(".standing p")) }
+
+// Hurries until something ends the hurry, and returns the diary's line about it.
+pub fn next_mishap(tab: BrowserTab) -> Text {
+  tab.press_in("Hurry", "enter")
+  while tab.attribute("Hurry", "aria-pressed") == "true" { wait(200ms) }
+  diary_lines(tab)[0]
 }

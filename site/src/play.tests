@@ -1,45 +1,12 @@
 import test_tabs { BrowserTab, becomes_true, css, wait }
-import ./helpers { figure, is_on_screen, open_page, point }
+import ./helpers {
+  diary_lines, figure, hurry_to_book, is_on_screen, next_mishap, open_page, open_weekend, point,
+  standing_of, use_tool,
+}
 
 with test_tabs
 
-fn open_weekend() -> BrowserTab {
-  tab = open_page()
-  tab.click("Weekend")
-  tab
-}
-
-fn diary_lines(tab: BrowserTab) -> List<Text> { tab.texts(css("[role=log] li")) }
-
-// Uses a tool by the keys. Chambers are numbered from 1 here, as they are in the diary.
-fn use_tool(tab: BrowserTab, tool: Str, chamber: Int) {
-  tab.press_in(tool, "enter")
-  tab.press_in("Chamber", "home")
-  for _ in 1..chamber { tab.press("right") }
-  tab.press("space")
-}
-
-// Hurries again each time that a seam ends the hurry, until the book opens.
-fn hurry_to_book(tab: BrowserTab) {
-  while tab.count(css("dialog")) == 0 {
-    if tab.is_visible("Hurry") and tab.attribute("Hurry", "aria-pressed") == "false" {
-      tab.press_in("Hurry", "enter")
-    }
-
-    wait(1s)
-  }
-}
-
-fn standing_of(tab: BrowserTab) -> List<Text> { tab.texts(css(".standing p")) }
-
 fn ledger_of(tab: BrowserTab) -> List<Text> { tab.texts(css("#pumped, #escaped, #inside")) }
-
-// Hurries until something ends the hurry, and returns the diary's line about it.
-fn next_mishap(tab: BrowserTab) -> Text {
-  tab.press_in("Hurry", "enter")
-  while tab.attribute("Hurry", "aria-pressed") == "true" { wait(200ms) }
-  diary_lines(tab)[0]
-}
 
 test "Weekend starts a whole mattress with Gus and Mabel, and Restart goes back to it" {
   tab = open_page()
