@@ -99,6 +99,37 @@ pub fn standing_of(tab: BrowserTab) -> List<Text> { tab.texts(css(".standing p")
 // Hurries until something ends the hurry, and returns the diary's line about it.
 pub fn next_mishap(tab: BrowserTab) -> Text {
   tab.press_in("Hurry", "enter")
-  while tab.attribute("Hurry", "aria-pressed") == "true" { wait(200ms) }
+  while tab.count(css("[aria-pressed=true]", text: "Hurry")) == 1 { wait(200ms) }
   diary_lines(tab)[0]
+}
+
+// These places are in pixels from the window's top left corner, and stay put whatever is drawn there.
+pub fn middle_of(tab: BrowserTab, target: Str) -> (F64, F64) {
+  box = tab.bounding_box(target)
+  (box.x + box.width / 2.0, box.y + box.height / 2.0)
+}
+
+pub fn point_in_window(tab: BrowserTab, place: (F64, F64)) {
+  (layer, x, y) = in_top_layer(tab, place)
+  tab.point_at(layer, x, y)
+}
+
+pub fn tap_in_window(tab: BrowserTab, place: (F64, F64)) {
+  (layer, x, y) = in_top_layer(tab, place)
+  tab.finger_down(layer, x, y)
+  tab.finger_up()
+}
+
+// A step needs a target, and nothing behind the book can be one.
+fn in_top_layer(tab: BrowserTab, place: (F64, F64)) -> (Text, F64, F64) {
+  layer = css(if is_book_open(tab) { "dialog" } else { "html" })
+  box = tab.bounding_box(layer)
+  (layer, place.0 - box.x, place.1 - box.y)
+}
+
+pub fn is_book_open(tab: BrowserTab) -> Bool { tab.count(css("dialog")) == 1 }
+
+pub fn click_here(tab: BrowserTab) {
+  tab.pointer_down()
+  tab.pointer_up()
 }
