@@ -114,9 +114,13 @@ pub fn point_in_window(tab: BrowserTab, place: (F64, F64)) {
   tab.point_at(layer, x, y)
 }
 
-pub fn tap_in_window(tab: BrowserTab, place: (F64, F64)) {
+pub fn finger_down_in_window(tab: BrowserTab, place: (F64, F64)) {
   (layer, x, y) = in_top_layer(tab, place)
   tab.finger_down(layer, x, y)
+}
+
+pub fn tap_in_window(tab: BrowserTab, place: (F64, F64)) {
+  finger_down_in_window(tab, place)
   tab.finger_up()
 }
 

@@ -1,7 +1,9 @@
+import random
 import test_tabs { BrowserTab, css, wait }
 import ./helpers {
-  click_here, diary_lines, hurry_to_book, is_book_open, middle_of, next_mishap, open_on_phone,
-  open_page, open_weekend, point_in_window, standing_of, tap_in_window, use_tool,
+  click_here, diary_lines, figure, finger_down_in_window, hurry_to_book, is_book_open, middle_of,
+  next_mishap, open_on_phone, open_page, open_weekend, point_in_window, standing_of, swipe_up,
+  tap_in_window, use_tool,
 }
 
 with test_tabs
@@ -139,4 +141,134 @@ test "in free play, a double click on Stay another night doesn't use the tool" {
   expect diary_lines(tab) == ["10:00 pm Chamber 7 springs a leak.", "10:00 pm Lights out."]
   expect tab.count(css(".hole")) == 1 and tab.count(css("#hole-6")) == 1
   expect tab.count(css("#fist, .holding")) == 0 and not tab.has_text(css("main"), "no hole")
+}
+
+type Way = click | tap | enter | space
+
+// All that a press could change. After seven, none of it changes by itself.
+fn state_of(tab: BrowserTab) -> (List<Text>, Int) {
+  (
+    tab.texts(css("h2, #time, #pumped, [aria-pressed=true], button:focus, [role=status]")),
+    tab.count(css(".hole, #fist, .holding")),
+  )
+}
+
+// Anywhere that can be pressed, and the name by which the keys get there if they can.
+fn draw_target(tab: BrowserTab, edit rng: random.Rng) -> ((F64, F64), Text) {
+  if is_book_open(tab) {
+    button = ["Lie in", "Stay another night"][rng.below(2)]
+    return (if rng.below(3) == 0 { (5.0, 5.0) } else { middle_of(tab, button) }, button)
+  }
+
+  if rng.below(2) == 0 {
+    buttons = tab.texts(css(".controls button"))
+    button = buttons[rng.below(buttons.size)]
+    return (middle_of(tab, button), button)
+  }
+
+  things = ["#pump", "#basket", "#gus", "#chamber-2", "#chamber-6", "#chamber-11"]
+  (middle_of(tab, css(things[rng.below(things.size)])), "Chamber")
+}
+
+fn turn_book(tab: BrowserTab, edit rng: random.Rng) {
+  was_open = is_book_open(tab)
+  button = if was_open { "Lie in" } else { "Reviews" }
+  match rng.below(if was_open { 6 } else { 4 }) {
+    0 => tab.click(button)
+    1 => tab.tap(button)
+    2 => tab.press_in(button, "enter")
+    3 => tab.press_in(button, "space")
+    4 => tab.press("escape")
+    else => tap_in_window(tab, (5.0, 5.0))
+  }
+
+  expect is_book_open(tab) != was_open
+}
+
+test "however the book opens or closes, no press that begins in the next 0.75 seconds counts" {
+  set_time_limit(240s)
+  var rng = random.new(1)
+  tab = open_page()
+  hurry_to_book(tab)
+  wait(750ms)
+  for _ in 0..48 {
+    if not is_book_open(tab) {
+      tab.press_in(["Hand", "Pin", "Patch"][rng.below(3)], "enter")
+    }
+
+    turn_book(tab, edit rng)
+    (way, (place, name)) = (Way.all[rng.below(4)], draw_target(tab, edit rng))
+    if way is :enter | :space { tab.focus(name) }
+    before = state_of(tab)
+    gap = [0ms, 150ms, 550ms, 740ms][rng.below(4)]
+    wait(gap)
+    match way {
+      :click => {
+        point_in_window(tab, place)
+        tab.pointer_down()
+      }
+      :tap => finger_down_in_window(tab, place)
+      :enter | :space => tab.key_down(way.name)
+    }
+
+    expect state_of(tab) == before
+
+    // Some presses are held until the time is up, and mustn't count then either.
+    is_held = rng.below(2) == 0
+    if is_held { wait(750ms - gap) }
+    match way {
+      :click => tab.pointer_up()
+      :tap => tab.finger_up()
+      :enter | :space => {
+        tab.key_repeat(way.name)
+        tab.key_up(way.name)
+      }
+    }
+
+    if not is_held { wait(750ms - gap) }
+    expect state_of(tab) == before
+  }
+}
+
+test "just after the book opens or closes, Tab, Escape and scrolling work, and the night runs on" {
+  set_time_limit(120s)
+  tab = open_on_phone(844, 390)
+  hurry_to_seven(tab)
+  wait_for_book(tab)
+  tab.press("tab")
+  expect tab.is_focused("Stay another night")
+  tab.press("escape")
+  expect not is_book_open(tab)
+  tab.scroll_by(css("#scene"), 0.0, 40.0)
+  expect tab.bounding_box(css("html")).y == -40.0
+  swipe_up(tab, css("#scene"), 635.0, 600.0, 400.0)
+  expect tab.bounding_box(css("html")).y < -80.0
+
+  for button in ["Reviews", "Stay another night"] {
+    wait(750ms)
+    tab.press_in(button, "enter")
+  }
+
+  wait(600ms)
+  expect figure(tab, "escaped") > 0
+}
+
+test "a key that opens or closes the book does nothing more for being held" {
+  set_time_limit(120s)
+  tab = open_page()
+  hurry_to_book(tab)
+  wait(750ms)
+  for (button, is_open) in [("Lie in", false), ("Reviews", true), ("Stay another night", false)] {
+    tab.focus(button)
+    tab.key_down("enter")
+    for _ in 0..5 {
+      wait(300ms)
+      tab.key_repeat("enter")
+      expect is_book_open(tab) == is_open
+    }
+
+    tab.key_up("enter")
+  }
+
+  expect tab.attribute("Hurry", "aria-pressed") == "false"
 }
