@@ -24,6 +24,14 @@ It's written in Stet, whose pages are experimental. It has been tried only in Ch
     stet prove          # proves the claims
     stet test           # runs the tests, some of them in Chromium
 
+## Presses
+
+The page can't know which presses are meant, so it keeps these rules, in free play and in a weekend.
+
+- **For 0.75 seconds after the book opens or closes,** however that came about, a click, a tap, Enter
+  or Space does nothing, anywhere on the page. It isn't saved for later, even if it's held for longer.
+  Tab, Escape and scrolling still work, and the night runs on.
+
 ## A weekend
 
 The page opens in free play, where nothing is at stake. **Weekend** starts weekend 1, and pressing it
@@ -167,6 +175,7 @@ night. None of these rules relies on a check at run time.
   arrow points, and a sleeper's swing;
 - the controls, including that a tool lands on the outlined chamber, when the keys let go, when the
   pump blows, when a night starts over, and which button tops up;
+- the rules under Presses, with presses of every kind at random places and times;
 - the layout on a laptop and on a phone, upright and on its side, and that no hiss is on a face;
 - weekend 1's own seams, that a seam or a peel ends Hurry, which night each button leads to, and adding
   up the stars for a night and for the verdict;
@@ -200,6 +209,7 @@ It's all in site/src.
 | night, hours, guest, diary, visit, review | A whole night, which goes forward in fixed ticks, with its claims |
 | weekend, seams | A weekend's days, limits and seams, which a night follows if it's part of one |
 | play | The page's state, and what a person can do to it |
+| presses | Which presses count, whatever they're aimed at |
 | app, picture/, panels/ | The views |
 
 Of Stet's own parts, it uses the look, icons, dialog, toasts and list_keys. It leaves out:

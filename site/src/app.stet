@@ -8,13 +8,14 @@ import ./panels/story { Story }
 import ./picture/aim
 import ./picture/scene { Scene }
 import ./play
+import ./presses
 
 // A guest who comes back to bed starts on their first side. No other control can turn them that
 // way.
 claim never uses Night.send_off except [play.toggle_guest]
 
 view Page() {
-  <main class="dark">
+  <main class="dark" on.mount={presses.listen()}>
     <header>
       <h1>"The Sinking Air Mattress"</h1>
       <p>"“It’s really very comfortable,” said your hosts."</p>

@@ -1,7 +1,7 @@
 import test_tabs { css, wait }
 import ./helpers {
   chamber_height, click_chamber, figure, gap_under, is_on_screen, open_on_phone, open_page, point,
-  point_at_chamber, spot_of, swipe_up,
+  point_at_chamber, spot_of, swipe_up, wait_out_pause,
 }
 
 with test_tabs
@@ -323,6 +323,7 @@ test "on its side, a full guest book opens at its start, and a swipe reaches its
     tab.press("escape")
     tab.resize(width, height)
     expect not tab.overflows_horizontally(css("button", text: "Reviews"))
+    wait_out_pause()
     tab.tap("Reviews")
     expect is_on_screen(tab.bounding_box(css("dialog h2")), width, height)
     swipe_up(tab, css("dialog"), 100.0, F64(height) - 50.0, 5.0)

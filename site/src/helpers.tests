@@ -83,16 +83,21 @@ pub fn use_tool(tab: BrowserTab, tool: Str, chamber: Int) {
   tab.press("space")
 }
 
-// Hurries again each time that a seam ends the hurry, until the book opens.
+// Hurries again each time that a seam ends the hurry, until the book is open and can be pressed.
 pub fn hurry_to_book(tab: BrowserTab) {
-  while tab.count(css("dialog")) == 0 {
+  while not is_book_open(tab) {
     if tab.is_visible("Hurry") and tab.attribute("Hurry", "aria-pressed") == "false" {
       tab.press_in("Hurry", "enter")
     }
 
     wait(1s)
   }
+
+  wait_out_pause()
 }
+
+// Presses are ignored for this long after the book opens or closes.
+pub fn wait_out_pause() { wait(750ms) }
 
 pub fn standing_of(tab: BrowserTab) -> List<Text> { tab.texts(css(".standing p")) }
 
@@ -103,7 +108,8 @@ pub fn next_mishap(tab: BrowserTab) -> Text {
   diary_lines(tab)[0]
 }
 
-// These places are in pixels from the window's top left corner, and stay put whatever is drawn there.
+// These places are in pixels from the window's top left corner, and stay put whatever is drawn
+// there.
 pub fn middle_of(tab: BrowserTab, target: Str) -> (F64, F64) {
   box = tab.bounding_box(target)
   (box.x + box.width / 2.0, box.y + box.height / 2.0)

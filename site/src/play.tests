@@ -1,7 +1,7 @@
 import test_tabs { BrowserTab, becomes_true, css, wait }
 import ./helpers {
   diary_lines, figure, hurry_to_book, is_on_screen, next_mishap, open_page, open_weekend, point,
-  standing_of, use_tool,
+  standing_of, use_tool, wait_out_pause,
 }
 
 with test_tabs
@@ -52,10 +52,12 @@ test "after seven the host can pump and patch, and Saturday takes the mattress a
   expect tab.texts(css("dialog button")) == ["Lie in", "On to Saturday", "Top up and go on"]
   expect tab.count(css(".verdict")) == 0
   tab.click("Lie in")
+  wait_out_pause()
   use_tool(tab, "Patch", 4)
   tab.click("Pump")
   wait(1s)
   tab.click("Reviews")
+  wait_out_pause()
   ledger = ledger_of(tab)
   tab.click("On to Saturday")
   expect ledger_of(tab) == ledger and figure(tab, "pumped") > 128_400
@@ -64,6 +66,7 @@ test "after seven the host can pump and patch, and Saturday takes the mattress a
   expect standing_of(tab) == ["Weekend 1 · Saturday", "2 in the tin", "3 stars"]
   expect tab.count(css("#tin .used")) == 1
 
+  wait_out_pause()
   tab.click("Restart")
   expect figure(tab, "inside") == 128_400 and tab.count(css("#patch-3, #hole-8, #pip")) == 0
   expect standing_of(tab) == ["Weekend 1 · Friday", "3 in the tin", "0 stars"]
@@ -83,6 +86,7 @@ test "a top-up starts Saturday full and asleep, and leaves nothing behind after 
   expect diary_lines(tab) == ["10:00 pm Lights out."] and tab.count(css("dialog")) == 0
   expect tab.texts(css("#time")) == ["10:00 pm"] and tab.count(css(".snore")) == 3
 
+  wait_out_pause()
   tab.press_in("Restart", "enter")
   expect tab.texts(css("#time")) == ["10:00 pm"] and ledger_of(tab) == ["128,400", "0", "128,400"]
   expect standing_of(tab) == ["Weekend 1 · Friday", "3 in the tin", "0 stars"]
@@ -125,6 +129,7 @@ test "Sunday's book gives the verdict, and leads by keys to the same weekend or 
   standing = standing_of(tab)
   number = if choice == "Try again" { 1 } else { 2 }
   expect standing == ["Weekend {number} · Friday", "3 in the tin", "0 stars"]
+  wait_out_pause()
   first_seam = next_mishap(tab)
   expect first_seam.contains("A seam gives way")
   expect (first_seam == "10:20 pm A seam gives way in chamber 4.") == (choice == "Try again")
@@ -197,6 +202,7 @@ test "Weekend leaves Saturday for free play, which has no tin, seams, peeling or
   tab = open_weekend()
   hurry_to_book(tab)
   tab.press_in("On to Saturday", "enter")
+  wait_out_pause()
   tab.press_in("Weekend", "enter")
   expect tab.texts(css("#time")) == ["10:00 pm"] and tab.count(css(".sleeper")) == 2
   expect tab.count(css("#gus, #mabel, #hole-6")) == 3 and tab.count(css(".hole")) == 1
@@ -256,7 +262,9 @@ test "on every screen, Friday's and Saturday's three buttons are whole, and can 
     for (width, height) in screens {
       tab.click("Lie in")
       tab.resize(width, height)
+      wait_out_pause()
       tab.press_in("Reviews", "enter")
+      wait_out_pause()
       boxes = tab.bounding_boxes(css("dialog button"))
       for index, box in boxes {
         expect is_on_screen(box, width, height)
@@ -282,6 +290,7 @@ test "on every screen, Sunday's book opens at its verdict, and the keys reach it
   for button in ["On to Saturday", "On to Sunday"] {
     hurry_to_book(tab)
     tab.press_in(button, "enter")
+    wait_out_pause()
   }
 
   // This makes every review a line longer.
@@ -290,6 +299,7 @@ test "on every screen, Sunday's book opens at its verdict, and the keys reach it
   for (width, height) in screens {
     tab.press("escape")
     tab.resize(width, height)
+    wait_out_pause()
     tab.press_in("Reviews", "enter")
     for box in tab.bounding_boxes(css(".verdict, dialog button")) {
       expect is_on_screen(box, width, height)

@@ -190,7 +190,6 @@ test "however the book opens or closes, no press that begins in the next 0.75 se
   var rng = random.new(1)
   tab = open_page()
   hurry_to_book(tab)
-  wait(750ms)
   for _ in 0..48 {
     if not is_book_open(tab) {
       tab.press_in(["Hand", "Pin", "Patch"][rng.below(3)], "enter")
@@ -257,7 +256,6 @@ test "a key that opens or closes the book does nothing more for being held" {
   set_time_limit(120s)
   tab = open_page()
   hurry_to_book(tab)
-  wait(750ms)
   for (button, is_open) in [("Lie in", false), ("Reviews", true), ("Stay another night", false)] {
     tab.focus(button)
     tab.key_down("enter")

@@ -1,5 +1,5 @@
 import test_tabs { css, wait }
-import ../helpers { open_page }
+import ../helpers { open_page, wait_out_pause }
 
 with test_tabs
 
@@ -33,6 +33,7 @@ test "an empty guest book says so, and can be put down and picked up again" {
   wait(39s)
   expect tab.is_visible("Nobody stayed in bed. The sofa gets five stars.")
   tab.click("Lie in")
+  wait_out_pause()
   tab.click("Biscuit")
   wait(3s)
   expect tab.count(css("dialog")) == 0
@@ -54,7 +55,11 @@ test "guests who were sent off early still write, and one who comes after seven 
   expect tab.texts(css("dialog li")) == book and tab.count(css(".stars")) == 0
   expect not tab.is_visible("Nobody stayed in bed. The sofa gets five stars.")
 
-  for button in ["Lie in", "Biscuit", "Reviews"] { tab.click(button) }
+  for button in ["Lie in", "Biscuit", "Reviews"] {
+    tab.click(button)
+    wait_out_pause()
+  }
+
   expect tab.texts(css("dialog li")) == book
   tab.click("Stay another night")
   expect tab.count(css(".sleeper")) == 1 and tab.count(css("#biscuit")) == 1
@@ -93,7 +98,9 @@ test "someone who hurried the night by keyboard keeps their place, before and af
   wait(39s)
   tab.press("escape")
   expect tab.is_focused("Reviews") and tab.attribute("Reviews", "aria-pressed") is none
+  wait_out_pause()
   tab.press("enter")
+  wait_out_pause()
   tab.press_in("Stay another night", "enter")
   expect tab.is_focused("Hurry") and tab.attribute("Hurry", "aria-pressed") == "false"
 }
