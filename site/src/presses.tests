@@ -78,6 +78,27 @@ test "a second Enter or Space on Friday's top-up doesn't press Weekend" {
   expect tab.is_focused("Weekend") and standing_of(tab).first() == "Weekend 1 · Saturday"
 }
 
+test "the book stays shut while the host pumps after seven, and opens once they stop" {
+  set_time_limit(240s)
+  is_keyboard = each(false, true)
+  tab = open_on_phone(1024, 768)
+  patch_well(tab)
+  hurry_to_seven(tab)
+  place = middle_of(tab, "Pump")
+  tab.focus("Pump")
+  for _ in 0..10 {
+    pumped = figure(tab, "pumped")
+    if is_keyboard { tab.press("enter") } else { tap_in_window(tab, place) }
+    wait(600ms)
+    expect not is_book_open(tab) and figure(tab, "pumped") > pumped
+  }
+
+  wait(400ms)
+  expect not is_book_open(tab)
+  wait(1s)
+  expect is_book_open(tab) and standing_of(tab)[0] == "Weekend 1 · Saturday"
+}
+
 test "a tap just after Sunday's book opens leaves the verdict, and a later one goes on" {
   set_time_limit(240s)
   tab = open_on_phone(844, 390)
