@@ -164,7 +164,26 @@ test "in free play, a double click on Stay another night doesn't use the tool" {
   expect tab.count(css("#fist, .holding")) == 0 and not tab.has_text(css("main"), "no hole")
 }
 
-type Way = click | tap | enter | space
+type Way = click | tap | key
+
+fn press_down(tab: BrowserTab, way: Way, place: (F64, F64), key: Str) {
+  match way {
+    :click => {
+      point_in_window(tab, place)
+      tab.pointer_down()
+    }
+    :tap => finger_down_in_window(tab, place)
+    :key => tab.key_down(key)
+  }
+}
+
+fn let_up(tab: BrowserTab, way: Way, key: Str) {
+  match way {
+    :click => tab.pointer_up()
+    :tap => tab.finger_up()
+    :key => tab.key_up(key)
+  }
+}
 
 // All that a press could change. After seven, none of it changes by itself.
 fn state_of(tab: BrowserTab) -> (List<Text>, Int) {
@@ -217,34 +236,20 @@ test "however the book opens or closes, no press that begins in the next 0.75 se
     }
 
     turn_book(tab, edit rng)
-    (way, (place, name)) = (Way.all[rng.below(4)], draw_target(tab, edit rng))
-    if way is :enter | :space { tab.focus(name) }
+    (way, key) = [(Way.click, ""), (:tap, ""), (:key, "enter"), (:key, "space")][rng.below(4)]
+    (place, name) = draw_target(tab, edit rng)
+    if way == :key { tab.focus(name) }
     before = state_of(tab)
     gap = [0ms, 150ms, 550ms, 740ms][rng.below(4)]
     wait(gap)
-    match way {
-      :click => {
-        point_in_window(tab, place)
-        tab.pointer_down()
-      }
-      :tap => finger_down_in_window(tab, place)
-      :enter | :space => tab.key_down(way.name)
-    }
-
+    press_down(tab, way, place, key)
     expect state_of(tab) == before
 
     // Some presses are held until the time is up, and mustn't count then either.
     is_held = rng.below(2) == 0
     if is_held { wait(750ms - gap) }
-    match way {
-      :click => tab.pointer_up()
-      :tap => tab.finger_up()
-      :enter | :space => {
-        tab.key_repeat(way.name)
-        tab.key_up(way.name)
-      }
-    }
-
+    if way == :key { tab.key_repeat(key) }
+    let_up(tab, way, key)
     if not is_held { wait(750ms - gap) }
     expect state_of(tab) == before
   }
@@ -290,4 +295,83 @@ test "a key that opens or closes the book does nothing more for being held" {
   }
 
   expect tab.attribute("Hurry", "aria-pressed") == "false"
+}
+
+fn expect_book_after_quiet(tab: BrowserTab) {
+  wait(1450ms)
+  expect not is_book_open(tab)
+  wait(100ms)
+  expect is_book_open(tab)
+}
+
+// Each gap is too short for the book, and any two are long enough, so every press has to count.
+test "the book opens by itself 1.5 seconds after the last press of any kind ends, and no sooner" {
+  set_time_limit(240s)
+  var rng = random.new(1)
+  tab = open_page()
+  tab.click("Hurry")
+
+  // This one is held through seven.
+  tab.key_down("shift")
+  wait(39s)
+  tab.key_up("shift")
+  targets = ["Pump", "Pin", "Hand", css("h1"), css("#pump"), css("#chamber-3"), css("[role=log]")]
+  keys = ["enter", "space", "left", "escape", "shift", "a"]
+  for _ in 0..24 {
+    wait(1400ms)
+    expect not is_book_open(tab)
+    (place, key) = (middle_of(tab, targets[rng.below(targets.size)]), keys[rng.below(keys.size)])
+    (way, hold) = (Way.all[rng.below(3)], [0s, 2s][rng.below(2)])
+    press_down(tab, way, place, key)
+
+    // Another press comes and goes meanwhile.
+    if rng.below(3) == 0 { tab.press("b") }
+    wait(hold)
+    let_up(tab, way, key)
+  }
+
+  expect_book_after_quiet(tab)
+}
+
+test "left alone, the book opens 1.5 seconds after seven" {
+  set_time_limit(120s)
+  tab = open_page()
+  tab.click("Hurry")
+  wait(35s)
+  while not tab.is_visible("Reviews") { wait(20ms) }
+  expect_book_after_quiet(tab)
+}
+
+test "a press that's never reported as let go doesn't keep the book shut" {
+  set_time_limit(120s)
+  tab = open_page()
+  tab.click("Hurry")
+  wait(36500ms)
+  match each("another tab", "Command", "an interruption") {
+    "another tab" => {
+      tab.key_down("a")
+      tab.hide()
+      tab.show()
+    }
+    "Command" => {
+      for key in ["meta", "a"] { tab.key_down(key) }
+      tab.key_up("meta")
+    }
+    else => {
+      tab.finger_down(css("h1"), 5.0, 5.0)
+      tab.cancel_touch()
+    }
+  }
+
+  expect_book_after_quiet(tab)
+}
+
+test "Reviews opens the book at once, even while a key is held" {
+  set_time_limit(120s)
+  tab = open_page()
+  tab.click("Hurry")
+  tab.key_down("shift")
+  wait(36500ms)
+  tab.click("Reviews")
+  expect is_book_open(tab)
 }
