@@ -28,6 +28,8 @@ It's written in Stet, whose pages are experimental. It has been tried only in Ch
 
 The page can't know which presses are meant, so it keeps these rules, in free play and in a weekend.
 
+- **The book opens by itself** only when 1.5 seconds have passed since seven, and since the host's last
+  click, tap, key or hold ended, anywhere on the page. Reviews opens it at once.
 - **For 0.75 seconds after the book opens or closes,** however that came about, a click, a tap, Enter
   or Space does nothing, anywhere on the page. It isn't saved for later, even if it's held for longer.
   Tab, Escape and scrolling still work, and the night runs on.
@@ -209,7 +211,7 @@ It's all in site/src.
 | night, hours, guest, diary, visit, review | A whole night, which goes forward in fixed ticks, with its claims |
 | weekend, seams | A weekend's days, limits and seams, which a night follows if it's part of one |
 | play | The page's state, and what a person can do to it |
-| presses | Which presses count, whatever they're aimed at |
+| presses | Which presses are down and which count, whatever they're aimed at |
 | app, picture/, panels/ | The views |
 
 Of Stet's own parts, it uses the look, icons, dialog, toasts and list_keys. It leaves out:

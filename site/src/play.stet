@@ -4,6 +4,7 @@ import ./body { Vector }
 import ./guest { Guest }
 import ./mattress { chamber_at }
 import ./night { Night, friday, ticks_per_second }
+import ./presses
 
 // The hosts swear that there's no hole, but it's always in this chamber.
 const first_hole = 6
@@ -52,12 +53,22 @@ task keep_time {
   }
 }
 
-// The guest book waits a moment, so that the dawn can be seen first.
+// The guest book waits a moment, so that the dawn can be seen first, and so that it doesn't open
+// under a host who is still pressing things.
 task bring_guest_book {
-  run while @tonight.is_over() and not @is_holding and not @has_seen_book
+  run while @tonight.is_over() and not presses.is_any_down and not @has_seen_book
+  restart on presses.begun
 
   await sleep(1500ms)
   open_book()
+}
+
+task pause_as_book_turns {
+  loop {
+    was_open = @is_book_open
+    await until @is_book_open != was_open
+    presses.pause()
+  }
 }
 
 // A button or a key that's let go in another window is never reported.
