@@ -143,3 +143,8 @@ pub fn click_here(tab: BrowserTab) {
   tab.pointer_down()
   tab.pointer_up()
 }
+
+// The mouse stays where it is in the window.
+pub fn scroll_to(tab: BrowserTab, top: F64) {
+  tab.scroll_by(css("html"), 0.0, top + tab.bounding_box(css("html")).y)
+}

@@ -1,6 +1,9 @@
 import random
 import test_tabs { BrowserTab, css, wait }
-import ../helpers { open_page, point, spot_of }
+import ../helpers {
+  click_here, diary_lines, next_mishap, open_page, open_weekend, point, point_in_window, scroll_to,
+  spot_of,
+}
 
 with test_tabs
 
@@ -71,4 +74,31 @@ test "a pin that's chosen while the pointer rests on a sleeper is shown under th
   expect shown_chamber(tab) is none
   tab.press_in("Pin", "enter")
   expect shown_chamber(tab) == 2
+}
+
+test "after a scroll under a resting mouse, the outline is on the chamber that's pricked" {
+  tab = open_weekend()
+  tab.resize(900, 600)
+  tab.press_in("Pin", "enter")
+  scroll_to(tab, 100.0)
+  point_in_window(tab, (268.0, 341.0))
+  expect shown_chamber(tab) == 2
+  scroll_to(tab, 0.0)
+  expect shown_chamber(tab) == 1
+  click_here(tab)
+  expect diary_lines(tab)[0].ends_with("Chamber 2 springs a leak.")
+}
+
+test "once Gus has rolled under a resting hand, no chamber is outlined, and a click picks him up" {
+  set_time_limit(120s)
+  tab = open_weekend()
+  tab.resize(1366, 768)
+  point(tab, 565.0, 450.0)
+  expect shown_chamber(tab) == 5
+  for _ in 0..2 { _ = next_mishap(tab) }
+  tab.press_in("Hurry", "enter")
+  wait(8s)
+  expect shown_chamber(tab) is none and tab.count(css("#aim")) == 0
+  click_here(tab)
+  expect diary_lines(tab)[0].ends_with("Gus is picked up, and wakes.")
 }
