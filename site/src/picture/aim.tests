@@ -1,8 +1,8 @@
 import random
 import test_tabs { BrowserTab, css, wait }
 import ../helpers {
-  click_here, diary_lines, next_mishap, open_page, open_weekend, point, point_in_window, scroll_to,
-  spot_of,
+  click_here, diary_lines, hurry_to_book, next_mishap, numbers_in, open_page, open_weekend, point,
+  point_at_chamber, point_in_window, scroll_to, spot_of,
 }
 
 with test_tabs
@@ -27,7 +27,7 @@ fn expect_lands_where_shown(tab: BrowserTab, tool: Str, use_tool: fn()) {
   if shown_chamber(tab) is some(chamber) {
     if tool == "Pin" {
       expected[chamber] = "holed"
-    } else if expected[chamber] == "holed" {
+    } else if tool == "Patch" and expected[chamber] == "holed" {
       expected[chamber] = "patched"
     }
   }
@@ -101,4 +101,100 @@ test "once Gus has rolled under a resting hand, no chamber is outlined, and a cl
   expect shown_chamber(tab) is none and tab.count(css("#aim")) == 0
   click_here(tab)
   expect diary_lines(tab)[0].ends_with("Gus is picked up, and wakes.")
+}
+
+// Clicks, and expects that to use the tool on the outlined chamber and on nothing else.
+fn expect_click_as_shown(tab: BrowserTab, tool: Str) {
+  (outlined, others) = (shown_chamber(tab), tab.texts(css("[aria-pressed=true], #pumped")))
+  expect_lands_where_shown(tab, tool, () => click_here(tab))
+  if tool == "Hand" and outlined is some(chamber) {
+    expect numbers_in(tab, "#fist", "transform")[0].is_near(215.0 + 70.0 * F64(chamber), 21.0)
+  } else {
+    expect tab.count(css("#fist")) == 0
+  }
+
+  wait(1400ms)
+  expect outlined is none or tab.texts(css("[aria-pressed=true], #pumped")) == others
+}
+
+test "whatever moves under a resting mouse, the outline shows what a click then does" {
+  set_time_limit(240s)
+  var rng = random.new(each(1, 2))
+  tab = open_page()
+  for _ in 0..16 {
+    tab.resize(900, 600)
+    scroll_to(tab, 30.0)
+
+    // These are on the cut, among the sleepers, where Pip lands, and on the wall.
+    (x, y) = [
+      (F64(200 + rng.below(800)), 590.0),
+      (F64(300 + rng.below(600)), 420.0),
+      (550.0, 440.0),
+      (F64(200 + rng.below(800)), 260.0),
+    ][rng.below(4)]
+    point(tab, x, y)
+    tool = ["Hand", "Hand", "Pin", "Patch"][rng.below(4)]
+    tab.fire_event(tool, "click")
+    match rng.below(5) {
+      0 => scroll_to(tab, [0.0, 90.0][rng.below(2)])
+      1 => tab.resize([820, 980][rng.below(2)], 600)
+      2 => tab.fire_event(["Gus", "Mabel", "Pip"][rng.below(3)], "click")
+      3 => tab.fire_event("Restart", "click")
+      else => tab.fire_event("Hurry", "click")
+    }
+
+    wait([200ms, 1s][rng.below(2)])
+    expect_click_as_shown(tab, tool)
+  }
+}
+
+test "where the hose or the basket is near the bed, a chamber is outlined only if it gets the click" {
+  set_time_limit(120s)
+  (x, y) = each((162.0, 577.0), (1042.0, 502.0), (160.0, 620.0), (1035.0, 620.0))
+  tab = open_page()
+  tab.click("Pin")
+  point(tab, x, y)
+  expect (shown_chamber(tab) is not none) == (y == 620.0)
+  expect_click_as_shown(tab, "Pin")
+}
+
+test "the outline finds a mouse that the picture has scrolled under" {
+  tab = open_page()
+  tab.resize(900, 600)
+  point_in_window(tab, (450.0, 40.0))
+  expect shown_chamber(tab) is none
+  scroll_to(tab, 450.0)
+  wait(200ms)
+  expect shown_chamber(tab) == 6
+}
+
+test "with Hand over a sleeper nothing is outlined, even if the keys had chosen a chamber" {
+  tab = open_page()
+  tab.press_in("Chamber", "end")
+  expect shown_chamber(tab) == 11
+  (x, y) = spot_of(tab, "gus")
+  point(tab, x, y)
+  expect shown_chamber(tab) is none
+}
+
+test "the outline goes back to a resting mouse when the keys leave the mattress" {
+  tab = open_page()
+  point_at_chamber(tab, 3)
+  tab.press_in("Chamber", "end")
+  expect shown_chamber(tab) == 11
+  tab.press("tab")
+  expect shown_chamber(tab) == 3
+}
+
+test "nothing is outlined while the book or its pause would take the click" {
+  set_time_limit(120s)
+  tab = open_page()
+  point_at_chamber(tab, 0)
+  hurry_to_book(tab)
+  expect shown_chamber(tab) is none
+  tab.press("escape")
+  wait(700ms)
+  expect shown_chamber(tab) is none
+  wait(100ms)
+  expect shown_chamber(tab) == 0
 }
