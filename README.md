@@ -33,6 +33,10 @@ The page can't know which presses are meant, so it keeps these rules, in free pl
 - **For 0.75 seconds after the book opens or closes,** however that came about, a click, a tap, Enter
   or Space does nothing, anywhere on the page. It isn't saved for later, even if it's held for longer.
   Tab, Escape and scrolling still work, and the night runs on.
+- **The outline and the caption show what a click would do now,** whatever has moved. While a chamber
+  is outlined under the mouse, a click uses the tool on that chamber and on nothing else. None is
+  outlined with Hand over a sleeper, or in those 0.75 seconds. While the mattress has the focus, the
+  outline shows where Space would land, and the keys take it from the mouse until that moves again.
 
 ## A weekend
 
@@ -175,8 +179,8 @@ night. None of these rules relies on a check at run time.
   missed, nothing else clears a patch's strain, and no time awake goes uncounted;
 - that the picture and the figures show what the rules hold, including which way each head, foot and
   arrow points, and a sleeper's swing;
-- the controls, including that a tool lands on the outlined chamber, when the keys let go, when the
-  pump blows, when a night starts over, and which button tops up;
+- the controls, including when the keys let go, when the pump blows, when a night starts over, and
+  which button tops up;
 - the rules under Presses, with presses of every kind at random places and times;
 - the layout on a laptop and on a phone, upright and on its side, and that no hiss is on a face;
 - weekend 1's own seams, that a seam or a peel ends Hurry, which night each button leads to, and adding

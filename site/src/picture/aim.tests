@@ -150,7 +150,7 @@ test "whatever moves under a resting mouse, the outline shows what a click then 
 
 test "where the hose or the basket is near the bed, a chamber is outlined only if it gets the click" {
   set_time_limit(120s)
-  (x, y) = each((162.0, 577.0), (1042.0, 502.0), (160.0, 620.0), (1035.0, 620.0))
+  (x, y) = each((156.5, 586.0), (1042.0, 502.0), (160.0, 620.0), (1035.0, 620.0))
   tab = open_page()
   tab.click("Pin")
   point(tab, x, y)

@@ -1,5 +1,4 @@
 // The whole picture, from back to front, and what a pointer can do in it.
-import ../guest { Guest }
 import ../hours
 import ../play { Pointer }
 import ./aim
@@ -15,30 +14,20 @@ import ./room { Room }
 import ./stage
 import ./timepieces { NightWindow, WallClock }
 
-type Thing = sleeper(Guest) | pump | clock | basket
-
-// A pointer's event reaches the thing that it's on first, and then the picture, which knows where
-// it was. This carries the one to the other.
-var under_pointer: Thing? = none
-
-fn pointer_of(event: PointerEvent) -> Pointer { Pointer { id: event.id, at: stage.locate(event) } }
+fn pointer_of(event: PointerEvent) -> Pointer {
+  Pointer { id: event.id, at: stage.locate(event.x, event.y, event.width) }
+}
 
 fn touch(event: PointerEvent) {
-  (pointer, thing) = (pointer_of(event), @under_pointer.take())
   if event.button != 0 { return }
-  match thing {
+  (pointer, target) = (pointer_of(event), aim.target_of(event))
+  match target.thing {
     some(:sleeper(guest)) => play.touch_sleeper(pointer, guest)
     some(:basket) => play.toggle_guest(:biscuit)
     some(:clock) => play.toggle_hurry()
     some(:pump) => play.touch_pump(pointer)
-    none => if aim.target_x(pointer.at) is some(x) { play.touch_mattress(pointer, x) }
+    none => if aim.target_x(target.at) is some(x) { play.touch_mattress(pointer, x) }
   }
-}
-
-fn move(event: PointerEvent) {
-  (pointer, thing) = (pointer_of(event), @under_pointer.take())
-  play.move_pointer(pointer)
-  aim.point_at(pointer.at, thing is some(:sleeper(_)))
 }
 
 pub view Scene() {
@@ -52,30 +41,24 @@ pub view Scene() {
     role="group"
     aria-label="An air mattress in a spare room, cut open to show its chambers"
     on.pointerdown={touch(event)}
-    on.pointermove={move(event)}
+    on.pointermove={play.move_pointer(pointer_of(event))}
     on.pointerup={play.lift_pointer(event.id)}
     on.pointercancel={play.lift_pointer(event.id)}
     on.touchmove={if play.is_holding { event.prevent_default() }}
-    on.pointerleave={aim.point_away()}
   >
     <g aria-hidden="true">
       <Room daylight={hours.daylight(play.tonight.time)}/>
       <NightWindow time={play.tonight.time}/>
     </g>
-    <g id="clock" on.pointerdown={@under_pointer = :clock}>
+    <g id="clock">
       <WallClock time={play.tonight.time} is_hurried={play.tonight.is_hurried}/>
     </g>
-    <g
-      id="basket"
-      class.untouchable={play.is_weekend}
-      aria-hidden="true"
-      on.pointerdown={@under_pointer = :basket}
-    >
+    <g id="basket" class.untouchable={play.is_weekend} aria-hidden="true">
       <Basket has_dog={not play.tonight.has(:biscuit)}/>
     </g>
     <MattressTop bed={bed}/>
     <Punctures bed={bed}/>
-    <g id="pump" aria-hidden="true" on.pointerdown={@under_pointer = :pump}>
+    <g id="pump" aria-hidden="true">
       <HandPump pump={play.tonight.pump} bed={bed}/>
     </g>
     <Cutaway bed={bed} seconds={play.tonight.real_seconds()}/>
@@ -107,8 +90,6 @@ view Sleepers() {
       on.keydown={keyboard.carry(sleeper, event)}
       on.keyup={keyboard.release(event)}
       on.blur={keyboard.let_go()}
-      on.pointerdown={@under_pointer = :sleeper(sleeper.guest)}
-      on.pointermove={@under_pointer = :sleeper(sleeper.guest)}
     >
       <Figure sleeper={sleeper} mood={play.tonight.mood_of(sleeper)}/>
     </g>

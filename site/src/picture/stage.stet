@@ -28,10 +28,11 @@ pub fn place(x: F64, above_floor: F64, depth: F64 = 0.0) -> Spot {
   vanishing.mix(Spot { x: bed_left + x, y: floor - above_floor }, scale_at(depth))
 }
 
-// Where a pointer is, from the mattress's left end and the floor. The picture may be any size.
-pub fn locate(event: PointerEvent) -> Vector {
-  scale = width / event.width
-  vec2(event.x * scale - bed_left, floor - event.y * scale)
+// Where a pointer is, from the mattress's left end and the floor. It's given in pixels from the
+// corner of the picture, which may be any size.
+pub fn locate(x: F64, y: F64, pixels_wide: F64) -> Vector {
+  scale = width / pixels_wide
+  vec2(x * scale - bed_left, floor - y * scale)
 }
 
 // Follows the line of sight through a place in the picture, and returns how far along the mattress
