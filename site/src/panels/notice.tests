@@ -1,6 +1,9 @@
-import test_tabs { BrowserTab, css, wait }
+import random
+import test_tabs { BrowserTab, css, role, wait }
+import ../guest { Guest }
 import ../helpers {
-  diary_lines, is_on_screen, middle_of, open_on_phone, standing_of, tap_in_window,
+  click_here, diary_lines, is_on_screen, middle_of, open_on_phone, open_page, open_weekend,
+  point_at_chamber, scroll_to, standing_of, tap_in_window, use_tool,
 }
 
 with test_tabs
@@ -14,10 +17,12 @@ const pressable = "button, .sleeper, .face, #scene > path, #pump, #clock, #baske
 const fixtures = "h1, button, #scene, #clock circle, #basket, .caption, .panel"
 
 fn expect_clear_notice(tab: BrowserTab, words: Str, width: Int, height: Int) {
-  expect tab.texts(css(notice)) == [words]
-  box = tab.bounding_box(css(notice))
-  expect is_on_screen(box, width, height) and not tab.overflows_horizontally(css(notice))
-  expect tab.bounding_boxes(css(pressable)).all(other => not other.overlaps(box))
+  for box in tab.bounding_boxes(css(notice)) {
+    expect tab.bounding_boxes(css(pressable)).all(other => not other.overlaps(box))
+    expect is_on_screen(box, width, height)
+  }
+
+  expect tab.texts(css(notice)) == [words] and not tab.overflows_horizontally(css(notice))
 }
 
 test "three taps with Patch leave one notice, which covers nothing and can be tapped safely" {
@@ -48,4 +53,79 @@ test "three taps with Patch leave one notice, which covers nothing and can be ta
   expect standing_of(tab) == standing and diary_lines(tab) == ["10:00 pm Lights out."]
   expect tab.texts(css("[aria-pressed=true]")) == ["Patch", "Gus", "Mabel", "Weekend"]
   expect tab.texts(css("#time")) == ["10:06 pm"] and tab.count(css(notice)) == 0
+}
+
+// Each notice, and the tool and chamber that bring it once `empty_tin` is done.
+const mistakes = [
+  ("Chamber 12 has a hole already.", "Pin", 11),
+  ("Chamber 10 has no hole to patch.", "Patch", 9),
+  ("The tin is empty.", "Patch", 11),
+]
+
+fn empty_tin(tab: BrowserTab) {
+  for chamber in [1, 2, 3, 12] { use_tool(tab, "Pin", chamber) }
+  for chamber in [1, 2, 3] { use_tool(tab, "Patch", chamber) }
+}
+
+test "in any window, however it's scrolled, a notice is seen, and covers and moves nothing" {
+  set_time_limit(240s)
+  var rng = random.new(1)
+  tab = open_weekend()
+  empty_tin(tab)
+  sizes = [(320, 640), (480, 320), (568, 320), (900, 600), (980, 480), (1200, 400), (1920, 1080)]
+  for (width, height) in sizes
+      + List.filled_by(8, _ => (320 + rng.below(1100), 320 + rng.below(500))) {
+    tab.resize(width, height)
+    (words, tool, chamber) = mistakes[rng.below(mistakes.size)]
+    tab.fire_event(tool, "click")
+
+    // The chambers are at the bottom of the window, and then at its top.
+    for from_top in [F64(height) - 4.0, 4.0] {
+      (picture, top) = (tab.bounding_box(css("#scene")), tab.bounding_box(css("html")).y)
+      scroll_to(tab, picture.y - top + picture.height * 636.0 / 700.0 - from_top)
+      point_at_chamber(tab, chamber)
+      layout = tab.bounding_boxes(css(fixtures))
+      click_here(tab)
+      expect_clear_notice(tab, words, width, height)
+      expect tab.bounding_boxes(css(fixtures)) == layout
+      expect tab.has_text(css("#reading"), "Chamber {chamber + 1}")
+      expect not tab.bounding_box(css("#reading")).overlaps(tab.bounding_box(css(notice)))
+    }
+  }
+}
+
+test "nobody can be carried under a notice" {
+  set_time_limit(120s)
+  tab = open_page()
+  tab.resize(900, 600)
+  for button in ["Pip", "Biscuit"] { tab.click(button) }
+  for guest in Guest.all {
+    for way in ["up", "down"] {
+      use_tool(tab, "Pin", 7)
+      tab.focus(css("#{guest.name}"))
+      scroll_to(tab, 0.0)
+      for key in ["left", way] {
+        tab.key_down(key)
+        for _ in 0..50 { tab.key_repeat(key) }
+      }
+
+      wait(1s)
+      expect_clear_notice(tab, "Chamber 7 has a hole already.", 900, 600)
+      for key in ["left", way] { tab.key_up(key) }
+    }
+  }
+}
+
+// A screen reader announces only what's added to a region that was there already.
+test "a notice comes into a status that's always there, and stays five seconds from its last cause" {
+  tab = open_page()
+  expect tab.count(css("[role=status]")) == 1
+  for _ in 0..2 {
+    use_tool(tab, "Pin", 7)
+    wait(4900ms)
+    expect tab.texts(role(:status)) == ["Chamber 7 has a hole already."]
+  }
+
+  wait(200ms)
+  expect tab.count(css(notice)) == 0 and tab.count(css("[role=status]")) == 1
 }
