@@ -37,6 +37,10 @@ The page can't know which presses are meant, so it keeps these rules, in free pl
   is outlined under the mouse, a click uses the tool on that chamber and on nothing else. None is
   outlined with Hand over a sleeper, or in those 0.75 seconds. While the mattress has the focus, the
   outline shows where Space would land, and the keys take it from the mouse until that moves again.
+- **A notice never covers anything that can be pressed,** and moves nothing. It says why a pin or a
+  patch did nothing. Only the newest shows, for five seconds, and a screen reader announces it. It's
+  in the caption, or on the bedroom's left wall if the caption is below the window. A narrow caption
+  makes room by giving just its chamber's number.
 
 ## A weekend
 
@@ -218,8 +222,9 @@ It's all in site/src.
 | presses | Which presses are down and which count, whatever they're aimed at |
 | app, picture/, panels/ | The views |
 
-Of Stet's own parts, it uses the look, icons, dialog, toasts and list_keys. It leaves out:
+Of Stet's own parts, it uses the look, icons, dialog and list_keys. It leaves out:
 
+- toasts, which stacks up to three notices over the page, each with a × to press;
 - shortcuts, which runs a command once for a key, where these keys are held down;
 - extra/gestures, which pans and zooms a whole picture;
 - extra/data_table, since the ledger is one sum and the diary is a list of sentences;

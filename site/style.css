@@ -39,7 +39,7 @@ h1 { font-size: clamp(1.6rem, 4vw, 2.2rem); color: var(--lamp) }
 main > header p { font: italic 1.1rem var(--font-heading); color: var(--soft-ink) }
 
 .bedroom { display: grid; gap: 0.6rem; align-content: start }
-.stage { position: relative; overflow: hidden; border-radius: 14px }
+.stage { position: relative; container-type: inline-size; overflow: clip; border-radius: 14px }
 
 .caption {
   display: flex;
@@ -54,6 +54,12 @@ main > header p { font: italic 1.1rem var(--font-heading); color: var(--soft-ink
 .caption p { margin: 0; font-size: 0.95rem; white-space: nowrap }
 #reading { color: var(--lamp) }
 
+/* A notice takes the hint's place. If there's little room, the reading keeps just its chamber. */
+.caption:has(.notice:not(.on-wall) p) > p:not(#reading) { visibility: hidden }
+@container (width < 37rem) {
+  .caption:has(.notice:not(.on-wall) p) #reading span { display: none }
+}
+
 /* The picture sets the height of the row, and the panels fit beside it. */
 aside { display: flex; flex-direction: column; gap: 0.8rem; contain: size }
 
@@ -61,7 +67,7 @@ aside { display: flex; flex-direction: column; gap: 0.8rem; contain: size }
 .panel h2 { display: flex; justify-content: space-between; align-items: baseline; margin-bottom: 0.4rem; font: bold 1.3rem var(--font-heading) }
 .panel h2 small { font: italic 1rem var(--font-heading); color: var(--soft-ink) }
 
-dialog, .toast { border: 1px solid var(--line); background: var(--panel); color: var(--ink) }
+dialog { border: 1px solid var(--line); background: var(--panel); color: var(--ink) }
 dialog { padding-bottom: 0 }
 dialog button:not(.primary) { border-color: var(--line); background: var(--night) }
 dialog::backdrop { background: #14132b70 }
@@ -98,7 +104,5 @@ dialog::backdrop { background: #14132b70 }
   .panel { flex: 1 }
   .how-to { flex-basis: 100% }
 
-  /* In their usual corner, toasts would cover three buttons. They leave room for the tin. */
-  .toasts { --toasts-inset: 1.9rem auto auto 0.8rem }
   dialog { width: 34rem; padding-top: 0.8rem }
 }

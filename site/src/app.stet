@@ -1,9 +1,9 @@
-import widgets/toasts
 import ./night { Night }
 import ./panels/controls { Controls }
 import ./panels/guest_book { GuestBook }
 import ./panels/hosting { HowToHost, Standing }
 import ./panels/ledger { Ledger }
+import ./panels/notice { Notice }
 import ./panels/story { Story }
 import ./picture/aim
 import ./picture/scene { Scene }
@@ -38,7 +38,6 @@ view Page() {
         on.top_up={play.top_up_and_go_on()}
       />
     }
-    <toasts.ToastList/>
   </main>
 }
 
@@ -57,8 +56,12 @@ view Caption() {
     if aim.shown is some(index) {
       chamber = play.tonight.bed.air.chambers[index]
       <p id="reading">
-        "Chamber {index + 1}: {chamber.units.with_commas()} units, pressure {chamber.pressure().with_commas()}"
+        "Chamber {index + 1}"
+        <span>
+          ": {chamber.units.with_commas()} units, pressure {chamber.pressure().with_commas()}"
+        </span>
       </p>
     }
+    <Notice/>
   </div>
 }

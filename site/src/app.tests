@@ -279,10 +279,10 @@ test "any phone on its side shows the whole picture, beside eleven buttons that 
   expect tab.bounding_boxes(css("button")) == buttons and tab.bounding_box(css("#scene")) == picture
   expect is_on_screen(tab.bounding_box(css("#reading")), width, height)
 
-  // Chamber 7 has a hole already, and the toast that says so mustn't get in the way.
+  // Chamber 7 has a hole already, and the notice that says so mustn't get in the way.
   click_chamber(tab, 6)
-  toast = tab.bounding_box(css(".toast"))
-  expect tab.bounding_boxes(css(".face, .controls button")).all(box => not box.overlaps(toast))
+  notice = tab.bounding_box(css(".notice p"))
+  expect tab.bounding_boxes(css(".face, .controls button")).all(box => not box.overlaps(notice))
 }
 
 test "on its side, a swipe on the floor or on a button reaches the air's figures and the diary" {

@@ -1,5 +1,4 @@
 // The page's state, and all the ways that a person can change it.
-import widgets/toasts
 import ./body { Vector }
 import ./guest { Guest }
 import ./mattress { chamber_at }
@@ -24,6 +23,10 @@ pub live is_weekend = @tonight.weekend is not none
 pub var tool = Tool.hand
 pub var is_book_open = false
 var has_seen_book = false
+
+// Why a tool did nothing, and how many times that's been said.
+pub var notice: Text? = none
+pub var notice_count = 0
 
 // The pointer that's holding something. Any other finger is ignored until it lets go.
 var holder: Pointer? = none
@@ -136,15 +139,24 @@ pub fn touch_mattress(pointer: Pointer, x: F64) {
   match @tool {
     :hand => if take_hold(pointer) { @tonight.press(x) }
     :pin => if not @tonight.prick(chamber) {
-      toasts.show("Chamber {chamber + 1} has a hole already.")
+      show_notice("Chamber {chamber + 1} has a hole already.")
     }
     :patch => if not @tonight.patch(chamber) {
       has_hole = @tonight.bed.air.chambers[chamber].seal == :holed
-      toasts.show(
+      show_notice(
         if has_hole { "The tin is empty." } else { "Chamber {chamber + 1} has no hole to patch." }
       )
     }
   }
+}
+
+action show_notice(words: Text) {
+  restart if running
+
+  @notice = words
+  @notice_count += 1
+  await sleep(5s)
+  @notice = none
 }
 
 pub fn touch_sleeper(pointer: Pointer, guest: Guest) {

@@ -2,13 +2,13 @@ import random
 import test_tabs { BrowserTab, css, role, wait }
 import ../guest { Guest }
 import ../helpers {
-  click_here, diary_lines, is_on_screen, middle_of, open_on_phone, open_page, open_weekend,
-  point_at_chamber, scroll_to, standing_of, tap_in_window, use_tool,
+  click_here, diary_lines, is_on_screen, middle_of, open_on_phone, open_page, open_weekend, point,
+  point_at_chamber, scroll_to, spot_of, standing_of, tap_in_window, use_tool,
 }
 
 with test_tabs
 
-const notice = ".toast"
+const notice = ".notice p"
 
 // The paths are the top of the mattress.
 const pressable = "button, .sleeper, .face, #scene > path, #pump, #clock, #basket"
@@ -29,7 +29,7 @@ test "three taps with Patch leave one notice, which covers nothing and can be ta
   set_time_limit(120s)
   (width, height) = each((390, 664), (390, 800), (667, 375), (844, 390), (1366, 768))
   tab = open_on_phone(width, height)
-  for button in ["Weekend", "Patch"] { tab.tap(button) }
+  for button in ["Weekend", "Patch"] { tab.press_in(button, "enter") }
   (layout, standing) = (tab.bounding_boxes(css(fixtures)), standing_of(tab))
   for chamber in [0, 3, 8] {
     tap_in_window(tab, middle_of(tab, css("#chamber-{chamber}")))
@@ -98,20 +98,20 @@ test "nobody can be carried under a notice" {
   set_time_limit(120s)
   tab = open_page()
   tab.resize(900, 600)
-  for button in ["Pip", "Biscuit"] { tab.click(button) }
-  for guest in Guest.all {
-    for way in ["up", "down"] {
-      use_tool(tab, "Pin", 7)
-      tab.focus(css("#{guest.name}"))
-      scroll_to(tab, 0.0)
-      for key in ["left", way] {
-        tab.key_down(key)
-        for _ in 0..50 { tab.key_repeat(key) }
-      }
-
-      wait(1s)
+  guest = each(Guest.all)
+  if guest is :pip | :biscuit { tab.click(guest.title) }
+  wait(2s)
+  use_tool(tab, "Pin", 7)
+  tab.press_in("Hand", "enter")
+  scroll_to(tab, 0.0)
+  (x, y) = spot_of(tab, guest.name)
+  point(tab, x, y)
+  tab.pointer_down()
+  for height in [0.0, 200.0, 400.0] {
+    point(tab, 0.0, height)
+    for _ in 0..5 {
+      wait(200ms)
       expect_clear_notice(tab, "Chamber 7 has a hole already.", 900, 600)
-      for key in ["left", way] { tab.key_up(key) }
     }
   }
 }
