@@ -185,7 +185,8 @@ night. None of these rules relies on a check at run time.
   arrow points, and a sleeper's swing;
 - the controls, including when the keys let go, when the pump blows, when a night starts over, and
   which button tops up;
-- the rules under Presses, with presses of every kind at random places and times;
+- the four rules under Presses, with presses, scrolls and windows drawn at random. No screen reader
+  was tried: the test is that a notice comes into a status region;
 - the layout on a laptop and on a phone, upright and on its side, and that no hiss is on a face;
 - weekend 1's own seams, that a seam or a peel ends Hurry, which night each button leads to, and adding
   up the stars for a night and for the verdict;
@@ -205,6 +206,11 @@ night. None of these rules relies on a check at run time.
 - A seam or a peel ends Hurry when its tick is over, which is up to 14 seconds later by the clock.
 - A top-up lets no air out. So a mattress that the host has pumped too hard stays so, and its patches
   may peel five minutes into the night, as they would without one.
+- Each click of Patch counts, so a double click can patch two neighboring holes.
+- Pin and Patch act as a finger lands, even if it then swipes or pinches.
+- Restart, Weekend and a reload end a weekend without asking.
+- With enlarged text, a phone may scroll sideways.
+- A notice stays with the picture, so it's out of sight if the page is scrolled past the caption.
 - An arrow shows the air that last moved. In a commotion the pressures can cross just after a move,
   so about 1 arrow in 2,000 is drawn pointing at the higher one.
 
