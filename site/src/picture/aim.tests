@@ -198,3 +198,16 @@ test "nothing is outlined while the book or its pause would take the click" {
   wait(100ms)
   expect shown_chamber(tab) == 0
 }
+
+test "the keys' outline isn't drawn under a mouse whose click would go elsewhere" {
+  // Gus is lying on chamber 3, and a patch on chamber 8 would go on the hole in 7.
+  (tool, x, y, chamber) = each(("Hand", 365.0, 495.0, 2), ("Patch", 705.0, 600.0, 7))
+  tab = open_page()
+  tab.click(tool)
+  point(tab, x, y)
+  tab.press_in("Chamber", "home")
+  for index in 0..12 {
+    expect shown_chamber(tab) == if index == chamber { none } else { some(index) }
+    tab.press("right")
+  }
+}
