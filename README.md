@@ -37,6 +37,7 @@ The page can't know which presses are meant, so it keeps these rules, in free pl
   is outlined under the mouse, a click uses the tool on that chamber and on nothing else. None is
   outlined with Hand over a sleeper, or in those 0.75 seconds. While the mattress has the focus, the
   outline shows where Space would land, and the keys take it from the mouse until that moves again.
+  Their outline is left off a chamber that's under the mouse, if a click there would go elsewhere.
 - **A notice never covers anything that can be pressed,** and moves nothing. It says why a pin or a
   patch did nothing. Only the newest shows, for five seconds, and a screen reader announces it. It's
   in the caption, or on the bedroom's left wall if the caption is below the window. A narrow caption

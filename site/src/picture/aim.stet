@@ -36,7 +36,7 @@ pub live for_keys = @pointed else @picked
 
 pub live shown = if presses.pause.running or (@is_on_sleeper and not @are_keys_leading) {
   none
-} else if @has_focus {
+} else if @has_focus and not would_miss(@hover, @for_keys) {
   some(@for_keys)
 } else {
   @pointed
@@ -55,6 +55,13 @@ pub fn target_x(at: Vector) -> F64? {
 fn chamber_under(target: Target?) -> ChamberIndex? {
   Target { at, thing } = try target
   if thing is none { target_x(at).map(chamber_at) } else { none }
+}
+
+// Whether the pointer is on this chamber, though a click there would go to something else.
+fn would_miss(pointer: Target?, chamber: ChamberIndex) -> Bool {
+  target = pointer else return false
+  x_on_mattress(play.tonight.bed, target.at).map(chamber_at) == chamber
+    and chamber_under(target) != chamber
 }
 
 // A mouse that hasn't moved presses just what the outline was drawn from, even if a frame is due.
@@ -80,7 +87,11 @@ fn thing_of(element: browser.Element?) -> Thing? {
 // The pointer is followed outside the picture too, since that can be scrolled under it.
 task follow_pointer {
   window.on_pointerover(event => point_at(event))
-  window.on_pointermove(event => point_at(event))
+  window.on_pointermove(event => {
+    @are_keys_leading = false
+    point_at(event)
+  })
+
   window.on_pointerout(event => if event.related_target is none { point_away() })
   window.on_scroll(_ => look())
   await until false
@@ -98,9 +109,7 @@ task look_after_each_draw {
 }
 
 fn point_at(event: browser.PointerEvent) {
-  if @in_window == (event.client_x, event.client_y) { return }
   @in_window = (event.client_x, event.client_y)
-  @are_keys_leading = false
   look()
 }
 
