@@ -93,7 +93,6 @@ task follow_pointer {
   })
 
   window.on_pointerout(event => if event.related_target is none { point_away() })
-  window.on_scroll(_ => look())
   await until false
 }
 
@@ -101,6 +100,7 @@ task look_after_each_draw {
   run while @in_window is not none
   restart on play.tool
 
+  window.on_scroll(_ => look())
   loop {
     await next_draw()
     look()
