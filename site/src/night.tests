@@ -11,6 +11,10 @@ fn Night.sleeper(self, guest: Guest) -> Sleeper {
 fn Night.clearance(self, guest: Guest) -> F64 { @sleeper(guest).body.clearance() }
 fn Night.x(self, guest: Guest) -> F64 { @sleeper(guest).body.position.x }
 
+pub fn diary_of(played: Night) -> List<Text> {
+  played.diary.map(entry => "{hours.clock_text(entry.time)} {diary.sentence(entry.happening)}")
+}
+
 test "on a firm bed, sleepers stay where they were put, and the heavier lies lower" {
   var night = Night([:gus, :mabel])
   night.run(20)
@@ -238,6 +242,32 @@ test "over a whole night, the diary gives each guest's every turn a touch of its
 
 fn Night.run_until(edit self, time: Time) {
   while @time < time { @tick() }
+}
+
+test "left alone, the opening night puts Gus on the floor at 1:09 and Mabel at 1:54" {
+  var night = Night([:gus, :mabel])
+  _ = night.prick(6)
+  night.run_until(hours.morning)
+  expect (night.bed.air.pumped, night.bed.air.escaped) == (128_400, 92_878)
+  expect night.bed.air.inside() == 35_522
+  expect night.reviews.map(review => (review.guest, review.stars())) == [(:gus, 1), (:mabel, 1)]
+  expect night.reviews.map(review => review.summary()) == [
+    "Met the floor at 1:09 am, and turned over 9 times.",
+    "Met the floor at 1:54 am, and turned over 9 times.",
+  ]
+}
+
+test "on twelve holes, each of Biscuit's four parts finds the floor, and then his belly again" {
+  var night = Night([:biscuit])
+  for chamber in 0..air.chamber_count { expect night.prick(chamber) }
+  night.run_until(hours.morning)
+  expect diary_of(night).filter(line => line.ends_with("finds the floor."))[..5] == [
+    "10:37 pm Biscuit’s belly finds the floor.",
+    "10:39 pm Biscuit’s tail finds the floor.",
+    "11:53 pm Biscuit’s chin finds the floor.",
+    "1:07 am Biscuit’s paw finds the floor.",
+    "2:22 am Biscuit’s belly finds the floor.",
+  ]
 }
 
 test "a guest can't be silenced at 6:45, and one who's dropped in at 6:59 gives no stars" {

@@ -1,11 +1,27 @@
-test "weekend 1 has the seams that the ticket lists" {
-  expect seams_of(1).map(seam => "{seam.chamber + 1} at {hours.clock_text(seam.time)}") == [
+// Each seam's chamber, counted from 1, and its time. Friday's two come first.
+fn schedule_of(number: WeekendNumber) -> List<Text> {
+  seams_of(number).map(seam => "{seam.chamber + 1} at {hours.clock_text(seam.time)}")
+}
+
+test "weekend 1 has the seams that were chosen for it by hand" {
+  expect schedule_of(1) == [
     "4 at 10:20 pm",
     "9 at 1:00 am",
     "2 at 11:00 pm",
     "11 at 12:30 am",
     "7 at 11:30 pm",
     "5 at 2:30 am",
+  ]
+}
+
+test "weekend 2 always draws the same seams" {
+  expect schedule_of(2) == [
+    "1 at 11:13 pm",
+    "9 at 1:18 am",
+    "4 at 1:07 am",
+    "10 at 1:48 am",
+    "3 at 11:53 pm",
+    "7 at 1:46 am",
   ]
 }
 

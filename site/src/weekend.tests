@@ -1,7 +1,6 @@
 import random
-import ./diary { sentence }
-import ./hours { clock_text, morning }
-import ./night { Night, friday }
+import ./hours { morning }
+import ./night { Night, diary_of, friday }
 import ./mattress
 
 // The time that the bedroom's clock shows as hour:minute.
@@ -45,10 +44,6 @@ fn guests_of(played: Night) -> List<Guest> { played.sleepers.map(sleeper => slee
 
 fn ledger_of(played: Night) -> (Int, Int, Int) {
   (played.bed.air.pumped, played.bed.air.escaped, played.bed.air.inside())
-}
-
-fn diary_of(played: Night) -> List<Text> {
-  played.diary.map(entry => "{clock_text(entry.time)} {sentence(entry.happening)}")
 }
 
 // Chambers are numbered from 1 here, as they are in the diary.
@@ -178,6 +173,24 @@ test "patching the first three holes earns 10 stars on Friday, but only 4 on Sun
   }
 
   expect played.stars_by_day() is [10, _, 4]
+}
+
+test "with a top-up each morning as well, the three nights earn 10, 8 and 6 stars" {
+  set_time_limit(120s)
+  var played = friday(1)
+  patch_until(edit played, morning)
+
+  played = topped_up(played)
+  patch_until(edit played, morning)
+  expect guests_of(played) == [:gus, :mabel, :pip]
+  expect played.reviews.map(review => review.stars()) == [2, 3, 3]
+  expect played.reviews[2].quote() == "I dreamed I was on a boat, and it sank."
+
+  played = topped_up(played)
+  patch_until(edit played, morning)
+  expect played.reviews.map(review => review.stars()) == [1, 1, 2, 2]
+  expect played.reviews[3].quote() == "I already had a floor."
+  expect played.stars_by_day() == [10, 8, 6]
 }
 
 test "a top-up fills Friday's flat mattress, and costs Saturday's guests no sleep" {
@@ -326,6 +339,16 @@ test "a patch lasts exactly five minutes of strain, whatever the one before it h
   expect chambers_with(played, :holed) == [1]
 }
 
+test "pressing Hurry, once or twice, doesn't put off a patch's peeling" {
+  var played = overfilled()
+  expect played.time == at(10, 8) and played.prick(0) and played.patch(0)
+  run_until(edit played, at(10, 10))
+  for _ in 0..each(0, 1, 2) { played.toggle_hurry() }
+  run_until(edit played, at(10, 13))
+  expect diary_of(played).last() == "10:13 pm The patch peels off chamber 1."
+  expect played.diary.last()?.time == 780
+}
+
 test "no patch peels at seven or after, and the next night counts its five minutes afresh" {
   var played = friday(1)
   patch_until(edit played, morning - 240)
@@ -412,7 +435,7 @@ test "in free play, pumping on six patches until midnight peels none and costs n
 
 type Deed = prick(ChamberIndex) | patch(ChamberIndex) | stroke | hold_pump | press | pick_up(Guest)
 
-// The ticket's rules, written out plainly. It takes only the pressures and the pump from the night.
+// A weekend's rules, written out plainly. It takes only the pressures and the pump from the night.
 data Model {
   number: WeekendNumber,
   day: Int = 0,
