@@ -17,6 +17,8 @@ import ./seams { WeekendNumber }
 import ./visit { Visit, count_second }
 import ./weekend { Weekend, patches_in_tin, peeling_seconds, straining_pressure, waking_seconds }
 
+part night/waking, night/wear
+
 pub const ticks_per_second = 60
 const steps_per_tick = 8
 
@@ -45,7 +47,6 @@ pub type Night {
   // When each guest who has been woken goes back to sleep. That may be later than the clock goes.
   awake_until: Map<Guest, Int> = Map(),
 }
-  claim @strains.size == air.chamber_count and every seconds in @strains { seconds >= 0 }
   claim every method { identical(@weekend, old @weekend) }
   // In a weekend, the day alone says who is in bed.
   claim if @weekend is some(weekend) {
@@ -79,31 +80,6 @@ pub type Night {
   claim every method except [prick, patch] {
     if @weekend is none { has_same_seals(old @bed.air, @bed.air) }
   }
-  // In a weekend, only a patch closes a hole. Other than by a pin, one opens only by a seam as the
-  // clock reaches its minute, or by a patch that has had time to strain for five minutes.
-  claim every method except [prick, patch, wear_mattress, wear] {
-    every chamber in 0..air.chamber_count { is_same_or_worn_through(old self, self, chamber) }
-  }
-  // Strain builds no faster than the clock runs.
-  claim every method except [wear_mattress, wear] {
-    every chamber in 0..air.chamber_count {
-      @strains[chamber] <= old @strains[chamber] + @time - old @time
-    }
-  }
-  // Nobody loses sleep in free play.
-  claim if @weekend is none {
-    every guest: Guest {
-      seconds_awake(@visits, guest) == 0 and not @awake_until.has(guest)
-    }
-  }
-  // Nobody is counted awake for longer than the clock runs.
-  claim every method {
-    every guest: Guest {
-      0 <= seconds_awake(@visits, guest) - seconds_awake(old @visits, guest) <= @time - old @time
-    }
-  }
-  // Between ticks, only picking a guest up wakes them.
-  claim every pub method except [tick, pick_up] { identical(@awake_until, old @awake_until) }
   // The ledger never runs backward.
   claim every method {
     @bed.air.pumped >= old @bed.air.pumped and @bed.air.escaped >= old @bed.air.escaped
@@ -152,6 +128,18 @@ pub type Night {
   claim every method {
     if old @time == 9 * 3600 { @reviews == old @reviews }
   }
+  // night/wear
+  claim is_strain_for_each_chamber(@strains)
+  claim every method except [wear_mattress, wear] {
+    has_strained_no_faster_than_clock(old self, self)
+  }
+  claim every method except [prick, patch, wear_mattress, wear] {
+    has_opened_only_by_wear(old self, self)
+  }
+  // night/waking
+  claim if @weekend is none { is_nobody_woken(@awake_until, @visits) }
+  claim every method { has_lost_sleep_no_faster_than_clock(old self, self) }
+  claim every pub method except [tick, pick_up] { has_woken_nobody(old self, self) }
 
 // A night begins with these guests already settled.
 pub fn Night.new(guests: [Guest]) -> Night {
@@ -262,18 +250,6 @@ pub fn Night.is_carried(self, guest: Guest) -> Bool {
   @sleepers.any(sleeper => sleeper.guest == guest and sleeper.carried_to is not none)
 }
 
-fn Night.is_awake(self, guest: Guest) -> Bool { @time < (@awake_until.get(guest) else 0) }
-
-pub fn Night.mood_of(self, sleeper: Sleeper) -> Mood {
-  if sleeper.mood() == :asleep and @is_awake(sleeper.guest) { :awake } else { sleeper.mood() }
-}
-
-pub fn Night.is_straining(self, chamber: ChamberIndex) -> Bool {
-  @weekend is not none
-    and @bed.air.chambers[chamber].seal == :patched
-    and @bed.air.pressure(chamber) > straining_pressure
-}
-
 pub fn Night.drop_in(edit self, guest: Guest) {
   // Those who were in bed are just as they were, and the newcomer has yet to feel the floor.
   claim @has(guest) or @weekend is not none
@@ -350,20 +326,6 @@ pub fn Night.hold_pump(edit self) {
 
 pub fn Night.press(edit self, x: F64) { @hand = Hand(x, @bed) }
 
-pub fn Night.pick_up(edit self, guest: Guest) {
-  // In a weekend, that wakes them for 20 minutes, however soon they're let go, and nobody else.
-  claim if @weekend is not none and @has(guest) { @awake_until.get(guest) == @time + 20 * 60 }
-  claim every other: Guest {
-    other == guest or @awake_until.get(other) == (old @awake_until).get(other)
-  }
-
-  for edit sleeper in @sleepers {
-    if sleeper.guest == guest { sleeper.carried_to = sleeper.body.position }
-  }
-
-  if @has(guest) { @wake(guest, :picking_up, 0) }
-}
-
 // Moves whatever the person is holding, which is the hand or a sleeper.
 pub fn Night.drag(edit self, distance: Vector) {
   if edit @hand is some(hand) { hand.slide(distance.x) }
@@ -423,14 +385,8 @@ pub fn Night.tick(edit self) {
   for passed in 0..seconds {
     invariant identical(@pump, pump_now) and @time == min(old @time + passed, 9 * 3600)
     invariant identical(@weekend, old @weekend)
-    invariant every chamber in 0..air.chamber_count {
-      @strains[chamber] <= old @strains[chamber] + @time - old @time
-    }
-
-    invariant every chamber in 0..air.chamber_count {
-      is_same_or_worn_through(old self, self, chamber)
-    }
-
+    invariant has_strained_no_faster_than_clock(old self, self)
+    invariant has_opened_only_by_wear(old self, self)
     invariant if @bed.air.chambers.all(chamber => chamber.seal != :holed) {
       @bed.air.escaped == old @bed.air.escaped
     }
@@ -478,11 +434,7 @@ fn Night.pass_second(edit self) {
 
   // A guest is awake for this second if they're disturbed now, or were in the last 20 minutes.
   claim every sleeper in old @sleepers { has_been_disturbed(old self, self, sleeper) }
-  claim every sleeper in old @sleepers {
-    seconds_awake(@visits, sleeper.guest)
-      == seconds_awake(old @visits, sleeper.guest)
-        + if old @time < min(@awake_until.get(sleeper.guest) else 0, 9 * 3600) { 1 } else { 0 }
-  }
+  claim every sleeper in old @sleepers { has_counted_second_awake(old self, self, sleeper.guest) }
 
   @bed.pass_second()
   @disturb_sleepers()
@@ -504,11 +456,7 @@ fn Night.move_clock(edit self) {
     diary: @diary,
   })
 
-  claim every sleeper in @sleepers {
-    seconds_awake(@visits, sleeper.guest)
-      == seconds_awake(old @visits, sleeper.guest)
-        + if old @time < (@awake_until.get(sleeper.guest) else 0) { 1 } else { 0 }
-  }
+  claim every sleeper in @sleepers { has_counted_second_awake(old self, self, sleeper.guest) }
 
   count_second(edit @visits, @awake_until, @time)
   @time += 1
@@ -538,81 +486,6 @@ fn Night.stir_sleepers(edit self) {
       :touched_floor => :touched_floor(guest, touches)
       :turned_over => :turned_over(guest)
     })
-  }
-}
-
-// Wakes whoever is disturbed during the second that's about to pass.
-fn Night.disturb_sleepers(edit self) {
-  claim identical(self, Night { ..old self, awake_until: @awake_until, diary: @diary })
-  claim every sleeper in @sleepers { has_been_disturbed(old self, self, sleeper) }
-
-  for index in 0..@sleepers.size {
-    invariant identical(self, Night { ..old self, awake_until: @awake_until, diary: @diary })
-    invariant every i, sleeper in @sleepers {
-      if i < index {
-        has_been_disturbed(old self, self, sleeper)
-      } else {
-        @awake_until.get(sleeper.guest) == (old @awake_until).get(sleeper.guest)
-      }
-    }
-
-    guest = @sleepers[index].guest
-    if @pump.is_blowing() {
-      @wake(guest, :pump, 1)
-    } else if @sleepers[index].carried_to is not none {
-      @wake(guest, :picking_up, 1)
-    }
-  }
-}
-
-// The disturbance starts now, and lasts for this many seconds.
-fn Night.wake(edit self, guest: Guest, disturbance: Disturbance, seconds: Int) {
-  if @weekend is none { return }
-  if not @is_awake(guest) { @note(:woke(guest, disturbance)) }
-  @awake_until[guest] = @time + seconds + waking_seconds
-}
-
-fn Night.wear_mattress(edit self) {
-  proved require @weekend is not none
-  claim identical(self, Night {
-    ..old self,
-    bed: @bed,
-    strains: @strains,
-    is_hurried: @is_hurried,
-    diary: @diary,
-  })
-
-  claim @bed.air.pumped == old @bed.air.pumped and @bed.air.escaped == old @bed.air.escaped
-  claim every chamber in 0..air.chamber_count { has_worn(old self, self, chamber) }
-
-  for chamber in 0..air.chamber_count {
-    invariant every done in 0..chamber { has_worn(old self, self, done) }
-    invariant every later in chamber..air.chamber_count { is_unworn(old self, self, later) }
-
-    @wear(chamber)
-  }
-}
-
-// Gives a chamber the second of wear that has just passed.
-fn Night.wear(edit self, chamber: ChamberIndex) {
-  claim identical(self, Night {
-    ..old self,
-    bed: @bed,
-    strains: @strains,
-    is_hurried: @is_hurried,
-    diary: @diary,
-  })
-
-  claim @bed.air.pumped == old @bed.air.pumped and @bed.air.escaped == old @bed.air.escaped
-  claim if @weekend is not none { has_worn(old self, self, chamber) }
-  claim every other in 0..air.chamber_count { other == chamber or is_unworn(old self, self, other) }
-
-  weekend = @weekend else return
-  @strains[chamber] = if @is_straining(chamber) { @strains[chamber] + 1 } else { 0 }
-  is_splitting = weekend.has_seam(chamber, @time)
-  if (is_splitting or @strains[chamber] >= peeling_seconds) and @bed.prick(chamber) {
-    @note(if is_splitting { :split(chamber) } else { :peeled(chamber) })
-    @is_hurried = false
   }
 }
 
@@ -666,59 +539,4 @@ spec fn is_staying(visits: Map<Guest, Visit>, guest: Guest) -> Bool {
 
 spec fn seconds_in_bed(visits: Map<Guest, Visit>, guest: Guest) -> Int {
   visits.get(guest)?.seconds else 0
-}
-
-spec fn seconds_awake(visits: Map<Guest, Visit>, guest: Guest) -> Int {
-  visits.get(guest)?.seconds_awake else 0
-}
-
-// Nobody has been woken or lost any sleep, and the pump is at rest.
-spec fn is_unwoken(night: Night) -> Bool {
-  night.pump == Pump() and every guest: Guest {
-    not night.awake_until.has(guest) and seconds_awake(night.visits, guest) == 0
-  }
-}
-
-spec fn seal_of(night: Night, chamber: ChamberIndex) -> air.Seal {
-  night.bed.air.chambers[chamber].seal
-}
-
-// The chamber's seal is as it was, unless it had cause to open.
-spec fn is_same_or_worn_through(before: Night, after: Night, chamber: ChamberIndex) -> Bool {
-  seal_of(after, chamber) == seal_of(before, chamber)
-    or (seal_of(after, chamber) == :holed and may_open(before, after.time, chamber))
-}
-
-// Whether a chamber could open by itself, between this night's time and a later one.
-spec fn may_open(night: Night, later: Time, chamber: ChamberIndex) -> Bool {
-  night.weekend is some(current)
-    and (current.has_seam_between(chamber, night.time, later)
-      or (seal_of(night, chamber) == :patched
-        and night.strains[chamber] + later - night.time >= 5 * 60))
-}
-
-// A patch's strain has grown by a second if its pressure is above 1,200, and otherwise has ended.
-// The chamber has opened just if that makes five minutes, or one of tonight's seams is due.
-spec fn has_worn(before: Night, after: Night, chamber: ChamberIndex) -> Bool {
-  is_strained = seal_of(before, chamber) == :patched and after.bed.air.pressure(chamber) > 1200
-  is_due =
-    after.weekend is some(current) and current.has_seam_between(chamber, after.time - 1, after.time)
-  after.strains[chamber] == (if is_strained { before.strains[chamber] + 1 } else { 0 })
-    and seal_of(after, chamber)
-      == if is_due or after.strains[chamber] >= 5 * 60 { :holed } else { seal_of(before, chamber) }
-}
-
-spec fn is_unworn(before: Night, after: Night, chamber: ChamberIndex) -> Bool {
-  after.bed.air.chambers[chamber] == before.bed.air.chambers[chamber]
-    and after.strains[chamber] == before.strains[chamber]
-}
-
-// In a weekend, the pump or a hand has kept this sleeper awake for a second and 20 minutes more.
-// Nothing else has changed when they'll sleep.
-spec fn has_been_disturbed(before: Night, after: Night, sleeper: Sleeper) -> Bool {
-  if before.weekend is not none and (before.pump.is_blowing() or sleeper.carried_to is not none) {
-    after.awake_until.get(sleeper.guest) == before.time + 1 + 20 * 60
-  } else {
-    after.awake_until.get(sleeper.guest) == before.awake_until.get(sleeper.guest)
-  }
 }
