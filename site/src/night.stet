@@ -15,9 +15,11 @@ import ./review { Review, guest_book }
 import ./sleeper { Mood, Sleeper, has_stirred, is_undisturbed }
 import ./seams { WeekendNumber }
 import ./visit { Visit, count_second }
-import ./weekend { Weekend, patches_in_tin, peeling_seconds, straining_pressure, waking_seconds }
+import ./weekend {
+  Day, Weekend, patches_in_tin, peeling_seconds, straining_pressure, waking_seconds,
+}
 
-part night/waking, night/wear
+part night/holes, night/sleepers, night/waking, night/wear
 
 pub const ticks_per_second = 60
 const steps_per_tick = 8
@@ -48,38 +50,6 @@ pub type Night {
   awake_until: Map<Guest, Int> = Map(),
 }
   claim every method { identical(@weekend, old @weekend) }
-  // In a weekend, the day alone says who is in bed.
-  claim if @weekend is some(weekend) {
-    every guest: Guest {
-      is_in_bed(@sleepers, guest) == (Int(guest) <= Int(weekend.day) + 1)
-    }
-  }
-  // In a weekend, the patches in the tin, on the mattress and lost add up to three.
-  claim if @weekend is not none {
-    patches_in_tin(@bed.air) >= 0
-      and patches_in_tin(@bed.air)
-          + @bed.air.chambers.count(chamber => chamber.seal == :patched)
-          + @bed.air.patches_lost
-        == 3
-  }
-  // Only patching takes from the tin, and nothing puts a patch back.
-  claim every method except [patch] { patches_in_tin(@bed.air) == patches_in_tin(old @bed.air) }
-  // Nobody is in bed twice.
-  claim every i, one in @sleepers {
-    every j, other in @sleepers { i == j or one.guest != other.guest }
-  }
-  // Between ticks, a person can only take hold of the sleepers. So nothing that they do turns one
-  // over, moves one to the floor or swaps one for another, even by a method that's added later.
-  claim every pub method except [tick, drop_in, send_off] {
-    @sleepers.size == old @sleepers.size
-      and every i, sleeper in @sleepers { is_undisturbed(old @sleepers[i], sleeper) }
-  }
-  // Nor can they change the mattress between ticks, except with a pin or a patch.
-  claim every pub method except [tick, prick, patch] { identical(@bed, old @bed) }
-  // In free play, holes and patches last all night.
-  claim every method except [prick, patch] {
-    if @weekend is none { has_same_seals(old @bed.air, @bed.air) }
-  }
   // The ledger never runs backward.
   claim every method {
     @bed.air.pumped >= old @bed.air.pumped and @bed.air.escaped >= old @bed.air.escaped
@@ -128,6 +98,15 @@ pub type Night {
   claim every method {
     if old @time == 9 * 3600 { @reviews == old @reviews }
   }
+  // night/sleepers
+  claim is_nobody_in_bed_twice(@sleepers)
+  claim if @weekend is some(weekend) { are_guests_for(weekend.day, @sleepers) }
+  claim every pub method except [tick, drop_in, send_off] { has_disturbed_nobody(old self, self) }
+  // night/holes
+  claim if @weekend is not none { do_patches_add_up(@bed.air) }
+  claim every method except [patch] { has_same_tin(old self, self) }
+  claim every method except [prick, patch] { has_kept_seals_in_free_play(old self, self) }
+  claim every pub method except [tick, prick, patch] { has_same_mattress(old self, self) }
   // night/wear
   claim is_strain_for_each_chamber(@strains)
   claim every method except [wear_mattress, wear] {
@@ -204,7 +183,7 @@ pub fn Night.next(self, should_top_up: Bool = false) -> Night? {
 fn settled(take bed: Mattress, guests: [Guest], take weekend: Weekend?) -> Night {
   proved require if weekend is some(current) {
     patches_in_tin(bed.air) >= 0
-      and every guest: Guest { guests.has(guest) == (Int(guest) <= Int(current.day) + 1) }
+      and every guest: Guest { guests.has(guest) == is_invited(guest, current.day) }
   }
 
   claim result.time == 0 and identical(result.weekend, weekend)
@@ -243,79 +222,6 @@ pub fn Night.stars_by_day(self) -> List<Int> {
 }
 
 pub fn Night.toggle_hurry(edit self) { @is_hurried = not @is_hurried and not @is_over() }
-
-pub fn Night.has(self, guest: Guest) -> Bool { @sleepers.any(sleeper => sleeper.guest == guest) }
-
-pub fn Night.is_carried(self, guest: Guest) -> Bool {
-  @sleepers.any(sleeper => sleeper.guest == guest and sleeper.carried_to is not none)
-}
-
-pub fn Night.drop_in(edit self, guest: Guest) {
-  // Those who were in bed are just as they were, and the newcomer has yet to feel the floor.
-  claim @has(guest) or @weekend is not none
-  claim every before in old @sleepers {
-    any after in @sleepers { identical(after, before) }
-  }
-
-  claim every after in @sleepers {
-    (after.guest == guest and after.rest.touches == 0)
-      or any before in old @sleepers { identical(after, before) }
-  }
-
-  if @has(guest) or @weekend is not none { return }
-  @note(:arrived(guest))
-  if not @is_over() { @visits.get_or_insert(guest, Visit {}).left_at = none }
-  @sleepers.push(Sleeper(guest))
-
-  // They're drawn in this order, so a large guest never hides a small one.
-  @sleepers.sort_by(sleeper => Int(sleeper.guest))
-}
-
-pub fn Night.send_off(edit self, guest: Guest) {
-  // Nobody else leaves, and those who stay are just as they were.
-  claim if @weekend is none {
-    identical(@sleepers, (old @sleepers).filter(sleeper => sleeper.guest != guest))
-  } else {
-    identical(self, old self)
-  }
-
-  if @weekend is not none { return }
-  if @has(guest) {
-    @note(:left(guest))
-    if not @is_over() and edit @visits.get(guest) is some(visit) { visit.left_at = @time }
-  }
-
-  @sleepers.retain(sleeper => sleeper.guest != guest)
-}
-
-pub fn Night.prick(edit self, chamber: ChamberIndex) -> Bool {
-  claim result == (old @bed.air.chambers[chamber].seal != :holed)
-  claim is_resealed(old @bed.air, @bed.air, chamber, :holed)
-
-  is_new = @bed.prick(chamber)
-  if is_new { @note(:pricked(chamber)) }
-  is_new
-}
-
-pub fn Night.patch(edit self, chamber: ChamberIndex) -> Bool {
-  spec has_patch = (old @weekend) is none or patches_in_tin(old @bed.air) > 0
-  claim result == (old @bed.air.chambers[chamber].seal == :holed and has_patch)
-  claim patches_in_tin(@bed.air) == patches_in_tin(old @bed.air) - if result { 1 } else { 0 }
-  claim if result { is_resealed(old @bed.air, @bed.air, chamber, :patched) }
-  claim if not result { @bed.air == old @bed.air }
-
-  // A new patch has yet to strain.
-  claim if result { @strains[chamber] == 0 }
-
-  if @weekend is not none and patches_in_tin(@bed.air) == 0 { return false }
-  had_hole = @bed.patch(chamber)
-  if had_hole {
-    @strains[chamber] = 0
-    @note(:patched(chamber))
-  }
-
-  had_hole
-}
 
 pub fn Night.work_pump(edit self) { @pump.ask_for_stroke() }
 
@@ -408,16 +314,7 @@ fn Night.pass_second(edit self) {
     @bed.air.escaped == old @bed.air.escaped
   }
 
-  // A second moves nobody, and stirs only those who are on the floor.
-  claim @sleepers.size == old @sleepers.size
-  claim every i, sleeper in @sleepers {
-    sleeper.guest == old @sleepers[i].guest and sleeper.rest.turns >= old @sleepers[i].rest.turns
-  }
-
-  claim every i, sleeper in @sleepers {
-    sleeper.touches_floor() == old @sleepers[i].touches_floor()
-      and (sleeper.touches_floor() or not has_stirred(old @sleepers[i], sleeper))
-  }
+  claim have_stirred_only_on_floor(old @sleepers, @sleepers)
 
   // Nobody turns or feels the floor while the clock shows seven, even as it strikes.
   claim if @time == 9 * 3600 {
@@ -467,28 +364,6 @@ fn Night.move_clock(edit self) {
   }
 }
 
-fn Night.stir_sleepers(edit self) {
-  claim identical(self, Night { ..old self, sleepers: @sleepers, diary: @diary })
-  claim @sleepers.size == old @sleepers.size
-  claim every i, sleeper in @sleepers {
-    sleeper.guest == old @sleepers[i].guest and sleeper.rest.turns >= old @sleepers[i].rest.turns
-  }
-
-  claim every i, sleeper in @sleepers {
-    sleeper.touches_floor() == old @sleepers[i].touches_floor()
-      and (sleeper.touches_floor() or not has_stirred(old @sleepers[i], sleeper))
-  }
-
-  for index in 0..@sleepers.size {
-    stir = @sleepers[index].pass_second() else continue
-    (guest, touches) = (@sleepers[index].guest, @sleepers[index].rest.touches)
-    @note(match stir {
-      :touched_floor => :touched_floor(guest, touches)
-      :turned_over => :turned_over(guest)
-    })
-  }
-}
-
 // The morning's entry is the last.
 fn Night.note(edit self, happening: Happening) {
   if @diary.last()?.happening != :morning { @diary.push(Entry { time: @time, happening }) }
@@ -517,20 +392,6 @@ fn Night.step(edit self) {
   for edit sleeper in @sleepers { sleeper.step(edit @bed) }
   if @pump.is_blowing() { @bed.pump() }
   @bed.step()
-}
-
-fn Night.jostle(edit self) {
-  for later in 0..@sleepers.size {
-    for earlier in 0..later {
-      shove = @sleepers[later].body.shove_from(@sleepers[earlier].body)
-      @sleepers[later].body.push(shove)
-      @sleepers[earlier].body.push(-shove)
-    }
-  }
-}
-
-spec fn is_in_bed(sleepers: [Sleeper], guest: Guest) -> Bool {
-  any sleeper in sleepers { sleeper.guest == guest }
 }
 
 spec fn is_staying(visits: Map<Guest, Visit>, guest: Guest) -> Bool {
