@@ -1,5 +1,9 @@
 // Everything in the room that moves. A night goes forward in fixed ticks, so it plays out the same
 // way on any screen.
+//
+// This file has the type and its ticks. Each subject has a part in night/, with its code and
+// claims. A claim on a type has to be written under the type, so those of a part are only named
+// there, and the part spells them out.
 import ./air {
   Air, ChamberIndex, has_same_contents, has_same_seals, inlet, is_leaking, is_resealed,
   pump_pressure,
@@ -19,7 +23,7 @@ import ./weekend {
   Day, Weekend, patches_in_tin, peeling_seconds, straining_pressure, waking_seconds,
 }
 
-part night/holes, night/sleepers, night/waking, night/wear
+part night/days, night/holes, night/records, night/sleepers, night/waking, night/wear
 
 pub const ticks_per_second = 60
 const steps_per_tick = 8
@@ -49,54 +53,12 @@ pub type Night {
   // When each guest who has been woken goes back to sleep. That may be later than the clock goes.
   awake_until: Map<Guest, Int> = Map(),
 }
+  // A night keeps its place in a weekend, and only a tick moves its clock.
   claim every method { identical(@weekend, old @weekend) }
-  // The ledger never runs backward.
+  claim every pub method except [tick] { @time == old @time }
+  // The air's ledger never runs backward.
   claim every method {
     @bed.air.pumped >= old @bed.air.pumped and @bed.air.escaped >= old @bed.air.escaped
-  }
-  // The diary is only ever added to, and the morning's entry is its last.
-  claim every method { (old @diary).is_prefix_of(@diary) }
-  claim every method {
-    if old @diary.last()?.happening == :morning { @diary == old @diary }
-  }
-  // Only a tick moves the clock.
-  claim every pub method except [tick] { @time == old @time }
-  // Until seven, the guests who have a visit that hasn't ended are just those who are in bed.
-  claim if @time < 9 * 3600 {
-    every guest: Guest { is_staying(@visits, guest) == is_in_bed(@sleepers, guest) }
-  }
-  // Only being in bed before seven starts a visit, and nothing erases one.
-  claim every method {
-    every guest: Guest {
-      @visits.has(guest)
-        == ((old @visits).has(guest) or (old @time < 9 * 3600 and is_in_bed(@sleepers, guest)))
-    }
-  }
-  // A visit gains what the clock does while its guest is in bed, and nothing else.
-  claim every method {
-    every guest: Guest {
-      seconds_in_bed(@visits, guest)
-        == seconds_in_bed(old @visits, guest)
-          + if is_in_bed(old @sleepers, guest) { @time - old @time } else { 0 }
-    }
-  }
-  // At seven, everyone with a visit has written one review, and nobody else has.
-  claim if @time == 9 * 3600 {
-    every guest: Guest {
-      @reviews.count(review => review.guest == guest) == if @visits.has(guest) { 1 } else { 0 }
-    }
-  }
-  // There are no reviews until then, and each tells of its own guest's visit.
-  claim every review in @reviews {
-    @time == 9 * 3600 and @visits.get(review.guest) == review.visit
-  }
-  // Nobody gives a rating after less than an hour in bed.
-  claim every review in @reviews {
-    if seconds_in_bed(@visits, review.guest) < 3600 { review.stars() is none }
-  }
-  // Nothing that's done after seven changes the book.
-  claim every method {
-    if old @time == 9 * 3600 { @reviews == old @reviews }
   }
   // night/sleepers
   claim is_nobody_in_bed_twice(@sleepers)
@@ -119,6 +81,16 @@ pub type Night {
   claim if @weekend is none { is_nobody_woken(@awake_until, @visits) }
   claim every method { has_lost_sleep_no_faster_than_clock(old self, self) }
   claim every pub method except [tick, pick_up] { has_woken_nobody(old self, self) }
+  // night/records
+  claim every method { has_only_added_to_diary(old self, self) }
+  claim every method { has_written_nothing_after_morning(old self, self) }
+  claim if @time < 9 * 3600 { are_just_sleepers_staying(@visits, @sleepers) }
+  claim every method { has_started_visits_only_in_bed(old self, self) }
+  claim every method { has_counted_time_in_bed(old self, self) }
+  claim if @time == 9 * 3600 { is_one_review_for_each_visit(@reviews, @visits) }
+  claim are_reviews_of_finished_visits(@reviews, @visits, @time)
+  claim are_short_stays_unrated(@reviews, @visits)
+  claim every method { has_kept_reviews_after_seven(old self, self) }
 
 // A night begins with these guests already settled.
 pub fn Night.new(guests: [Guest]) -> Night {
@@ -128,55 +100,6 @@ pub fn Night.new(guests: [Guest]) -> Night {
   }
 
   settled(Mattress(), guests, none)
-}
-
-// A weekend begins on a full mattress that has no hole.
-pub fn friday(number: WeekendNumber) -> Night {
-  claim result.weekend is some(begun) and begun.number == number and begun.day == :friday
-  claim result.time == 0 and patches_in_tin(result.bed.air) == 3
-  claim result.bed.air.pumped == 128_400 and result.bed.air.escaped == 0
-  claim every chamber in result.bed.air.chambers { chamber.seal == :whole }
-
-  weekend = Weekend(number)
-  settled(Mattress(), weekend.day.guests(), weekend)
-}
-
-// The night that follows this one in its weekend, on the mattress as it now stands or topped up.
-pub fn Night.next(self, should_top_up: Bool = false) -> Night? {
-  claim (result is not none) == (@time == 9 * 3600 and @weekend is some(now) and now.day != :sunday)
-  claim if result is some(next) and @weekend is some(now) {
-    next.time == 0
-      and next.weekend is some(then)
-      and then.number == now.number
-      and Int(then.day) == Int(now.day) + 1
-      and then.earlier_stars == now.earlier_stars + [@stars()]
-  }
-
-  // Going on makes or loses no hole or patch, and no air except what a top-up adds.
-  claim if result is some(next) {
-    if should_top_up {
-      is_topped_up(@bed.air, next.bed.air)
-    } else {
-      has_same_contents(@bed.air, next.bed.air)
-    }
-  }
-
-  // It costs no patch from the tin, and nobody any sleep.
-  claim if result is some(next) {
-    patches_in_tin(next.bed.air) == patches_in_tin(@bed.air) and is_unwoken(next)
-  }
-
-  // No strain is carried over, and nobody has yet felt the floor.
-  claim if result is some(next) {
-    next.strains.all(seconds => seconds == 0)
-      and next.sleepers.all(sleeper => sleeper.rest.touches == 0)
-  }
-
-  if not @is_over() { return none }
-  weekend = try (try @weekend).next_day(@stars())
-  var bed = @bed
-  if should_top_up { bed.top_up() }
-  settled(bed, weekend.day.guests(), weekend)
 }
 
 // The clock doesn't run while the guests settle, so nothing leaks.
@@ -211,15 +134,6 @@ fn settled(take bed: Mattress, guests: [Guest], take weekend: Weekend?) -> Night
 pub fn Night.real_seconds(self) -> F64 { F64(@ticks) / F64(ticks_per_second) }
 
 pub fn Night.is_over(self) -> Bool { @time == hours.morning }
-
-// The stars in tonight's book, which has none until seven.
-fn Night.stars(self) -> Int { @reviews.filter_map(review => review.stars()).sum() }
-
-// What each of a weekend's nights has earned so far, up to and including this one.
-pub fn Night.stars_by_day(self) -> List<Int> {
-  weekend = @weekend else return []
-  weekend.earlier_stars + [@stars()]
-}
 
 pub fn Night.toggle_hurry(edit self) { @is_hurried = not @is_hurried and not @is_over() }
 
@@ -342,33 +256,6 @@ fn Night.pass_second(edit self) {
   @stir_sleepers()
 }
 
-fn Night.move_clock(edit self) {
-  proved require @time < 9 * 3600
-  claim identical(self, Night {
-    ..old self,
-    time: old @time + 1,
-    visits: @visits,
-    reviews: @reviews,
-    is_hurried: @is_hurried,
-    diary: @diary,
-  })
-
-  claim every sleeper in @sleepers { has_counted_second_awake(old self, self, sleeper.guest) }
-
-  count_second(edit @visits, @awake_until, @time)
-  @time += 1
-  if @time == hours.morning {
-    @reviews = guest_book(@visits, @diary)
-    @is_hurried = false
-    @note(:morning)
-  }
-}
-
-// The morning's entry is the last.
-fn Night.note(edit self, happening: Happening) {
-  if @diary.last()?.happening != :morning { @diary.push(Entry { time: @time, happening }) }
-}
-
 fn Night.step(edit self) {
   // A stroke does add air, unless the chamber is as hard as the pump.
   spec is_filling = old @pump.is_blowing() and old @bed.air.pressure(inlet) < pump_pressure
@@ -392,12 +279,4 @@ fn Night.step(edit self) {
   for edit sleeper in @sleepers { sleeper.step(edit @bed) }
   if @pump.is_blowing() { @bed.pump() }
   @bed.step()
-}
-
-spec fn is_staying(visits: Map<Guest, Visit>, guest: Guest) -> Bool {
-  visits.get(guest) is some(visit) and visit.left_at is none
-}
-
-spec fn seconds_in_bed(visits: Map<Guest, Visit>, guest: Guest) -> Int {
-  visits.get(guest)?.seconds else 0
 }
