@@ -1,3 +1,4 @@
+import ./book
 import ./night { Night }
 import ./panels/controls { Controls }
 import ./panels/guest_book { GuestBook }
@@ -29,10 +30,10 @@ view Page() {
       <Ledger counted={play.tonight.bed.air} can_peel={play.is_weekend}/>
       <Story entries={play.tonight.diary}/>
     </aside>
-    if play.is_book_open {
+    if book.is_open {
       <GuestBook
         ended={play.tonight}
-        on.close={play.close_book()}
+        on.close={book.close()}
         on.restart={play.start_over()}
         on.go_on={play.go_on()}
         on.top_up={play.top_up_and_go_on()}

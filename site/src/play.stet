@@ -1,9 +1,9 @@
 // The page's state, and all the ways that a person can change it.
 import ./body { Vector }
+import ./book
 import ./guest { Guest }
 import ./mattress { chamber_at }
 import ./night { Night, friday, ticks_per_second }
-import ./presses
 
 // The hosts swear that there's no hole, but it's always in this chamber.
 const first_hole = 6
@@ -21,8 +21,6 @@ pub table Tool | label: Str | hint: Str {
 pub var tonight = bedtime(first_guests)
 pub live is_weekend = @tonight.weekend is not none
 pub var tool = Tool.hand
-pub var is_book_open = false
-var has_seen_book = false
 
 // Why a tool did nothing, and how many times that's been said.
 pub var notice: Text? = none
@@ -56,24 +54,6 @@ task keep_time {
   }
 }
 
-// The guest book waits a moment, so that the dawn can be seen first, and so that it doesn't open
-// under a host who is still pressing things.
-task bring_guest_book {
-  run while @tonight.is_over() and not presses.is_any_down and not @has_seen_book
-  restart on presses.begun
-
-  await sleep(1500ms)
-  open_book()
-}
-
-task pause_as_book_turns {
-  loop {
-    was_open = @is_book_open
-    await until @is_book_open != was_open
-    presses.pause()
-  }
-}
-
 // A button or a key that's let go in another window is never reported.
 task let_go_on_blur {
   loop {
@@ -89,13 +69,6 @@ pub fn toggle_guest(guest: Guest) {
 }
 
 pub fn toggle_hurry() { @tonight.toggle_hurry() }
-
-pub fn open_book() {
-  @is_book_open = true
-  @has_seen_book = true
-}
-
-pub fn close_book() { @is_book_open = false }
 
 pub fn start_over() {
   begin(match @tonight.weekend {
@@ -121,8 +94,7 @@ pub fn top_up_and_go_on() {
 
 fn begin(take fresh: Night) {
   let_go()
-  close_book()
-  @has_seen_book = false
+  book.put_away()
   @tonight = fresh
 }
 

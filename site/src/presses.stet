@@ -1,8 +1,6 @@
-// Every press on the page comes here first, whatever it's aimed at. The page can't know which are
-// meant, so the book waits for them to end, and those just after it opens or closes are ignored.
+// Every press on the page comes here first, whatever it's aimed at. This file knows which are down,
+// and can ignore them all for a while. book.stet has the rules that use both.
 import browser
-
-const pause_time = 750ms
 
 var pointers_down = Set<Int>()
 var keys_down = Set<Text>()
@@ -15,12 +13,12 @@ pub var begun = 0
 var is_pointer_ignored = false
 var is_key_ignored = false
 
-pub action pause() {
+pub action pause(time: Duration) {
   restart if running
 
-  // The key that turned the book may still be down, and repeating.
+  // The key that led to the pause may still be down, and repeating.
   @is_key_ignored = true
-  await sleep(pause_time)
+  await sleep(time)
 }
 
 // These listeners capture, so they run before any control's own handler.

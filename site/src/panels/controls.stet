@@ -1,5 +1,6 @@
 // The buttons under the picture.
 import icons { Icon }
+import ../book
 import ../guest { Guest }
 import ../picture/faces { Portrait }
 import ../play { Tool }
@@ -66,7 +67,7 @@ view HurryOrReviews() {
 
   <button
     aria-pressed={if @is_over { none } else { some(play.tonight.is_hurried) }}
-    on.click={if @is_over { play.open_book() } else { play.toggle_hurry() }}
+    on.click={if @is_over { book.open() } else { play.toggle_hurry() }}
   >
     <Icon name={if @is_over { icons.book_open } else { icons.alarm_clock }}/>
     if @is_over { "Reviews" } else { "Hurry" }
