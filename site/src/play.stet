@@ -1,34 +1,20 @@
-// The page's state, and all the ways that a person can change it.
+// The night that's being played: what keeps it ticking, what its buttons do, and what follows it.
 import ./body { Vector }
 import ./book
 import ./guest { Guest }
 import ./mattress { chamber_at }
 import ./night { Night, friday, ticks_per_second }
+import ./notices
+
+part play/holds, play/tools
 
 // The hosts swear that there's no hole, but it's always in this chamber.
 const first_hole = 6
 
 const first_guests: List<Guest> = [:gus, :mabel]
 
-pub data Pointer { id: Int, at: Vector }
-
-pub table Tool | label: Str | hint: Str {
-  hand         | "Hand"     | "Press the mattress, or drag a sleeper."
-  pin          | "Pin"      | "Pick a chamber to prick."
-  patch        | "Patch"    | "Pick a hissing chamber to patch."
-}
-
 pub var tonight = bedtime(first_guests)
 pub live is_weekend = @tonight.weekend is not none
-pub var tool = Tool.hand
-
-// Why a tool did nothing, and how many times that's been said.
-pub var notice: Text? = none
-pub var notice_count = 0
-
-// The pointer that's holding something. Any other finger is ignored until it lets go.
-var holder: Pointer? = none
-pub live is_holding = @holder is not none
 
 fn bedtime(guests: [Guest]) -> Night {
   var fresh = Night(guests)
@@ -51,14 +37,6 @@ task keep_time {
       @tonight.tick()
       ticks_due -= 1.0
     }
-  }
-}
-
-// A button or a key that's let go in another window is never reported.
-task let_go_on_blur {
-  loop {
-    await Window.wait_for(["blur"])
-    let_go()
   }
 }
 
@@ -99,60 +77,3 @@ fn begin(take fresh: Night) {
 }
 
 pub fn work_pump() { @tonight.work_pump() }
-
-pub fn touch_pump(pointer: Pointer) {
-  if take_hold(pointer) { @tonight.hold_pump() }
-}
-
-pub fn choose(chosen: Tool) { @tool = chosen }
-
-pub fn touch_mattress(pointer: Pointer, x: F64) {
-  chamber = chamber_at(x)
-  match @tool {
-    :hand => if take_hold(pointer) { @tonight.press(x) }
-    :pin => if not @tonight.prick(chamber) {
-      show_notice("Chamber {chamber + 1} has a hole already.")
-    }
-    :patch => if not @tonight.patch(chamber) {
-      has_hole = @tonight.bed.air.chambers[chamber].seal == :holed
-      show_notice(
-        if has_hole { "The tin is empty." } else { "Chamber {chamber + 1} has no hole to patch." }
-      )
-    }
-  }
-}
-
-action show_notice(words: Text) {
-  restart if running
-
-  @notice = words
-  @notice_count += 1
-  await sleep(5s)
-  @notice = none
-}
-
-pub fn touch_sleeper(pointer: Pointer, guest: Guest) {
-  if take_hold(pointer) { @tonight.pick_up(guest) }
-}
-
-pub fn move_pointer(pointer: Pointer) {
-  if @holder is some(holder) and holder.id == pointer.id {
-    @tonight.drag(pointer.at - holder.at)
-    @holder = pointer
-  }
-}
-
-pub fn lift_pointer(id: Int) {
-  if @holder?.id == id { let_go() }
-}
-
-fn take_hold(pointer: Pointer) -> Bool {
-  if @holder is not none { return false }
-  @holder = pointer
-  true
-}
-
-fn let_go() {
-  @holder = none
-  @tonight.let_go()
-}

@@ -1,13 +1,13 @@
 // Says why a tool did nothing. It goes only where there's never anything to press.
 import page
-import ../play
+import ../notices
 
 // This is drawn in the caption. If that's below the window, it moves to the wall on the left.
 pub view Notice() {
   var is_on_wall = false
 
   task keep_in_sight {
-    run while play.notice is not none
+    run while notices.newest is not none
 
     loop {
       caption = page.rect(".caption") else return
@@ -18,6 +18,6 @@ pub view Notice() {
 
   // The key has a screen reader announce the same words again.
   <div class="notice" class.on-wall={@is_on_wall} role="status">
-    if play.notice is some(words) { <p key={play.notice_count}>{words}</p> }
+    if notices.newest is some(words) { <p key={notices.count}>{words}</p> }
   </div>
 }
