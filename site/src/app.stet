@@ -15,6 +15,15 @@ import ./presses
 // way.
 claim never uses Night.send_off except [play.toggle_guest]
 
+// A button or a key that's let go in another window is never reported.
+task let_go_on_blur {
+  loop {
+    await Window.wait_for(["blur"])
+    presses.forget_all()
+    play.let_go()
+  }
+}
+
 view Page() {
   <main class="dark" on.mount={presses.listen()}>
     <header>

@@ -33,11 +33,16 @@ pub fn listen() {
 
   // A press that ends in a menu or in another window is never reported.
   window.on_pointermove(event => if event.buttons == 0 { pointer_up(event) }, capture: true)
-  window.on_blur(_ => {
-    @pointers_down = Set()
-    @keys_down = Set()
-  })
 }
+
+pub fn forget_all() {
+  @pointers_down = Set()
+  @keys_down = Set()
+}
+
+// A Mac doesn't report the keys that are let go while Command is down, so letting go of Command
+// counts for them all.
+pub fn releases_every_key(key: Str) -> Bool { key == "Meta" }
 
 fn pointer_down(event: browser.PointerEvent) {
   _ = @pointers_down.add(event.pointer_id)
@@ -66,8 +71,8 @@ fn key_down(event: KeyboardEvent) {
 }
 
 fn key_up(event: KeyboardEvent) {
-  // A Mac doesn't report the keys that are let go while Command is down.
-  if event.key == "Meta" { @keys_down = Set() } else { _ = @keys_down.swap_remove(event.code) }
+  _ = @keys_down.swap_remove(event.code)
+  if releases_every_key(event.key) { @keys_down = Set() }
 
   // Space presses a button as it's let go. The page still hears of that, since it may end a hold.
   if event.key == " " and @is_key_ignored { event.prevent_default() }

@@ -5,13 +5,17 @@ import ../air { chamber_count }
 import ../body { Vector }
 import ../mattress { chamber_middle }
 import ../play { Pointer }
+import ../presses
 import ../sleeper { Sleeper, drop_height }
 import ./aim
 
 // No real pointer that's down has this id.
 const pointer_id = -1
 
-// The keys that are holding something, which is let go with the last of them.
+// The keys that are holding something, which is let go with the last of them. presses.keys_down
+// can't stand in for these. It also has keys that hold nothing, such as Shift, or an arrow that
+// went down before the focus came here, and those have to keep the book shut but not keep a hold
+// going.
 var held_keys = Set<Text>()
 
 // Where the arrows are carrying a sleeper to.
@@ -47,9 +51,7 @@ fn hold(event: KeyEvent) {
 
 pub fn release(event: KeyEvent) {
   _ = @held_keys.swap_remove(event.key)
-
-  // A Mac doesn't report the keys that are let go while Command is down.
-  if @held_keys.is_empty() or event.key == "Meta" { let_go() }
+  if @held_keys.is_empty() or presses.releases_every_key(event.key) { let_go() }
 }
 
 pub fn let_go() { play.lift_pointer(pointer_id) }

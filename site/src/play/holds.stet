@@ -7,14 +7,6 @@ pub data Pointer { id: Int, at: Vector }
 var holder: Pointer? = none
 pub live is_holding = @holder is not none
 
-// A button or a key that's let go in another window is never reported.
-task let_go_on_blur {
-  loop {
-    await Window.wait_for(["blur"])
-    let_go()
-  }
-}
-
 pub fn touch_pump(pointer: Pointer) {
   if take_hold(pointer) { @tonight.hold_pump() }
 }
@@ -40,7 +32,7 @@ fn take_hold(pointer: Pointer) -> Bool {
   true
 }
 
-fn let_go() {
+pub fn let_go() {
   @holder = none
   @tonight.let_go()
 }
