@@ -44,8 +44,9 @@ view Page() {
         ended={play.tonight}
         on.close={book.close()}
         on.restart={play.start_over()}
-        on.go_on={play.go_on()}
-        on.top_up={play.top_up_and_go_on()}
+        on.go_on={play.start_next_night()}
+        on.top_up={play.start_next_night(should_top_up: true)}
+        on.next_weekend={play.start_next_weekend()}
       />
     }
   </main>

@@ -59,15 +59,12 @@ pub fn toggle_weekend() {
   begin(if @is_weekend { bedtime(first_guests) } else { friday(1) })
 }
 
-// After Sunday comes the next weekend.
-pub fn go_on() {
-  weekend = @tonight.weekend else return
-  if weekend.day == :sunday { return begin(friday(weekend.number + 1)) }
-  if @tonight.next() is some(tomorrow) { begin(tomorrow) }
+pub fn start_next_night(should_top_up: Bool = false) {
+  if @tonight.next(should_top_up: should_top_up) is some(tomorrow) { begin(tomorrow) }
 }
 
-pub fn top_up_and_go_on() {
-  if @tonight.next(should_top_up: true) is some(tomorrow) { begin(tomorrow) }
+pub fn start_next_weekend() {
+  if @tonight.weekend is some(weekend) { begin(friday(weekend.number + 1)) }
 }
 
 fn begin(take fresh: Night) {

@@ -23,7 +23,9 @@ pub fn Day.next(self) -> Day? { Day.all.get(Int(self) + 1) }
 
 pub fn Day.guests(self) -> List<Guest> { Guest.all.filter(guest => Int(guest) < @guest_count) }
 
-pub const most_stars = 5 * Day.all.sum(day => day.guest_count)
+pub fn Day.most_stars(self) -> Int { 5 * @guest_count }
+
+pub const most_stars = Day.all.sum(day => day.most_stars())
 
 // The seams are private, so no view can give them away.
 pub type Weekend {

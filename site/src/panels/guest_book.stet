@@ -6,25 +6,35 @@ import ../review { Review }
 import ../sleeper { Mood }
 import ../weekend { Day, most_stars }
 
-pub view GuestBook(ended: Night, on.close, on.restart, on.go_on, on.top_up) {
+// Which kind of morning it is decides both the book's buttons and whether it has a verdict.
+type Morning = free_play | mid_weekend(tomorrow: Day) | end_of_weekend
+
+fn morning_after(ended: Night) -> Morning {
+  current = ended.weekend else return :free_play
+  if current.day.next() is some(tomorrow) { :mid_weekend(tomorrow) } else { :end_of_weekend }
+}
+
+pub view GuestBook(ended: Night, on.close, on.restart, on.go_on, on.top_up, on.next_weekend) {
+  morning = morning_after(ended)
+
   <dialog.Dialog aria-label="The guest book" on.close={on.close()}>
     <h2>"Good morning! The reviews are in."</h2>
-    if ended.weekend?.day == :sunday { <Verdict stars_by_day={ended.stars_by_day()}/> }
+    if morning == :end_of_weekend { <Verdict stars_by_day={ended.stars_by_day()}/> }
     if ended.reviews.is_empty() { <p>"Nobody stayed in bed. The sofa gets five stars."</p> }
     <ul>
       for signed in ended.reviews { <Signature signed={signed}/> }
     </ul>
     <footer>
       <button on.click={on.close()}>"Lie in"</button>
-      match ended.weekend.map(current => current.day.next()) {
-        none => <button class="primary" on.click={on.restart()}>"Stay another night"</button>
-        some(some(tomorrow)) => {
+      match morning {
+        :free_play => <button class="primary" on.click={on.restart()}>"Stay another night"</button>
+        :mid_weekend(tomorrow) => {
           <button on.click={on.go_on()}>"On to {tomorrow.title}"</button>
           <button class="primary" on.click={on.top_up()}>"Top up and go on"</button>
         }
-        some(none) => {
+        :end_of_weekend => {
           <button on.click={on.restart()}>"Try again"</button>
-          <button class="primary" on.click={on.go_on()}>"Next weekend"</button>
+          <button class="primary" on.click={on.next_weekend()}>"Next weekend"</button>
         }
       }
     </footer>
@@ -36,7 +46,7 @@ view Verdict(stars_by_day: [Int]) {
     <strong>"{stars_by_day.sum()} of {most_stars} stars"</strong>
     for index, stars in stars_by_day key index {
       day = Day.all[index]
-      <p>"{day.title} " <b>"{stars} of {5 * day.guest_count}"</b></p>
+      <p>"{day.title} " <b>"{stars} of {day.most_stars()}"</b></p>
     }
   </section>
 }
