@@ -41,25 +41,6 @@ main > header p { font: italic 1.1rem var(--font-heading); color: var(--soft-ink
 .bedroom { display: grid; gap: 0.6rem; align-content: start }
 .stage { position: relative; container-type: inline-size; overflow: clip; border-radius: 14px }
 
-.caption {
-  display: flex;
-  justify-content: space-between;
-  gap: 0 1rem;
-  padding: 0.25rem 1rem;
-  background: #35233a;
-  font-variant-numeric: tabular-nums;
-}
-
-/* There is room for one line, and a second would move the buttons. */
-.caption p { margin: 0; font-size: 0.95rem; white-space: nowrap }
-#reading { color: var(--lamp) }
-
-/* A notice takes the hint's place. If there's little room, the reading keeps just its chamber. */
-.caption:has(.notice:not(.on-wall) p) > p:not(#reading) { visibility: hidden }
-@container (width < 37rem) {
-  .caption:has(.notice:not(.on-wall) p) #reading span { display: none }
-}
-
 /* The picture sets the height of the row, and the panels fit beside it. */
 aside { display: flex; flex-direction: column; gap: 0.8rem; contain: size }
 
@@ -75,7 +56,6 @@ dialog::backdrop { background: #14132b70 }
 @media (width < 62rem), (width < 70rem) and (height < 30rem) {
   main { grid-template-columns: minmax(0, 1fr) }
   aside { contain: none }
-  .caption p:has(+ p) { display: none }
 }
 
 @media (width < 36rem) {
@@ -98,7 +78,6 @@ dialog::backdrop { background: #14132b70 }
 
   .bedroom { display: contents }
   .stage { grid-area: 1 / 1 / 3; align-self: start; margin: 0; border-radius: 14px }
-  .caption { padding-block: 0.15rem }
 
   aside { grid-column: 1 / -1; flex-flow: row wrap; gap: 0.5rem; margin-top: 0.3rem }
   .panel { flex: 1 }

@@ -1,12 +1,11 @@
 import ./book
 import ./night { Night }
+import ./panels/caption { Caption }
 import ./panels/controls { Controls }
 import ./panels/guest_book { GuestBook }
 import ./panels/hosting { HowToHost, Standing }
 import ./panels/ledger { Ledger }
-import ./panels/notice { Notice }
 import ./panels/story { Story }
-import ./picture/aim
 import ./picture/scene { Scene }
 import ./play
 import ./presses
@@ -50,29 +49,4 @@ view Page() {
       />
     }
   </main>
-}
-
-view Caption() {
-  // On a phone, the rest of how to host is below the first screen.
-  live is_opening = play.tonight.weekend?.day == :friday and play.tonight.time < 10 * 60
-
-  <div class="caption">
-    <p>
-      if @is_opening and play.tool == :hand {
-        "Patch the seams, and let them sleep."
-      } else {
-        {play.tool.hint}
-      }
-    </p>
-    if aim.shown is some(index) {
-      chamber = play.tonight.bed.air.chambers[index]
-      <p id="reading">
-        "Chamber {index + 1}"
-        <span>
-          ": {chamber.units.with_commas()} units, pressure {chamber.pressure().with_commas()}"
-        </span>
-      </p>
-    }
-    <Notice/>
-  </div>
 }

@@ -315,27 +315,6 @@ test "on every screen, Sunday's book opens at its verdict, and the keys reach it
   }
 }
 
-test "for a weekend's first ten minutes, the caption gives its goal in place of Hand's hint" {
-  set_time_limit(120s)
-  (goal, hint) = ("Patch the seams, and let them sleep.", "Press the mattress, or drag a sleeper.")
-  tab = open_page()
-  tab.resize(1366, 768)
-  tab.click("Weekend")
-  wait(9800ms)
-  expect tab.texts(css("#time")) == ["10:09 pm"] and tab.texts(css(".caption > p")) == [goal]
-  tab.click("Pin")
-  expect tab.texts(css(".caption > p")) == ["Pick a chamber to prick."]
-  tab.click("Hand")
-  expect tab.texts(css(".caption > p")) == [goal]
-  wait(400ms)
-  expect tab.texts(css("#time")) == ["10:10 pm"] and tab.texts(css(".caption > p")) == [hint]
-
-  hurry_to_book(tab)
-  tab.press_in("On to Saturday", "enter")
-  wait_out_pause()
-  expect tab.texts(css("#time")) == ["10:00 pm"] and tab.texts(css(".caption > p")) == [hint]
-}
-
 test "after a lie-in the wall clock does nothing, and the tool stays chosen from night to night" {
   set_time_limit(120s)
   tab = open_weekend()

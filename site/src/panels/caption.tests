@@ -2,11 +2,33 @@ import random
 import test_tabs { BrowserTab, css, role, wait }
 import ../guest { Guest }
 import ../helpers {
-  click_here, diary_lines, is_on_screen, middle_of, open_on_phone, open_page, open_weekend, point,
-  point_at_chamber, scroll_to, spot_of, standing_of, tap_in_window, use_tool,
+  click_here, diary_lines, hurry_to_book, is_on_screen, middle_of, open_on_phone, open_page,
+  open_weekend, point, point_at_chamber, scroll_to, spot_of, standing_of, tap_in_window, use_tool,
+  wait_out_pause,
 }
 
 with test_tabs
+
+test "for a weekend's first ten minutes, the caption gives its goal in place of Hand's hint" {
+  set_time_limit(120s)
+  (goal, hint) = ("Patch the seams, and let them sleep.", "Press the mattress, or drag a sleeper.")
+  tab = open_page()
+  tab.resize(1366, 768)
+  tab.click("Weekend")
+  wait(9800ms)
+  expect tab.texts(css("#time")) == ["10:09 pm"] and tab.texts(css(".caption > p")) == [goal]
+  tab.click("Pin")
+  expect tab.texts(css(".caption > p")) == ["Pick a chamber to prick."]
+  tab.click("Hand")
+  expect tab.texts(css(".caption > p")) == [goal]
+  wait(400ms)
+  expect tab.texts(css("#time")) == ["10:10 pm"] and tab.texts(css(".caption > p")) == [hint]
+
+  hurry_to_book(tab)
+  tab.press_in("On to Saturday", "enter")
+  wait_out_pause()
+  expect tab.texts(css("#time")) == ["10:00 pm"] and tab.texts(css(".caption > p")) == [hint]
+}
 
 const notice = ".notice p"
 
