@@ -19,7 +19,7 @@ pub view Caption() {
         {play.tool.hint}
       }
     </p>
-    if aim.shown is some(index) {
+    if aim.outlined is some(index) {
       chamber = play.tonight.bed.air.chambers[index]
       <p id="reading">
         "Chamber {index + 1}"

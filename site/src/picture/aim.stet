@@ -1,143 +1,90 @@
-// The chamber that the tool is over. It's worked out afresh from where the pointer and the keys
-// are, since the page, the sleepers, the tool and the mattress can all change under a pointer
-// that's at rest.
+// Which chamber is outlined, and the outline itself. The pointer and the keys can each aim at a
+// chamber, and the outline follows whichever was used last.
 import browser
 import ../air { ChamberIndex }
-import ../body { Vector }
 import ../guest { Guest }
-import ../mattress { chamber_at, chamber_middle }
-import ../play
+import ../mattress { Mattress }
+import ../play { Tool }
 import ../presses
-import ./stage { x_on_mattress }
+import ./punctures { Patch, top_of }
+import ./shapes
+import ./targets
 
-// What takes a press in place of the mattress.
-pub type Thing = sleeper(Guest) | pump | clock | basket
+// The keys are `away` unless the mattress has the focus. Then they're `leading` from when they're
+// used until the pointer moves, and `following` after that.
+type Keys = away | leading | following
 
-pub data Target { at: Vector, thing: Thing? }
+var keys = Keys.away
 
-// Where the pointer is in the window, and what's there if that's in the picture.
-var in_window: (F64, F64)? = none
-var hover: Target? = none
-
+// Where the keys last left the tool.
 var picked: ChamberIndex = 5
-var has_focus = false
-
-// Whether the keys have been used on the mattress since the pointer moved.
-var are_keys_leading = false
 
 // A hand that's over a sleeper, or carrying one, has no chamber.
 live is_on_sleeper = play.tool == :hand
-  and (@hover?.thing is some(:sleeper(_)) or Guest.all.any(guest => play.tonight.is_carried(guest)))
+  and (targets.hovered?.thing is some(:sleeper(_))
+    or Guest.all.any(guest => play.tonight.is_carried(guest)))
 
-pub live pointed = if @are_keys_leading or @is_on_sleeper { none } else { chamber_under(@hover) }
-
-// The keys go on from wherever the pointer has taken the tool.
-pub live for_keys = @pointed else @picked
-
-pub live shown = if presses.pause.running or (@is_on_sleeper and not @are_keys_leading) {
+// The chamber that the pointer is aiming at. It aims at none while the keys lead.
+pub live by_pointer = if @keys == :leading or @is_on_sleeper {
   none
-} else if @has_focus and not would_miss(@hover, @for_keys) {
-  some(@for_keys)
 } else {
-  @pointed
+  targets.hovered?.tool_chamber()
 }
 
-// A chamber is narrow on a phone, so a patch that just misses a hole goes on it.
-pub fn target_x(at: Vector) -> F64? {
-  x = try x_on_mattress(play.tonight.bed, at)
-  if play.tool == :patch and play.tonight.bed.hole_near(x) is some(hole) {
-    chamber_middle(hole)
-  } else {
-    x
-  }
+// The chamber that Space would land on. The keys go on from where the pointer took the tool.
+pub live by_keys = @by_pointer else @picked
+
+// The chamber that's outlined, and that the caption reads. There's none while presses are ignored.
+pub live outlined = if presses.pause.running {
+  none
+} else if @by_pointer is none and can_outline_picked() {
+  some(@picked)
+} else {
+  @by_pointer
 }
 
-fn chamber_under(target: Target?) -> ChamberIndex? {
-  Target { at, thing } = try target
-  if thing is none { target_x(at).map(chamber_at) } else { none }
+fn can_outline_picked() -> Bool {
+  if @keys == :away { return false }
+
+  // The pointer was used last, and it's about to pick someone up or is carrying them.
+  if @keys == :following and @is_on_sleeper { return false }
+
+  // An outline under the pointer is a promise that a click would go there.
+  not (targets.hovered is some(target) and target.would_miss(@picked))
 }
 
-// Whether the pointer is on this chamber, though a click there would go to something else.
-fn would_miss(pointer: Target?, chamber: ChamberIndex) -> Bool {
-  target = pointer else return false
-  x_on_mattress(play.tonight.bed, target.at).map(chamber_at) == chamber
-    and chamber_under(target) != chamber
-}
+pub fn focus() { @keys = :leading }
 
-// A mouse that hasn't moved presses just what the outline was drawn from, even if a frame is due.
-pub fn target_of(event: PointerEvent) -> Target {
-  if not event.touch and @in_window == (event.client_x, event.client_y) and @hover is some(target) {
-    return target
-  }
-
-  element = browser.event_of(event.handle)?.target_element
-  Target { at: stage.locate(event.x, event.y, event.width), thing: thing_of(element) }
-}
-
-fn thing_of(element: browser.Element?) -> Thing? {
-  id = try element?.closest("#pump, #clock, #basket, .sleeper")?.id
-  match id {
-    "pump" => :pump
-    "clock" => :clock
-    "basket" => :basket
-    else => :sleeper(try Guest.from_name(id))
-  }
-}
-
-// The pointer is followed outside the picture too, since that can be scrolled under it.
-task follow_pointer {
-  window.on_pointerover(event => point_at(event))
-  window.on_pointermove(event => {
-    @are_keys_leading = false
-    point_at(event)
-  })
-
-  window.on_pointerout(event => if event.related_target is none { point_away() })
-  await until false
-}
-
-task look_after_each_draw {
-  run while @in_window is not none
-  restart on play.tool
-
-  window.on_scroll(_ => look())
-  loop {
-    await next_draw()
-    look()
-    _ = await Window.next_frame()
-  }
-}
-
-fn point_at(event: browser.PointerEvent) {
-  @in_window = (event.client_x, event.client_y)
-  look()
-}
-
-fn point_away() {
-  @in_window = none
-  look()
-}
-
-fn look() { @hover = target_under_pointer() }
-
-fn target_under_pointer() -> Target? {
-  (x, y) = try @in_window
-  element = try document.element_from_point(x, y)
-  picture = (try element.closest("#scene")).get_bounding_client_rect()
-  Target { at: stage.locate(x - picture.x, y - picture.y, picture.width), thing: thing_of(element) }
-}
+pub fn blur() { @keys = :away }
 
 pub fn pick(chamber: ChamberIndex) {
   @picked = chamber
-  @are_keys_leading = true
+  @keys = :leading
 }
 
-pub fn focus() {
-  @has_focus = true
-  @are_keys_leading = true
+task give_lead_to_pointer {
+  window.on_pointermove(_ => if @keys == :leading { @keys = :following })
+  await until false
 }
 
-pub fn blur() {
-  @has_focus = false
-  @are_keys_leading = false
+// Outlines the chamber that a tool would be used on, and holds the tool over it.
+pub view Aim(bed: Mattress, chamber: ChamberIndex, tool: Tool) {
+  <path
+    id="aim"
+    d={shapes.cut_face(bed, chamber)}
+    fill="#ffffff20"
+    stroke="#ffe08a"
+    stroke-width="5"
+  />
+  <g transform="translate({top_of(bed, chamber).pair()})">
+    match tool {
+      :hand => {}
+      :pin => {
+        <path d="M 2 -10 L 20 -74 L 25 -72 Z" fill="#eef1fb" stroke="#eef1fb"/>
+        <circle cx="24" cy="-80" r="12" fill="#ff5d6c"/>
+        <circle cx="20" cy="-84" r="3.5" fill="#ffd3d6"/>
+      }
+      :patch => <g transform="translate(0 -30)" opacity="0.75"><Patch/></g>
+    }
+  </g>
 }

@@ -105,16 +105,16 @@ test "once Gus has rolled under a resting hand, no chamber is outlined, and a cl
 
 // Clicks, and expects that to use the tool on the outlined chamber and on nothing else.
 fn expect_click_as_shown(tab: BrowserTab, tool: Str) {
-  (outlined, others) = (shown_chamber(tab), tab.texts(css("[aria-pressed=true], #pumped")))
+  (shown, others) = (shown_chamber(tab), tab.texts(css("[aria-pressed=true], #pumped")))
   expect_lands_where_shown(tab, tool, () => click_here(tab))
-  if tool == "Hand" and outlined is some(chamber) {
+  if tool == "Hand" and shown is some(chamber) {
     expect numbers_in(tab, "#fist", "transform")[0].is_near(215.0 + 70.0 * F64(chamber), 21.0)
   } else {
     expect tab.count(css("#fist")) == 0
   }
 
   wait(1400ms)
-  expect outlined is none or tab.texts(css("[aria-pressed=true], #pumped")) == others
+  expect shown is none or tab.texts(css("[aria-pressed=true], #pumped")) == others
 }
 
 test "whatever moves under a resting mouse, the outline shows what a click then does" {

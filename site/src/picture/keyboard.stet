@@ -59,7 +59,7 @@ pub fn let_go() { play.lift_pointer(pointer_id) }
 // An unseen control over the mattress. The arrows choose a chamber, and Space or Enter uses the
 // tool.
 pub view ChamberPicker() {
-  live chamber = aim.for_keys
+  live chamber = aim.by_keys
   live pointer = Pointer { id: pointer_id, at: vec2(chamber_middle(@chamber), 0.0) }
 
   fn press(event: KeyEvent) {

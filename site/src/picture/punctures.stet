@@ -1,8 +1,7 @@
 // Holes and patches, which sit on top of their chambers just behind the cut.
-import ../air { ChamberIndex, chamber_count }
+import ../air { chamber_count }
 import ../mattress { Mattress, chamber_middle }
 import ../night { Night }
-import ../play { Tool }
 import ../sleeper { Sleeper }
 import ./figures { Face, face_of }
 import ./shapes
@@ -13,7 +12,7 @@ const spray_height = 84.0
 const word_height = 30.0
 const jet_half_width = 26.0
 
-fn top_of(bed: Mattress, chamber: Int) -> Spot {
+pub fn top_of(bed: Mattress, chamber: Int) -> Spot {
   x = chamber_middle(chamber)
   place(x, bed.height_at(x), depth: 0.11)
 }
@@ -42,7 +41,7 @@ view Hole() {
   />
 }
 
-view Patch() {
+pub view Patch() {
   for angle in [-24, 24] {
     <rect
       x="-26"
@@ -104,26 +103,4 @@ fn drop_below_faces(hole: Spot, size: F64, faces: [Face]) -> F64 {
   }
 
   (top - free_top) / size
-}
-
-// Outlines the chamber that a tool would be used on, and holds the tool over it.
-pub view Aim(bed: Mattress, chamber: ChamberIndex, tool: Tool) {
-  <path
-    id="aim"
-    d={shapes.cut_face(bed, chamber)}
-    fill="#ffffff20"
-    stroke="#ffe08a"
-    stroke-width="5"
-  />
-  <g transform="translate({top_of(bed, chamber).pair()})">
-    match tool {
-      :hand => {}
-      :pin => {
-        <path d="M 2 -10 L 20 -74 L 25 -72 Z" fill="#eef1fb" stroke="#eef1fb"/>
-        <circle cx="24" cy="-80" r="12" fill="#ff5d6c"/>
-        <circle cx="20" cy="-84" r="3.5" fill="#ffd3d6"/>
-      }
-      :patch => <g transform="translate(0 -30)" opacity="0.75"><Patch/></g>
-    }
-  </g>
 }

@@ -1,7 +1,7 @@
 // The whole picture, from back to front, and what a pointer can do in it.
 import ../hours
 import ../play { Pointer }
-import ./aim
+import ./aim { Aim }
 import ./basket { Basket }
 import ./cutaway { ChamberNumbers, Cutaway, MattressTop }
 import ./figures { Figure, Snore }
@@ -9,9 +9,10 @@ import ./fist { Fist }
 import ./grumbles { Grumble, SoreSpot }
 import ./hand_pump { HandPump }
 import ./keyboard { ChamberPicker }
-import ./punctures { Aim, Jets, Punctures, Strains }
+import ./punctures { Jets, Punctures, Strains }
 import ./room { Room }
 import ./stage
+import ./targets
 import ./timepieces { NightWindow, WallClock }
 
 fn pointer_of(event: PointerEvent) -> Pointer {
@@ -20,22 +21,23 @@ fn pointer_of(event: PointerEvent) -> Pointer {
 
 fn touch(event: PointerEvent) {
   if event.button != 0 { return }
-  (pointer, target) = (pointer_of(event), aim.target_of(event))
+  (pointer, target) = (pointer_of(event), targets.pressed_by(event))
   match target.thing {
     some(:sleeper(guest)) => play.touch_sleeper(pointer, guest)
     some(:basket) => play.toggle_guest(:biscuit)
     some(:clock) => play.toggle_hurry()
     some(:pump) => play.touch_pump(pointer)
-    none => if aim.target_x(target.at) is some(x) { play.touch_mattress(pointer, x) }
+    none => if target.tool_x() is some(x) { play.touch_mattress(pointer, x) }
   }
 }
 
+// targets.stet tells what a click is on by the ids here, and by the class `sleeper`.
 pub view Scene() {
   bed = play.tonight.bed
 
   <svg
     id="scene"
-    class.aiming={aim.pointed is not none}
+    class.aiming={aim.by_pointer is not none}
     class.holding={play.is_holding}
     viewBox="0 0 {stage.width} {stage.height}"
     role="group"
@@ -68,7 +70,7 @@ pub view Scene() {
       <ChamberNumbers/>
       <Strains tonight={play.tonight}/>
       <Jets bed={bed} sleepers={play.tonight.sleepers}/>
-      if aim.shown is some(chamber) and not play.is_holding {
+      if aim.outlined is some(chamber) and not play.is_holding {
         <Aim bed={bed} chamber={chamber} tool={play.tool}/>
       }
       if play.tonight.hand is some(hand) { <Fist hand={hand}/> }
