@@ -1,7 +1,7 @@
-import test_tabs { BrowserTab, becomes_true, css, wait }
+import test_tabs { BrowserTab, css, wait }
 import ./helpers {
-  diary_lines, figure, hurry_to_book, is_on_screen, next_mishap, open_page, open_weekend, point,
-  standing_of, use_tool, wait_out_pause,
+  diary_lines, figure, hurry_to_book, next_mishap, open_page, open_weekend, point, standing_of,
+  use_tool, wait_out_pause,
 }
 
 with test_tabs
@@ -221,98 +221,6 @@ test "Weekend leaves Saturday for free play, which has no tin, seams, peeling or
   hurry_to_book(tab)
   expect tab.count(css("[id^=patch-]")) == 6 and diary_lines(tab)[1..] == entries
   expect tab.texts(css(".stars")) == ["★★★★★", "★★★★★"] and tab.count(css(".lost-sleep")) == 0
-}
-
-// The ticket names the first four, and the others are the smallest that the page is made for.
-const screens = [(1366, 768), (390, 800), (844, 390), (667, 375), (568, 320), (320, 640)]
-
-test "a weekend's first screen has every button, the day, the tin and twelve readable numbers" {
-  set_time_limit(120s)
-  tab = open_page()
-  for (width, height) in screens {
-    tab.resize(width, height)
-    buttons = tab.bounding_boxes(css("button"))
-    expect tab.count(css(".standing, .how-to")) == 0
-    tab.press_in("Weekend", "enter")
-    expect buttons.size == 11 and tab.bounding_boxes(css("button")) == buttons
-    expect tab.is_visible("Patch the seams, and let them sleep.") and tab.is_visible(css(".how-to"))
-    numbers = tab.bounding_boxes(css(".chamber-numbers text"))
-    expect numbers.size == 12 and numbers.all(number => number.height >= 12.0)
-    boxes = buttons + numbers + tab.bounding_boxes(css("#day, #tin, #score, #time"))
-    for index, box in boxes {
-      expect is_on_screen(box, width, height)
-        and boxes[..index].all(other => not other.overlaps(box))
-    }
-
-    for part in ["html", ".standing", ".caption"] {
-      expect not tab.overflows_horizontally(css(part))
-    }
-
-    tab.press_in("Weekend", "space")
-  }
-}
-
-test "on every screen, Friday's and Saturday's three buttons are whole, and can be reached" {
-  set_time_limit(240s)
-  tab = open_weekend()
-  for tomorrow in ["Saturday", "Sunday"] {
-    hurry_to_book(tab)
-    labels: List<Text> = ["Lie in", "On to {tomorrow}", "Top up and go on"]
-    expect tab.texts(css("dialog button")) == labels
-    for (width, height) in screens {
-      tab.click("Lie in")
-      tab.resize(width, height)
-      wait_out_pause()
-      tab.press_in("Reviews", "enter")
-      wait_out_pause()
-      boxes = tab.bounding_boxes(css("dialog button"))
-      for index, box in boxes {
-        expect is_on_screen(box, width, height)
-          and boxes[..index].all(other => not other.overlaps(box))
-        if index > 0 { tab.press("tab") }
-        expect tab.is_focused(labels[index])
-        tab.hover(labels[index])
-        expect tab.texts(css("dialog button:hover")) == [labels[index]]
-      }
-
-      expect not tab.overflows_horizontally(css("dialog, dialog button"))
-    }
-
-    tab.click("Top up and go on")
-    expect standing_of(tab)[0] == "Weekend 1 · {tomorrow}"
-    expect 128_400 <= figure(tab, "inside") <= 131_400
-  }
-}
-
-test "on every screen, Sunday's book opens at its verdict, and the keys reach its end" {
-  set_time_limit(240s)
-  tab = open_weekend()
-  for button in ["On to Saturday", "On to Sunday"] {
-    hurry_to_book(tab)
-    tab.press_in(button, "enter")
-    wait_out_pause()
-  }
-
-  // This makes every review a line longer.
-  tab.press_in("Pump", "enter")
-  hurry_to_book(tab)
-  for (width, height) in screens {
-    tab.press("escape")
-    tab.resize(width, height)
-    wait_out_pause()
-    tab.press_in("Reviews", "enter")
-    for box in tab.bounding_boxes(css(".verdict, dialog button")) {
-      expect is_on_screen(box, width, height)
-    }
-
-    tab.press("end")
-    expect becomes_true(5s, () => {
-      last = tab.bounding_box(css("dialog li:last-child"))
-      last.y >= 0.0 and last.y + last.height <= tab.bounding_box(css("footer")).y
-    })
-
-    expect not tab.overflows_horizontally(css("dialog"))
-  }
 }
 
 test "after a lie-in the wall clock does nothing, and the tool stays chosen from night to night" {

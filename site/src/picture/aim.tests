@@ -2,7 +2,7 @@ import random
 import test_tabs { BrowserTab, css, wait }
 import ../helpers {
   click_here, diary_lines, hurry_to_book, next_mishap, numbers_in, open_page, open_weekend, point,
-  point_at_chamber, point_in_window, scroll_to, spot_of,
+  point_at_chamber, point_in_window, scroll_to, spot_of, use_tool,
 }
 
 with test_tabs

@@ -1,6 +1,6 @@
-// What gets a click in the picture: a sleeper, the pump, the clock, the basket, or a chamber. What's
-// under the pointer is looked up afresh after each draw, since the page, the sleepers, the tool and
-// the mattress can all change under a pointer that's at rest.
+// What gets a click in the picture: a sleeper, the pump, the clock, the basket, or a chamber.
+// What's under the pointer is looked up afresh after each draw, since the page, the sleepers, the
+// tool and the mattress can all change under a pointer that's at rest.
 import browser
 import ../air { ChamberIndex }
 import ../body { Vector }
