@@ -1,6 +1,7 @@
 import test_tabs { css, wait }
 import ./helpers {
-  chamber_height, click_chamber, figure, gap_under, open_page, point, point_at_chamber, spot_of,
+  chamber_height, click_chamber, click_here, diary_lines, figure, gap_under, open_page, point,
+  point_at_chamber, spot_of,
 }
 
 with test_tabs
@@ -151,8 +152,7 @@ test "a sleeper who is dragged off the end lands on the bed" {
 test "a press on the wall or with the other button does nothing" {
   tab = open_page()
   point(tab, 420.0, 30.0)
-  tab.pointer_down()
-  tab.pointer_up()
+  click_here(tab)
   point_at_chamber(tab, 5)
   tab.right_click(css("#scene"))
   expect tab.count(css("#fist")) == 0
@@ -193,7 +193,7 @@ test "Biscuit's basket sends him to the bed, and calls him back" {
   expect tab.count(css("#biscuit")) == 1 and tab.count(css("#waiting-dog")) == 0
   tab.click(css("#basket"))
   expect tab.count(css("#biscuit")) == 0 and tab.count(css("#waiting-dog")) == 1
-  expect tab.texts(css("[role=log] li"))[0] == "10:00 pm Biscuit goes back to his basket."
+  expect diary_lines(tab)[0] == "10:00 pm Biscuit goes back to his basket."
 }
 
 test "the mattress can still be pressed after a sleeper is sent off in mid-drag" {

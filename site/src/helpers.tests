@@ -59,8 +59,7 @@ pub fn figure(tab: BrowserTab, line: Str) -> Int {
 
 pub fn click_chamber(tab: BrowserTab, chamber: Int) {
   point_at_chamber(tab, chamber)
-  tab.pointer_down()
-  tab.pointer_up()
+  click_here(tab)
 }
 
 pub fn is_on_screen(box: BoundingBox, width: Int, height: Int) -> Bool {

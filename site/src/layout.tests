@@ -1,8 +1,8 @@
 // How the page fits a laptop, and a phone that's upright or on its side.
 import test_tabs { becomes_true, css, wait }
 import ./helpers {
-  click_chamber, figure, hurry_to_book, is_on_screen, open_on_phone, open_page, open_weekend,
-  point_at_chamber, spot_of, standing_of, swipe_up, wait_out_pause,
+  click_chamber, diary_lines, figure, hurry_to_book, is_on_screen, open_on_phone, open_page,
+  open_weekend, point_at_chamber, spot_of, standing_of, swipe_up, wait_out_pause,
 }
 
 with test_tabs
@@ -86,7 +86,7 @@ test "on its side, a swipe on the floor or on a button reaches the air's figures
     expect is_on_screen(box, width, height)
   }
 
-  expect tab.texts(css("[role=log] li")).size == 2
+  expect diary_lines(tab).size == 2
 }
 
 test "on its side, a finger that's holding something doesn't scroll the page" {

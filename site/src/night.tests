@@ -11,6 +11,10 @@ fn Night.sleeper(self, guest: Guest) -> Sleeper {
 fn Night.clearance(self, guest: Guest) -> F64 { @sleeper(guest).body.clearance() }
 fn Night.x(self, guest: Guest) -> F64 { @sleeper(guest).body.position.x }
 
+pub fn run_until(edit played: Night, time: Time) {
+  while played.time < time { played.tick() }
+}
+
 pub fn diary_of(played: Night) -> List<Text> {
   played.diary.map(entry => "{hours.clock_text(entry.time)} {diary.sentence(entry.happening)}")
 }
@@ -240,14 +244,10 @@ test "over a whole night, the diary gives each guest's every turn a touch of its
     == night.sleepers.map(sleeper => (sleeper.guest, sleeper.rest.turns))
 }
 
-fn Night.run_until(edit self, time: Time) {
-  while @time < time { @tick() }
-}
-
 test "left alone, the opening night puts Gus on the floor at 1:09 and Mabel at 1:54" {
   var night = Night([:gus, :mabel])
   _ = night.prick(6)
-  night.run_until(hours.morning)
+  run_until(edit night, hours.morning)
   expect (night.bed.air.pumped, night.bed.air.escaped) == (128_400, 92_878)
   expect night.bed.air.inside() == 35_522
   expect night.reviews.map(review => (review.guest, review.stars())) == [(:gus, 1), (:mabel, 1)]
@@ -260,7 +260,7 @@ test "left alone, the opening night puts Gus on the floor at 1:09 and Mabel at 1
 test "on twelve holes, each of Biscuit's four parts finds the floor, and then his belly again" {
   var night = Night([:biscuit])
   for chamber in 0..air.chamber_count { expect night.prick(chamber) }
-  night.run_until(hours.morning)
+  run_until(edit night, hours.morning)
   expect diary_of(night).filter(line => line.ends_with("finds the floor."))[..5] == [
     "10:37 pm Biscuit’s belly finds the floor.",
     "10:39 pm Biscuit’s tail finds the floor.",
@@ -273,11 +273,11 @@ test "on twelve holes, each of Biscuit's four parts finds the floor, and then hi
 test "a guest can't be silenced at 6:45, and one who's dropped in at 6:59 gives no stars" {
   var night = Night([:gus, :mabel])
   _ = night.prick(6)
-  night.run_until(hours.morning - 15 * 60)
+  run_until(edit night, hours.morning - 15 * 60)
   night.send_off(:gus)
-  night.run_until(hours.morning - 60)
+  run_until(edit night, hours.morning - 60)
   night.drop_in(:pip)
-  night.run_until(hours.morning)
+  run_until(edit night, hours.morning)
   expect night.reviews.map(review => review.guest) == [:gus, :mabel, :pip]
   (gus, pip) = (night.reviews[0], night.reviews[2])
   expect gus.stars() == 1 and gus.summary().starts_with("Met the floor at 1:09 am,")
@@ -290,13 +290,13 @@ test "two stays that add up to an hour get stars, but not if they're a second sh
   var night = Night([:gus, :mabel])
   expect night.prick(6) and night.patch(6)
   night.drop_in(:pip)
-  night.run_until(1800)
+  run_until(edit night, 1800)
   night.send_off(:pip)
-  night.run_until(3600 + shortfall)
+  run_until(edit night, 3600 + shortfall)
   night.drop_in(:pip)
-  night.run_until(5400)
+  run_until(edit night, 5400)
   night.send_off(:pip)
-  night.run_until(hours.morning)
+  run_until(edit night, hours.morning)
   expect night.reviews.map(review => review.guest) == [:gus, :mabel, :pip]
   pip = night.reviews[2]
   expect pip.stars() == if shortfall == 0 { some(5) } else { none }

@@ -1,7 +1,7 @@
 import test_tabs { BrowserTab, css, wait }
 import ./helpers {
-  diary_lines, figure, hurry_to_book, next_mishap, open_page, open_weekend, point, standing_of,
-  use_tool, wait_out_pause,
+  click_here, diary_lines, figure, hurry_to_book, is_book_open, next_mishap, open_page,
+  open_weekend, point, standing_of, use_tool, wait_out_pause,
 }
 
 with test_tabs
@@ -28,8 +28,7 @@ test "in a weekend, neither the guests' buttons nor the basket changes who is in
   tab = open_weekend()
   expect Guest.all.all(guest => tab.is_disabled(guest.title))
   point(tab, 1112.0, 510.0)
-  tab.pointer_down()
-  tab.pointer_up()
+  click_here(tab)
   expect tab.count(css(".sleeper")) == 2 and tab.count(css("#waiting-dog")) == 1
   tab.click("Weekend")
   expect Guest.all.all(guest => tab.is_enabled(guest.title))
@@ -62,7 +61,7 @@ test "after seven the host can pump and patch, and Saturday takes the mattress a
   tab.click("On to Saturday")
   expect ledger_of(tab) == ledger and figure(tab, "pumped") > 128_400
   expect tab.count(css("#patch-3, #hole-8, #gus, #mabel, #pip")) == 5
-  expect diary_lines(tab) == ["10:00 pm Lights out."] and tab.count(css("dialog")) == 0
+  expect diary_lines(tab) == ["10:00 pm Lights out."] and not is_book_open(tab)
   expect standing_of(tab) == ["Weekend 1 · Saturday", "2 in the tin", "3 stars"]
   expect tab.count(css("#tin .used")) == 1
 
@@ -83,7 +82,7 @@ test "a top-up starts Saturday full and asleep, and leaves nothing behind after 
   expect figure(tab, "pumped") == figure(tab, "inside") + escaped
   expect standing_of(tab) == ["Weekend 1 · Saturday", "3 in the tin", "2 stars"]
   expect tab.count(css(".hole")) == 2 and tab.count(css("#hole-3, #hole-8")) == 2
-  expect diary_lines(tab) == ["10:00 pm Lights out."] and tab.count(css("dialog")) == 0
+  expect diary_lines(tab) == ["10:00 pm Lights out."] and not is_book_open(tab)
   expect tab.texts(css("#time")) == ["10:00 pm"] and tab.count(css(".snore")) == 3
 
   wait_out_pause()
@@ -232,7 +231,7 @@ test "after a lie-in the wall clock does nothing, and the tool stays chosen from
   wait(1s)
   tab.click(css("#clock"))
   wait(5s)
-  expect tab.count(css("dialog")) == 0 and tab.texts(css("#time")) == ["7:00 am"]
+  expect not is_book_open(tab) and tab.texts(css("#time")) == ["7:00 am"]
   expect tab.is_visible("Reviews")
   for button in ["Reviews", "Top up and go on", "Restart", "Weekend"] {
     tab.click(button)

@@ -3,7 +3,7 @@ import test_tabs { BrowserTab, css, wait }
 import ./helpers {
   click_here, diary_lines, figure, finger_down_in_window, hurry_to_book, is_book_open, middle_of,
   next_mishap, open_on_phone, open_page, open_weekend, point_in_window, standing_of, swipe_up,
-  tap_in_window, use_tool,
+  tap_in_window, use_tool, wait_out_pause,
 }
 
 with test_tabs
@@ -270,7 +270,7 @@ test "just after the book opens or closes, Tab, Escape and scrolling work, and t
   expect tab.bounding_box(css("html")).y < -80.0
 
   for button in ["Reviews", "Stay another night"] {
-    wait(750ms)
+    wait_out_pause()
     tab.press_in(button, "enter")
   }
 

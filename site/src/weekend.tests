@@ -1,14 +1,10 @@
 import random
 import ./hours { morning }
-import ./night { Night, diary_of, friday }
+import ./night { Night, diary_of, friday, run_until }
 import ./mattress
 
 // The time that the bedroom's clock shows as hour:minute.
 fn at(hour: Int, minute: Int) -> Time { ((hour + 2) % 12 * 60 + minute) * 60 }
-
-fn run_until(edit played: Night, time: Time) {
-  while played.time < time { played.tick() }
-}
 
 // Tries to patch each hole as it opens.
 fn patch_until(edit played: Night, time: Time) {

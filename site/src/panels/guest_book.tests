@@ -1,5 +1,5 @@
 import test_tabs { css, wait }
-import ../helpers { open_page, wait_out_pause }
+import ../helpers { diary_lines, is_book_open, open_page, wait_out_pause }
 
 with test_tabs
 
@@ -9,7 +9,7 @@ test "the morning's reviews agree with the diary" {
   tab.click("Hurry")
   wait(39s)
   expect tab.texts(css("#time")) == ["7:00 am"]
-  lines = tab.texts(css("[role=log] li"))
+  lines = diary_lines(tab)
   for index, name in ["Gus", "Mabel"] {
     touch =
       lines.last_where(line => line.contains("{name}’s")) else panic("nobody touched the floor")
@@ -22,7 +22,7 @@ test "the morning's reviews agree with the diary" {
   expect tab.texts(css("dialog button")) == ["Lie in", "Stay another night"]
 
   tab.click("Stay another night")
-  expect tab.count(css("dialog")) == 0 and tab.count(css("[role=log] li")) == 2
+  expect not is_book_open(tab) and diary_lines(tab).size == 2
   expect tab.texts(css("#time")) == ["10:00 pm"]
 }
 
@@ -36,8 +36,8 @@ test "an empty guest book says so, and can be put down and picked up again" {
   wait_out_pause()
   tab.click("Biscuit")
   wait(3s)
-  expect tab.count(css("dialog")) == 0
-  expect tab.texts(css("[role=log] li"))[0] == "7:00 am “Did everyone sleep well?”"
+  expect not is_book_open(tab)
+  expect diary_lines(tab)[0] == "7:00 am “Did everyone sleep well?”"
   tab.click("Reviews")
   expect tab.is_visible("Nobody stayed in bed. The sofa gets five stars.")
 }
@@ -88,7 +88,7 @@ test "a restart just after seven doesn't get the old night's guest book" {
   expect tab.texts(css("#time")) == ["7:00 am"]
   tab.click("Restart")
   wait(3s)
-  expect tab.count(css("dialog")) == 0
+  expect not is_book_open(tab)
 }
 
 test "someone who hurried the night by keyboard keeps their place, before and after the guest book" {

@@ -1,5 +1,5 @@
-import test_tabs { css, wait }
-import ../helpers { click_chamber, open_page, point, spot_of }
+import test_tabs { wait }
+import ../helpers { click_chamber, diary_lines, open_page, point, spot_of }
 
 with test_tabs
 
@@ -15,7 +15,7 @@ test "the diary lists what was done, with the newest first, and leaves out what 
   click_chamber(tab, 6)
   click_chamber(tab, 6)
   tab.click("Mabel")
-  expect tab.texts(css("[role=log] li")) == [
+  expect diary_lines(tab) == [
     "10:02 pm Mabel leaves for the sofa.",
     "10:02 pm Chamber 7 is patched.",
     "10:01 pm Chamber 1 springs a leak.",
@@ -32,7 +32,7 @@ test "a turn comes after the touch that caused it" {
   tab.pointer_down()
   point(tab, x, 690.0)
   wait(3s)
-  expect tab.texts(css("[role=log] li"))[..3] == [
+  expect diary_lines(tab)[..3] == [
     "10:02 pm Mabel’s shoulder finds the floor.",
     "10:02 pm Mabel turns over.",
     "10:00 pm Mabel’s hip finds the floor.",

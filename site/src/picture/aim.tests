@@ -58,10 +58,10 @@ test "however the mouse and the keys are mixed, a pin or a patch lands where it'
     }
 
     for _ in 0..2 {
-      expect_lands_where_shown(tab, tool, () => {
-        if is_keyboard { return tab.press("space") }
-        tab.pointer_down()
-        tab.pointer_up()
+      expect_lands_where_shown(tab, tool, () => if is_keyboard {
+        tab.press("space")
+      } else {
+        click_here(tab)
       })
     }
   }

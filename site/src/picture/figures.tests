@@ -1,5 +1,5 @@
 import test_tabs { BrowserTab, css, wait }
-import ../helpers { numbers_in, open_page, spot_of }
+import ../helpers { diary_lines, numbers_in, open_page, spot_of }
 
 with test_tabs
 
@@ -45,7 +45,7 @@ test "as a couple rolls into the middle, the picture turns them just when the di
   while watched.any(seen => seen.turns < 2 or seen.frames_of_swing > 0) {
     wait(200ms)
     expect tab.texts(css("#time")) != ["7:00 am"]
-    lines = tab.texts(css("[role=log] li"))
+    lines = diary_lines(tab)
     for edit seen in watched {
       turns = lines.count(line => line.ends_with("{seen.guest.title} turns over."))
       seen.frames_of_swing = if turns > seen.turns { 4 } else { max(seen.frames_of_swing - 1, 0) }

@@ -1,6 +1,6 @@
 import random
 import test_tabs { css, wait }
-import ../helpers { chamber_height, gap_under, open_page, point_at_chamber, spot_of }
+import ../helpers { chamber_height, diary_lines, gap_under, open_page, point_at_chamber, spot_of }
 
 with test_tabs
 
@@ -63,7 +63,7 @@ test "Space pricks the chamber that the pin is over, even if the mouse put it th
   point_at_chamber(tab, 10)
   expect tab.has_text(css("#reading"), "Chamber 11:")
   tab.press("space")
-  expect tab.texts(css("[role=log] li"))[0] == "10:00 pm Chamber 11 springs a leak."
+  expect diary_lines(tab)[0] == "10:00 pm Chamber 11 springs a leak."
 }
 
 test "a sleeper who is held up by one arrow can be nudged along with another" {

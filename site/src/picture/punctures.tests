@@ -1,5 +1,7 @@
 import test_tabs { css, wait }
-import ../helpers { click_chamber, figure, numbers_in, open_page, point, point_at_chamber, spot_of }
+import ../helpers {
+  click_chamber, click_here, figure, numbers_in, open_page, point, point_at_chamber, spot_of,
+}
 
 with test_tabs
 
@@ -68,8 +70,7 @@ test "once a hole is patched, the patch is shown over the one that another click
   tab.click("Patch")
   click_chamber(tab, 6)
   expect tab.count(css("#patch-6")) == 1 and tab.has_text(css("#reading"), "Chamber 8:")
-  tab.pointer_down()
-  tab.pointer_up()
+  click_here(tab)
   expect tab.count(css("#patch-7")) == 1
 }
 
@@ -99,8 +100,7 @@ test "a pin or a patch goes past a sleeper, and a pin goes through a patch" {
   for (tool, holes, patches) in [("Pin", 2, 0), ("Patch", 1, 1), ("Pin", 2, 0)] {
     tab.click(tool)
     point(tab, x, y)
-    tab.pointer_down()
-    tab.pointer_up()
+    click_here(tab)
     expect tab.count(css(".hole")) == holes and tab.count(css("[id^=patch-]")) == patches
   }
 }
