@@ -82,30 +82,46 @@ pub fn use_tool(tab: BrowserTab, tool: Str, chamber: Int) {
   tab.press("space")
 }
 
-// Hurries again each time that a seam ends the hurry, until the book is open and can be pressed.
+// Hurries until something ends the hurry, and returns the diary's line about it.
+pub fn next_mishap(tab: BrowserTab) -> Text {
+  tab.press_in("Hurry", "enter")
+  while is_hurried(tab) { wait(200ms) }
+  diary_lines(tab)[0]
+}
+
+fn is_hurried(tab: BrowserTab) -> Bool { tab.count(css("[aria-pressed=true]", text: "Hurry")) == 1 }
+
+pub fn is_book_open(tab: BrowserTab) -> Bool { tab.count(css("dialog")) == 1 }
+
+// This is how a test ends a night. One that needs to stop on the way takes these steps itself.
 pub fn hurry_to_book(tab: BrowserTab) {
-  while not is_book_open(tab) {
-    if tab.is_visible("Hurry") and tab.attribute("Hurry", "aria-pressed") == "false" {
-      tab.press_in("Hurry", "enter")
-    }
-
-    wait(1s)
-  }
-
+  hurry_to_seven(tab)
+  wait_for_book(tab)
   wait_out_pause()
+}
+
+// Returns within a frame of seven, while the book is still shut. It presses Hurry only when that's
+// off, as it is after a seam, so it leaves the focus alone on a night that's hurried already.
+pub fn hurry_to_seven(tab: BrowserTab) {
+  loop {
+    time = tab.texts(css("#time"))[0]
+    if time == "7:00 am" { return }
+    if not is_hurried(tab) { tab.press_in("Hurry", "enter") }
+
+    // Each look is slow in Chromium, so only the last hour goes a frame at a time.
+    wait(if time.starts_with("6:") { 200ms } else { 1s })
+  }
+}
+
+// Returns within a tenth of a second of the book's opening by itself.
+pub fn wait_for_book(tab: BrowserTab) {
+  while not is_book_open(tab) { wait(100ms) }
 }
 
 // Presses are ignored for this long after the book opens or closes.
 pub fn wait_out_pause() { wait(750ms) }
 
 pub fn standing_of(tab: BrowserTab) -> List<Text> { tab.texts(css(".standing p")) }
-
-// Hurries until something ends the hurry, and returns the diary's line about it.
-pub fn next_mishap(tab: BrowserTab) -> Text {
-  tab.press_in("Hurry", "enter")
-  while tab.count(css("[aria-pressed=true]", text: "Hurry")) == 1 { wait(200ms) }
-  diary_lines(tab)[0]
-}
 
 // These places are in pixels from the window's top left corner, and stay put whatever is drawn
 // there.
@@ -135,8 +151,6 @@ fn in_top_layer(tab: BrowserTab, place: (F64, F64)) -> (Text, F64, F64) {
   box = tab.bounding_box(layer)
   (layer, place.0 - box.x, place.1 - box.y)
 }
-
-pub fn is_book_open(tab: BrowserTab) -> Bool { tab.count(css("dialog")) == 1 }
 
 pub fn click_here(tab: BrowserTab) {
   tab.pointer_down()

@@ -105,7 +105,7 @@ test "on its side, a full guest book opens at its start, and a swipe reaches its
   for button in ["Pip", "Biscuit", "Hurry"] { tab.tap(button) }
   wait(3s)
   tab.tap("Pip")
-  wait(36s)
+  hurry_to_book(tab)
   for (width, height) in [(844, 390), (667, 375), (568, 320)] {
     tab.press("escape")
     tab.resize(width, height)

@@ -1,7 +1,7 @@
 import test_tabs { BrowserTab, css, wait }
 import ./helpers {
   click_here, diary_lines, figure, hurry_to_book, is_book_open, next_mishap, open_page,
-  open_weekend, point, standing_of, use_tool, wait_out_pause,
+  open_weekend, point, standing_of, use_tool, wait_for_book, wait_out_pause,
 }
 
 with test_tabs
@@ -75,7 +75,11 @@ test "a top-up starts Saturday full and asleep, and leaves nothing behind after 
   set_time_limit(240s)
   tab = open_weekend()
   tab.set_frame_rate(4)
-  wait(545s)
+
+  // That's the whole night, unhurried.
+  wait(9m)
+  wait_for_book(tab)
+  wait_out_pause()
   escaped = figure(tab, "escaped")
   tab.press_in("Top up and go on", "enter")
   expect 128_400 <= figure(tab, "inside") <= 131_400 and figure(tab, "escaped") == escaped

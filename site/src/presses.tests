@@ -1,9 +1,9 @@
 import random
 import test_tabs { BrowserTab, css, wait }
 import ./helpers {
-  click_here, diary_lines, figure, finger_down_in_window, hurry_to_book, is_book_open, middle_of,
-  next_mishap, open_on_phone, open_page, open_weekend, point_in_window, standing_of, swipe_up,
-  tap_in_window, use_tool, wait_out_pause,
+  click_here, diary_lines, figure, finger_down_in_window, hurry_to_book, hurry_to_seven,
+  is_book_open, middle_of, next_mishap, open_on_phone, open_page, open_weekend, point_in_window,
+  standing_of, swipe_up, tap_in_window, use_tool, wait_for_book, wait_out_pause,
 }
 
 with test_tabs
@@ -24,15 +24,6 @@ fn patch_well(tab: BrowserTab) {
   tab.press_in("Top up and go on", "enter")
   wait(1s)
   patch_as_seams_give_way(tab, [2])
-}
-
-// Returns within 20 milliseconds of the book's opening by itself.
-fn wait_for_book(tab: BrowserTab) {
-  while not is_book_open(tab) { wait(20ms) }
-}
-
-fn hurry_to_seven(tab: BrowserTab) {
-  while not tab.is_visible("Reviews") { _ = next_mishap(tab) }
 }
 
 fn double_click_slowly(tab: BrowserTab, button: Str) {
@@ -311,9 +302,10 @@ test "the book opens by itself 1.5 seconds after the last press of any kind ends
   tab = open_page()
   tab.click("Hurry")
 
-  // This one is held through seven.
+  // This one is held through seven, and for longer than the book would wait.
   tab.key_down("shift")
-  wait(39s)
+  hurry_to_seven(tab)
+  wait(3s)
   tab.key_up("shift")
   targets = ["Pump", "Pin", "Hand", css("h1"), css("#pump"), css("#chamber-3"), css("[role=log]")]
   keys = ["enter", "space", "left", "escape", "shift", "a"]
@@ -336,17 +328,15 @@ test "the book opens by itself 1.5 seconds after the last press of any kind ends
 test "left alone, the book opens 1.5 seconds after seven" {
   set_time_limit(120s)
   tab = open_page()
-  tab.click("Hurry")
-  wait(35s)
-  while not tab.is_visible("Reviews") { wait(20ms) }
+  hurry_to_seven(tab)
   expect_book_after_quiet(tab)
 }
 
 test "a press that's never reported as let go doesn't keep the book shut" {
   set_time_limit(120s)
   tab = open_page()
-  tab.click("Hurry")
-  wait(36500ms)
+  hurry_to_seven(tab)
+  wait(500ms)
   match each("another tab", "Command", "an interruption") {
     "another tab" => {
       tab.key_down("a")
@@ -371,7 +361,7 @@ test "Reviews opens the book at once, even while a key is held" {
   tab = open_page()
   tab.click("Hurry")
   tab.key_down("shift")
-  wait(36500ms)
+  hurry_to_seven(tab)
   tab.click("Reviews")
   expect is_book_open(tab)
 }

@@ -1,13 +1,14 @@
 import test_tabs { css, wait }
-import ../helpers { diary_lines, is_book_open, open_page, wait_out_pause }
+import ../helpers {
+  diary_lines, hurry_to_book, hurry_to_seven, is_book_open, open_page, wait_out_pause,
+}
 
 with test_tabs
 
 test "the morning's reviews agree with the diary" {
   set_time_limit(120s)
   tab = open_page()
-  tab.click("Hurry")
-  wait(39s)
+  hurry_to_book(tab)
   expect tab.texts(css("#time")) == ["7:00 am"]
   lines = diary_lines(tab)
   for index, name in ["Gus", "Mabel"] {
@@ -29,8 +30,8 @@ test "the morning's reviews agree with the diary" {
 test "an empty guest book says so, and can be put down and picked up again" {
   set_time_limit(120s)
   tab = open_page()
-  for button in ["Gus", "Mabel", "Restart", "Hurry"] { tab.click(button) }
-  wait(39s)
+  for button in ["Gus", "Mabel", "Restart"] { tab.click(button) }
+  hurry_to_book(tab)
   expect tab.is_visible("Nobody stayed in bed. The sofa gets five stars.")
   tab.click("Lie in")
   wait_out_pause()
@@ -46,8 +47,8 @@ test "guests who were sent off early still write, and one who comes after seven 
   set_time_limit(120s)
   tab = open_page()
   wait(1500ms)
-  for button in ["Gus", "Mabel", "Hurry"] { tab.click(button) }
-  wait(39s)
+  for button in ["Gus", "Mabel"] { tab.click(button) }
+  hurry_to_book(tab)
   book: List<Text> = [
     "Gus Too short a stay to rate I’d hardly got my nightcap on. Never touched the floor. Left at 10:01 pm.",
     "Mabel Too short a stay to rate I’m sure it would have been delightful. Never touched the floor. Left at 10:01 pm.",
@@ -72,9 +73,11 @@ test "the book gives a rating beside a time of leaving, and no such time for som
   wait(5s)
   tab.click("Gus")
   left_at = tab.texts(css("#time"))[0]
+
+  // It's then about half past six.
   wait(29s)
   tab.click("Pip")
-  wait(5s)
+  hurry_to_book(tab)
   expect tab.texts(css("dialog h3")) == ["Gus★★★★★", "Mabel★★☆☆☆", "Pip Too short a stay to rate"]
   expect tab.texts(css("dialog .left")) == ["Left at {left_at}."]
   expect tab.texts(css("dialog li"))[0].ends_with("Never touched the floor. Left at {left_at}.")
@@ -83,8 +86,8 @@ test "the book gives a rating beside a time of leaving, and no such time for som
 test "a restart just after seven doesn't get the old night's guest book" {
   set_time_limit(120s)
   tab = open_page()
-  tab.click("Hurry")
-  wait(36500ms)
+  hurry_to_seven(tab)
+  wait(500ms)
   expect tab.texts(css("#time")) == ["7:00 am"]
   tab.click("Restart")
   wait(3s)
@@ -95,7 +98,7 @@ test "someone who hurried the night by keyboard keeps their place, before and af
   set_time_limit(120s)
   tab = open_page()
   tab.press_in("Hurry", "enter")
-  wait(39s)
+  hurry_to_book(tab)
   tab.press("escape")
   expect tab.is_focused("Reviews") and tab.attribute("Reviews", "aria-pressed") is none
   wait_out_pause()
@@ -111,7 +114,7 @@ test "every kind of control keeps the focus through seven o'clock and a new nigh
   tab = open_page()
   tab.click("Hurry")
   tab.focus(control)
-  wait(39s)
+  hurry_to_book(tab)
   tab.press_in("Stay another night", "enter")
   expect tab.is_focused(control)
 }

@@ -20,6 +20,21 @@ test "the clock gains a minute each second, or fifteen when it's hurried" {
     and tab.attribute("Hurry", "aria-pressed") == "false"
 }
 
+test "in free play a hurried night takes 36 seconds, whoever comes or goes" {
+  set_time_limit(120s)
+  tab = open_page()
+  tab.click("Hurry")
+  for guest in ["Pip", "Gus"] {
+    wait(10s)
+    tab.click(guest)
+  }
+
+  wait(15500ms)
+  expect tab.texts(css("#time"))[0].starts_with("6:5")
+  wait(1s)
+  expect tab.texts(css("#time")) == ["7:00 am"]
+}
+
 test "the night waits while its tab is hidden" {
   tab = open_page()
   wait(1s)
