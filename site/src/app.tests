@@ -17,32 +17,32 @@ test "a press sends air away on both sides, and it comes back afterward" {
   // Gus would roll into the dent, and keep it from filling.
   tab.click("Gus")
   wait(2s)
-  far_end = chamber_height(tab, 11)
-  point_at_chamber(tab, 5)
+  far_end = chamber_height(tab, 12)
+  point_at_chamber(tab, 6)
   tab.pointer_down()
   wait(400ms)
   expect tab.count(css("#opening-3 .leftward, #opening-7 .rightward")) == 2
   wait(2s)
-  expect chamber_height(tab, 5) < 50.0
-  expect chamber_height(tab, 11) > far_end + 10.0
+  expect chamber_height(tab, 6) < 50.0
+  expect chamber_height(tab, 12) > far_end + 10.0
 
   tab.pointer_up()
   wait(400ms)
   expect tab.count(css("#opening-3 .rightward, #opening-7 .leftward")) == 2
   wait(3s)
-  expect chamber_height(tab, 5) > 150.0
+  expect chamber_height(tab, 6) > 150.0
   expect tab.count(css("#fist")) == 0
 }
 
 test "on an empty, full bed, the chamber under the hand goes lowest, by pointer or by keys" {
   set_time_limit(120s)
-  (pressed, is_keyboard) = (each(0, 11), each(false, true))
+  (pressed, is_keyboard) = (each(1, 12), each(false, true))
   tab = open_page()
   for button in ["Gus", "Mabel", "Restart", "Patch"] { tab.click(button) }
-  click_chamber(tab, 6)
+  click_chamber(tab, 7)
   tab.click("Hand")
   if is_keyboard {
-    tab.press_in("Chamber", if pressed == 0 { "home" } else { "end" })
+    tab.press_in("Chamber", if pressed == 1 { "home" } else { "end" })
     tab.key_down("space")
   } else {
     point_at_chamber(tab, pressed)
@@ -50,17 +50,17 @@ test "on an empty, full bed, the chamber under the hand goes lowest, by pointer 
   }
 
   wait(2s)
-  heights = List.filled_by(12, chamber => chamber_height(tab, chamber))
-  expect heights.count(height => height <= heights[pressed]) == 1
+  heights = List.filled_by(12, index => chamber_height(tab, index + 1))
+  expect heights.count(height => height <= chamber_height(tab, pressed)) == 1
 }
 
 test "the dent follows the pointer" {
   tab = open_page()
-  point_at_chamber(tab, 5)
+  point_at_chamber(tab, 6)
   tab.pointer_down()
-  point_at_chamber(tab, 10)
+  point_at_chamber(tab, 11)
   wait(3s)
-  expect chamber_height(tab, 10) < 50.0 and chamber_height(tab, 5) > 130.0
+  expect chamber_height(tab, 11) < 50.0 and chamber_height(tab, 6) > 130.0
 }
 
 test "a second finger can't end a press, but an interruption does" {
@@ -69,7 +69,7 @@ test "a second finger can't end a press, but an interruption does" {
   tab.finger_down(css("#scene"), 900.0, 620.0, finger: 2)
   tab.finger_up(finger: 2)
   wait(2s)
-  expect tab.count(css("#fist")) == 1 and chamber_height(tab, 5) < 50.0
+  expect tab.count(css("#fist")) == 1 and chamber_height(tab, 6) < 50.0
   tab.cancel_touch()
   wait(1s)
   expect tab.count(css("#fist")) == 0
@@ -77,14 +77,14 @@ test "a second finger can't end a press, but an interruption does" {
 
 test "even the quickest click makes a dent" {
   tab = open_page()
-  click_chamber(tab, 5)
+  click_chamber(tab, 6)
   wait(400ms)
-  expect chamber_height(tab, 5) < 100.0
+  expect chamber_height(tab, 6) < 100.0
 }
 
 test "a press ends when the person goes to another tab" {
   tab = open_page()
-  point_at_chamber(tab, 5)
+  point_at_chamber(tab, 6)
   tab.pointer_down()
   wait(1s)
   expect tab.count(css("#fist")) == 1
@@ -153,7 +153,7 @@ test "a press on the wall or with the other button does nothing" {
   tab = open_page()
   point(tab, 420.0, 30.0)
   click_here(tab)
-  point_at_chamber(tab, 5)
+  point_at_chamber(tab, 6)
   tab.right_click(css("#scene"))
   expect tab.count(css("#fist")) == 0
 }
@@ -204,7 +204,7 @@ test "the mattress can still be pressed after a sleeper is sent off in mid-drag"
   point(tab, 1300.0, 300.0)
   tab.press_in("Gus", "enter")
   tab.pointer_up()
-  click_chamber(tab, 5)
+  click_chamber(tab, 6)
   expect tab.count(css("#gus")) == 0 and tab.count(css("#fist")) == 1
 }
 

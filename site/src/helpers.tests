@@ -25,9 +25,24 @@ pub fn open_weekend() -> BrowserTab {
 
 pub fn point(tab: BrowserTab, x: F64, y: F64) { tab.point_at(css("#scene"), x, y) }
 
-// Chambers are numbered from 0 here, as they are in the code.
-pub fn point_at_chamber(tab: BrowserTab, chamber: Int) {
-  point(tab, 215.0 + 70.0 * F64(chamber), 636.0)
+// The page tests count chambers from 1, as the page does for a person.
+pub type ChamberNumber = Int where 1 <= it <= 12
+
+// The selector of a chamber's "hole", "patch" or "strain", or of the "chamber" itself. Ids count
+// from 0, as the code does.
+pub fn selector_of(part: Str, chamber: ChamberNumber) -> Text { "#{part}-{chamber - 1}" }
+
+pub fn chambers_with(tab: BrowserTab, part: Str) -> List<Int> {
+  List
+    .filled_by(12, index => index + 1)
+    .filter(chamber => tab.count(css(selector_of(part, chamber))) > 0)
+}
+
+// How far across the picture a chamber's middle is.
+pub fn chamber_x(chamber: ChamberNumber) -> F64 { 145.0 + 70.0 * F64(chamber) }
+
+pub fn point_at_chamber(tab: BrowserTab, chamber: ChamberNumber) {
+  point(tab, chamber_x(chamber), 636.0)
 }
 
 pub fn numbers_in(tab: BrowserTab, selector: Str, attribute: Str) -> List<F64> {
@@ -36,8 +51,8 @@ pub fn numbers_in(tab: BrowserTab, selector: Str, attribute: Str) -> List<F64> {
 }
 
 // How far above the floor a chamber's outline reaches.
-pub fn chamber_height(tab: BrowserTab, chamber: Int) -> F64 {
-  numbers = numbers_in(tab, "#chamber-{chamber} .face", "d")
+pub fn chamber_height(tab: BrowserTab, chamber: ChamberNumber) -> F64 {
+  numbers = numbers_in(tab, "{selector_of("chamber", chamber)} .face", "d")
   640.0 - (numbers.chunks(2).map(pair => pair[1]).min() else panic("the outline is empty"))
 }
 
@@ -57,7 +72,7 @@ pub fn figure(tab: BrowserTab, line: Str) -> Int {
   tab.texts(css("#{line}"))[0].replace(",", "").to_int() else panic("that isn't a whole number")
 }
 
-pub fn click_chamber(tab: BrowserTab, chamber: Int) {
+pub fn click_chamber(tab: BrowserTab, chamber: ChamberNumber) {
   point_at_chamber(tab, chamber)
   click_here(tab)
 }
@@ -74,8 +89,8 @@ pub fn swipe_up(tab: BrowserTab, target: Str, x: F64, from_y: F64, to_y: F64) {
 
 pub fn diary_lines(tab: BrowserTab) -> List<Text> { tab.texts(css("[role=log] li")) }
 
-// Uses a tool by the keys. Chambers are numbered from 1 here, as they are in the diary.
-pub fn use_tool(tab: BrowserTab, tool: Str, chamber: Int) {
+// Uses a tool by the keys.
+pub fn use_tool(tab: BrowserTab, tool: Str, chamber: ChamberNumber) {
   tab.press_in(tool, "enter")
   tab.press_in("Chamber", "home")
   for _ in 1..chamber { tab.press("right") }

@@ -1,8 +1,8 @@
 // How the page fits a laptop, and a phone that's upright or on its side.
 import test_tabs { becomes_true, css, wait }
 import ./helpers {
-  click_chamber, diary_lines, figure, hurry_to_book, is_on_screen, open_on_phone, open_page,
-  open_weekend, point_at_chamber, spot_of, standing_of, swipe_up, wait_out_pause,
+  chambers_with, click_chamber, diary_lines, figure, hurry_to_book, is_on_screen, open_on_phone,
+  open_page, open_weekend, point_at_chamber, spot_of, standing_of, swipe_up, wait_out_pause,
 }
 
 with test_tabs
@@ -13,7 +13,7 @@ test "on a phone nothing spills over, and the buttons stay put as the caption ch
   button = tab.bounding_box("Pump")
   tab.click("Pin")
   expect tab.bounding_box("Pump") == button
-  point_at_chamber(tab, 11)
+  point_at_chamber(tab, 12)
   expect tab.bounding_box("Pump") == button and not tab.overflows_horizontally(css("html"))
 }
 
@@ -29,7 +29,7 @@ test "on a phone that's on its side, a chamber can be pricked without scrolling"
   tab.tap("Pin")
   tab.finger_down(css("#scene"), 355.0, 600.0)
   tab.finger_up()
-  expect tab.count(css("#hole-2")) == 1 and tab.bounding_box(css("#scene")) == picture
+  expect chambers_with(tab, "hole") == [3, 7] and tab.bounding_box(css("#scene")) == picture
 }
 
 test "in a laptop's window, the buttons make one row on the first screen" {
@@ -62,12 +62,12 @@ test "any phone on its side shows the whole picture, beside eleven buttons that 
   }
 
   tab.tap("Pin")
-  point_at_chamber(tab, 11)
+  point_at_chamber(tab, 12)
   expect tab.bounding_boxes(css("button")) == buttons and tab.bounding_box(css("#scene")) == picture
   expect is_on_screen(tab.bounding_box(css("#reading")), width, height)
 
   // Chamber 7 has a hole already, and the notice that says so mustn't get in the way.
-  click_chamber(tab, 6)
+  click_chamber(tab, 7)
   notice = tab.bounding_box(css(".notice p"))
   expect tab.bounding_boxes(css(".face, .controls button")).all(box => not box.overlaps(notice))
 }

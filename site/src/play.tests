@@ -1,7 +1,7 @@
 import test_tabs { BrowserTab, css, wait }
 import ./helpers {
-  click_here, diary_lines, figure, hurry_to_book, is_book_open, next_mishap, open_page,
-  open_weekend, point, standing_of, use_tool, wait_for_book, wait_out_pause,
+  chambers_with, click_here, diary_lines, figure, hurry_to_book, is_book_open, next_mishap,
+  open_page, open_weekend, point, standing_of, use_tool, wait_for_book, wait_out_pause,
 }
 
 with test_tabs
@@ -20,7 +20,7 @@ test "Weekend starts a whole mattress with Gus and Mabel, and Restart goes back 
     tab.click("Hurry")
     wait(3s)
     expect diary_lines(tab) == ["10:20 pm A seam gives way in chamber 4.", "10:00 pm Lights out."]
-    expect tab.count(css("#hole-3")) == 1 and tab.attribute("Hurry", "aria-pressed") == "false"
+    expect chambers_with(tab, "hole") == [4] and tab.attribute("Hurry", "aria-pressed") == "false"
   }
 }
 
@@ -41,7 +41,7 @@ test "an empty tin says so, but only to someone who tries to patch a hole" {
   expect tab.is_visible("Chamber 9 has no hole to patch.")
     and not tab.is_visible("The tin is empty.")
   use_tool(tab, "Patch", 4)
-  expect tab.is_visible("The tin is empty.") and tab.count(css("#hole-3")) == 1
+  expect tab.is_visible("The tin is empty.") and chambers_with(tab, "hole") == [4]
 }
 
 test "after seven the host can pump and patch, and Saturday takes the mattress as it then stands" {
@@ -60,14 +60,15 @@ test "after seven the host can pump and patch, and Saturday takes the mattress a
   ledger = ledger_of(tab)
   tab.click("On to Saturday")
   expect ledger_of(tab) == ledger and figure(tab, "pumped") > 128_400
-  expect tab.count(css("#patch-3, #hole-8, #gus, #mabel, #pip")) == 5
+  expect chambers_with(tab, "patch") == [4] and chambers_with(tab, "hole") == [9]
+  expect tab.count(css("#gus, #mabel, #pip")) == 3
   expect diary_lines(tab) == ["10:00 pm Lights out."] and not is_book_open(tab)
   expect standing_of(tab) == ["Weekend 1 · Saturday", "2 in the tin", "3 stars"]
   expect tab.count(css("#tin .used")) == 1
 
   wait_out_pause()
   tab.click("Restart")
-  expect figure(tab, "inside") == 128_400 and tab.count(css("#patch-3, #hole-8, #pip")) == 0
+  expect figure(tab, "inside") == 128_400 and tab.count(css("[id^=patch-], .hole, #pip")) == 0
   expect standing_of(tab) == ["Weekend 1 · Friday", "3 in the tin", "0 stars"]
 }
 
@@ -85,7 +86,7 @@ test "a top-up starts Saturday full and asleep, and leaves nothing behind after 
   expect 128_400 <= figure(tab, "inside") <= 131_400 and figure(tab, "escaped") == escaped
   expect figure(tab, "pumped") == figure(tab, "inside") + escaped
   expect standing_of(tab) == ["Weekend 1 · Saturday", "3 in the tin", "2 stars"]
-  expect tab.count(css(".hole")) == 2 and tab.count(css("#hole-3, #hole-8")) == 2
+  expect chambers_with(tab, "hole") == [4, 9]
   expect diary_lines(tab) == ["10:00 pm Lights out."] and not is_book_open(tab)
   expect tab.texts(css("#time")) == ["10:00 pm"] and tab.count(css(".snore")) == 3
 
@@ -158,9 +159,10 @@ test "a patch is seen to strain before it peels, and the scale marks where that 
   point(tab, 70.0, 600.0)
   tab.pointer_down()
   wait(5s)
-  expect tab.count(css(".strain")) == 1 and tab.count(css("#strain-3, #patch-3")) == 2
+  expect tab.count(css(".strain")) == 1 and chambers_with(tab, "strain") == [4]
+  expect chambers_with(tab, "patch") == [4]
   wait(5s)
-  expect tab.count(css(".strain")) == 0 and tab.count(css("#hole-3")) == 1
+  expect tab.count(css(".strain")) == 0 and chambers_with(tab, "hole") == [4]
   expect diary_lines(tab)[0].ends_with("The patch peels off chamber 4.")
 }
 
@@ -208,7 +210,7 @@ test "Weekend leaves Saturday for free play, which has no tin, seams, peeling or
   wait_out_pause()
   tab.press_in("Weekend", "enter")
   expect tab.texts(css("#time")) == ["10:00 pm"] and tab.count(css(".sleeper")) == 2
-  expect tab.count(css("#gus, #mabel, #hole-6")) == 3 and tab.count(css(".hole")) == 1
+  expect tab.count(css("#gus, #mabel")) == 2 and chambers_with(tab, "hole") == [7]
   for chamber in [1, 2, 4, 9, 11] {
     for tool in ["Pin", "Patch"] { use_tool(tab, tool, chamber) }
   }

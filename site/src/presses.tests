@@ -1,9 +1,10 @@
 import random
 import test_tabs { BrowserTab, css, wait }
 import ./helpers {
-  click_here, diary_lines, figure, finger_down_in_window, hurry_to_book, hurry_to_seven,
-  is_book_open, middle_of, next_mishap, open_on_phone, open_page, open_weekend, point_in_window,
-  standing_of, swipe_up, tap_in_window, use_tool, wait_for_book, wait_out_pause,
+  chambers_with, click_here, diary_lines, figure, finger_down_in_window, hurry_to_book,
+  hurry_to_seven, is_book_open, middle_of, next_mishap, open_on_phone, open_page, open_weekend,
+  point_in_window, selector_of, standing_of, swipe_up, tap_in_window, use_tool, wait_for_book,
+  wait_out_pause,
 }
 
 with test_tabs
@@ -140,7 +141,7 @@ test "with Pin, a double click on Friday's top-up makes no hole" {
   wait(1s)
   double_click_slowly(tab, "Top up and go on")
   expect standing_of(tab)[0] == "Weekend 1 · Saturday"
-  expect tab.count(css(".hole")) == 2 and tab.count(css("#hole-3, #hole-8")) == 2
+  expect chambers_with(tab, "hole") == [4, 9]
 }
 
 test "in free play, a double click on Stay another night doesn't use the tool" {
@@ -151,7 +152,7 @@ test "in free play, a double click on Stay another night doesn't use the tool" {
   wait(1s)
   double_click_slowly(tab, "Stay another night")
   expect diary_lines(tab) == ["10:00 pm Chamber 7 springs a leak.", "10:00 pm Lights out."]
-  expect tab.count(css(".hole")) == 1 and tab.count(css("#hole-6")) == 1
+  expect chambers_with(tab, "hole") == [7]
   expect tab.count(css("#fist, .holding")) == 0 and not tab.has_text(css("main"), "no hole")
 }
 
@@ -197,7 +198,8 @@ fn draw_target(tab: BrowserTab, edit rng: random.Rng) -> ((F64, F64), Text) {
     return (middle_of(tab, button), button)
   }
 
-  things = ["#pump", "#basket", "#gus", "#chamber-2", "#chamber-6", "#chamber-11"]
+  things: List<Text> =
+    ["#pump", "#basket", "#gus"] + [3, 7, 12].map(chamber => selector_of("chamber", chamber))
   (middle_of(tab, css(things[rng.below(things.size)])), "Chamber")
 }
 
@@ -307,7 +309,8 @@ test "the book opens by itself 1.5 seconds after the last press of any kind ends
   hurry_to_seven(tab)
   wait(3s)
   tab.key_up("shift")
-  targets = ["Pump", "Pin", "Hand", css("h1"), css("#pump"), css("#chamber-3"), css("[role=log]")]
+  chamber = css(selector_of("chamber", 4))
+  targets = ["Pump", "Pin", "Hand", css("h1"), css("#pump"), chamber, css("[role=log]")]
   keys = ["enter", "space", "left", "escape", "shift", "a"]
   for _ in 0..24 {
     wait(1400ms)

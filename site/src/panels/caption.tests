@@ -3,8 +3,8 @@ import test_tabs { BrowserTab, css, role, wait }
 import ../guest { Guest }
 import ../helpers {
   click_here, diary_lines, hurry_to_book, is_on_screen, middle_of, open_on_phone, open_page,
-  open_weekend, point, point_at_chamber, scroll_to, spot_of, standing_of, tap_in_window, use_tool,
-  wait_out_pause,
+  open_weekend, point, point_at_chamber, scroll_to, selector_of, spot_of, standing_of,
+  tap_in_window, use_tool, wait_out_pause,
 }
 
 with test_tabs
@@ -53,8 +53,8 @@ test "three taps with Patch leave one notice, which covers nothing and can be ta
   tab = open_on_phone(width, height)
   for button in ["Weekend", "Patch"] { tab.press_in(button, "enter") }
   (layout, standing) = (tab.bounding_boxes(css(fixtures)), standing_of(tab))
-  for chamber in [0, 3, 8] {
-    tap_in_window(tab, middle_of(tab, css("#chamber-{chamber}")))
+  for chamber in [1, 4, 9] {
+    tap_in_window(tab, middle_of(tab, css(selector_of("chamber", chamber))))
     wait(600ms)
   }
 
@@ -79,9 +79,9 @@ test "three taps with Patch leave one notice, which covers nothing and can be ta
 
 // Each notice, and the tool and chamber that bring it once `empty_tin` is done.
 const mistakes = [
-  ("Chamber 12 has a hole already.", "Pin", 11),
-  ("Chamber 10 has no hole to patch.", "Patch", 9),
-  ("The tin is empty.", "Patch", 11),
+  ("Chamber 12 has a hole already.", "Pin", 12),
+  ("Chamber 10 has no hole to patch.", "Patch", 10),
+  ("The tin is empty.", "Patch", 12),
 ]
 
 fn empty_tin(tab: BrowserTab) {
@@ -110,7 +110,7 @@ test "in any window, however it's scrolled, a notice is seen, and covers and mov
       click_here(tab)
       expect_clear_notice(tab, words, width, height)
       expect tab.bounding_boxes(css(fixtures)) == layout
-      expect tab.has_text(css("#reading"), "Chamber {chamber + 1}")
+      expect tab.has_text(css("#reading"), "Chamber {chamber}")
       expect not tab.bounding_box(css("#reading")).overlaps(tab.bounding_box(css(notice)))
     }
   }

@@ -8,12 +8,12 @@ test "the diary lists what was done, with the newest first, and leaves out what 
   wait(1500ms)
   tab.click("Biscuit")
   tab.click("Pin")
-  click_chamber(tab, 0)
-  click_chamber(tab, 0)
+  click_chamber(tab, 1)
+  click_chamber(tab, 1)
   wait(1s)
   tab.click("Patch")
-  click_chamber(tab, 6)
-  click_chamber(tab, 6)
+  click_chamber(tab, 7)
+  click_chamber(tab, 7)
   tab.click("Mabel")
   expect diary_lines(tab) == [
     "10:02 pm Mabel leaves for the sofa.",

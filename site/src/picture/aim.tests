@@ -1,8 +1,9 @@
 import random
 import test_tabs { BrowserTab, css, wait }
 import ../helpers {
-  click_here, diary_lines, hurry_to_book, next_mishap, numbers_in, open_page, open_weekend, point,
-  point_at_chamber, point_in_window, scroll_to, spot_of, use_tool,
+  chamber_x, chambers_with, click_here, diary_lines, hurry_to_book, next_mishap, numbers_in,
+  open_page, open_weekend, point, point_at_chamber, point_in_window, scroll_to, selector_of,
+  spot_of, use_tool,
 }
 
 with test_tabs
@@ -11,29 +12,26 @@ with test_tabs
 fn shown_chamber(tab: BrowserTab) -> Int? {
   caption = try tab.texts(css("#reading")).first()
   number = caption.cut(':').0.replace("Chamber ", "").to_int() else panic("that isn't a chamber")
-  expect tab.attribute(css("#aim"), "d") == tab.attribute(css("#chamber-{number - 1} .face"), "d")
-  number - 1
-}
-
-fn seals(tab: BrowserTab) -> List<Text> {
-  List.filled_by(12, chamber => {
-    if tab.count(css("#hole-{chamber}")) == 1 { return "holed" }
-    if tab.count(css("#patch-{chamber}")) == 1 { "patched" } else { "whole" }
-  })
+  face = css("{selector_of("chamber", number)} .face")
+  expect tab.attribute(css("#aim"), "d") == tab.attribute(face, "d")
+  number
 }
 
 fn expect_lands_where_shown(tab: BrowserTab, tool: Str, use_tool: fn()) {
-  var expected = seals(tab)
+  var holes = chambers_with(tab, "hole"), patches = chambers_with(tab, "patch")
   if shown_chamber(tab) is some(chamber) {
-    if tool == "Pin" {
-      expected[chamber] = "holed"
-    } else if tool == "Patch" and expected[chamber] == "holed" {
-      expected[chamber] = "patched"
+    if tool == "Pin" and not holes.has(chamber) {
+      holes.push(chamber)
+      patches.retain(other => other != chamber)
+    } else if tool == "Patch" and holes.has(chamber) {
+      patches.push(chamber)
+      holes.retain(other => other != chamber)
     }
   }
 
   use_tool()
-  expect seals(tab) == expected
+  expect chambers_with(tab, "hole") == holes.sorted()
+  expect chambers_with(tab, "patch") == patches.sorted()
 }
 
 test "however the mouse and the keys are mixed, a pin or a patch lands where it's shown" {
@@ -73,7 +71,7 @@ test "a pin that's chosen while the pointer rests on a sleeper is shown under th
   point(tab, x, y)
   expect shown_chamber(tab) is none
   tab.press_in("Pin", "enter")
-  expect shown_chamber(tab) == 2
+  expect shown_chamber(tab) == 3
 }
 
 test "after a scroll under a resting mouse, the outline is on the chamber that's pricked" {
@@ -82,9 +80,9 @@ test "after a scroll under a resting mouse, the outline is on the chamber that's
   tab.press_in("Pin", "enter")
   scroll_to(tab, 100.0)
   point_in_window(tab, (268.0, 341.0))
-  expect shown_chamber(tab) == 2
+  expect shown_chamber(tab) == 3
   scroll_to(tab, 0.0)
-  expect shown_chamber(tab) == 1
+  expect shown_chamber(tab) == 2
   click_here(tab)
   expect diary_lines(tab)[0].ends_with("Chamber 2 springs a leak.")
 }
@@ -94,7 +92,7 @@ test "once Gus has rolled under a resting hand, no chamber is outlined, and a cl
   tab = open_weekend()
   tab.resize(1366, 768)
   point(tab, 565.0, 450.0)
-  expect shown_chamber(tab) == 5
+  expect shown_chamber(tab) == 6
   for _ in 0..2 { _ = next_mishap(tab) }
   tab.press_in("Hurry", "enter")
   wait(8s)
@@ -108,7 +106,7 @@ fn expect_click_as_shown(tab: BrowserTab, tool: Str) {
   (shown, others) = (shown_chamber(tab), tab.texts(css("[aria-pressed=true], #pumped")))
   expect_lands_where_shown(tab, tool, () => click_here(tab))
   if tool == "Hand" and shown is some(chamber) {
-    expect numbers_in(tab, "#fist", "transform")[0].is_near(215.0 + 70.0 * F64(chamber), 21.0)
+    expect numbers_in(tab, "#fist", "transform")[0].is_near(chamber_x(chamber), 21.0)
   } else {
     expect tab.count(css("#fist")) == 0
   }
@@ -165,13 +163,13 @@ test "the outline finds a mouse that the picture has scrolled under" {
   expect shown_chamber(tab) is none
   scroll_to(tab, 450.0)
   wait(200ms)
-  expect shown_chamber(tab) == 6
+  expect shown_chamber(tab) == 7
 }
 
 test "with Hand over a sleeper nothing is outlined, even if the keys had chosen a chamber" {
   tab = open_page()
   tab.press_in("Chamber", "end")
-  expect shown_chamber(tab) == 11
+  expect shown_chamber(tab) == 12
   (x, y) = spot_of(tab, "gus")
   point(tab, x, y)
   expect shown_chamber(tab) is none
@@ -179,35 +177,35 @@ test "with Hand over a sleeper nothing is outlined, even if the keys had chosen 
 
 test "the outline goes back to a resting mouse when the keys leave the mattress" {
   tab = open_page()
-  point_at_chamber(tab, 3)
+  point_at_chamber(tab, 4)
   tab.press_in("Chamber", "end")
-  expect shown_chamber(tab) == 11
+  expect shown_chamber(tab) == 12
   tab.press("tab")
-  expect shown_chamber(tab) == 3
+  expect shown_chamber(tab) == 4
 }
 
 test "nothing is outlined while the book or its pause would take the click" {
   set_time_limit(120s)
   tab = open_page()
-  point_at_chamber(tab, 0)
+  point_at_chamber(tab, 1)
   hurry_to_book(tab)
   expect shown_chamber(tab) is none
   tab.press("escape")
   wait(700ms)
   expect shown_chamber(tab) is none
   wait(100ms)
-  expect shown_chamber(tab) == 0
+  expect shown_chamber(tab) == 1
 }
 
 test "the keys' outline isn't drawn under a mouse whose click would go elsewhere" {
   // Gus is lying on chamber 3, and a patch on chamber 8 would go on the hole in 7.
-  (tool, x, y, chamber) = each(("Hand", 365.0, 495.0, 2), ("Patch", 705.0, 600.0, 7))
+  (tool, x, y, chamber) = each(("Hand", 365.0, 495.0, 3), ("Patch", 705.0, 600.0, 8))
   tab = open_page()
   tab.click(tool)
   point(tab, x, y)
   tab.press_in("Chamber", "home")
-  for index in 0..12 {
-    expect shown_chamber(tab) == if index == chamber { none } else { some(index) }
+  for picked in 1..=12 {
+    expect shown_chamber(tab) == if picked == chamber { none } else { some(picked) }
     tab.press("right")
   }
 }

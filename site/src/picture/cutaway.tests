@@ -20,8 +20,8 @@ fn read_chambers(tab: BrowserTab) -> List<Reading> {
   readings
 }
 
-fn lightness(tab: BrowserTab, chamber: Int) -> F64 {
-  fill = tab.attribute(css("#chamber-{chamber} .face"), "fill") else ""
+fn lightness(tab: BrowserTab, index: Int) -> F64 {
+  fill = tab.attribute(css("#chamber-{index} .face"), "fill") else ""
   (colors.parse(fill) else panic("that isn't a color")).to_oklab().0
 }
 

@@ -1,6 +1,8 @@
 import random
 import test_tabs { css, wait }
-import ../helpers { chamber_height, diary_lines, gap_under, open_page, point_at_chamber, spot_of }
+import ../helpers {
+  chamber_height, chambers_with, diary_lines, gap_under, open_page, point_at_chamber, spot_of,
+}
 
 with test_tabs
 
@@ -9,11 +11,11 @@ test "the keys prick and patch a chamber, and stop at the end of the bed" {
   tab.click("Pin")
   tab.focus("Chamber")
   for key in ["end", "right", "left", "enter"] { tab.press(key) }
-  expect tab.count(css("#hole-10")) == 1
+  expect chambers_with(tab, "hole") == [7, 11]
     and tab.attribute("Chamber", "aria-valuetext") == "11, holed"
   tab.click("Patch")
   tab.press_in("Chamber", "space")
-  expect tab.count(css("#patch-10")) == 1
+  expect chambers_with(tab, "patch") == [11]
 }
 
 test "a held key presses and slides, until the focus moves on" {
@@ -23,7 +25,7 @@ test "a held key presses and slides, until the focus moves on" {
   tab.press("right")
   tab.press("right")
   wait(3s)
-  expect chamber_height(tab, 7) < 50.0
+  expect chamber_height(tab, 8) < 50.0
   tab.press("tab")
   wait(1s)
   expect tab.count(css("#fist")) == 0
@@ -60,7 +62,7 @@ test "Space pricks the chamber that the pin is over, even if the mouse put it th
   tab = open_page()
   tab.click("Pin")
   tab.focus("Chamber")
-  point_at_chamber(tab, 10)
+  point_at_chamber(tab, 11)
   expect tab.has_text(css("#reading"), "Chamber 11:")
   tab.press("space")
   expect diary_lines(tab)[0] == "10:00 pm Chamber 11 springs a leak."

@@ -1,6 +1,7 @@
 import test_tabs { css, wait }
 import ../helpers {
-  click_chamber, click_here, figure, numbers_in, open_page, point, point_at_chamber, spot_of,
+  chamber_x, chambers_with, click_chamber, click_here, figure, numbers_in, open_page, point,
+  point_at_chamber, selector_of, spot_of,
 }
 
 with test_tabs
@@ -8,10 +9,10 @@ with test_tabs
 test "the bed leaks from the start, until its hole is patched" {
   tab = open_page()
   wait(1s)
-  expect tab.count(css("#hole-6")) == 1 and tab.count(css(".jet")) == 1
+  expect chambers_with(tab, "hole") == [7] and tab.count(css(".jet")) == 1
   tab.click("Patch")
-  click_chamber(tab, 6)
-  expect tab.count(css("#patch-6")) == 1 and tab.count(css(".hole, .jet, #fist")) == 0
+  click_chamber(tab, 7)
+  expect chambers_with(tab, "patch") == [7] and tab.count(css(".hole, .jet, #fist")) == 0
   escaped = figure(tab, "escaped")
   wait(3s)
   expect escaped > 0 and figure(tab, "escaped") == escaped
@@ -23,8 +24,8 @@ test "a second hole lets out about twice as much" {
   wait(2s)
   with_one = figure(tab, "escaped")
   tab.click("Pin")
-  click_chamber(tab, 11)
-  expect tab.count(css("#hole-11")) == 1 and tab.count(css(".jet")) == 2
+  click_chamber(tab, 12)
+  expect chambers_with(tab, "hole") == [7, 12] and tab.count(css(".jet")) == 2
   wait(2s)
   expect F64(figure(tab, "escaped") - with_one).is_near(2.0 * F64(with_one), 0.4 * F64(with_one))
 }
@@ -32,46 +33,47 @@ test "a second hole lets out about twice as much" {
 test "a patch closes one hole of three, and it stays on through a squashing and a pumping" {
   tab = open_page()
   tab.click("Pin")
-  for chamber in [0, 5] { click_chamber(tab, chamber) }
+  for chamber in [1, 6] { click_chamber(tab, chamber) }
   tab.click("Patch")
-  click_chamber(tab, 5)
+  click_chamber(tab, 6)
   tab.click("Hand")
   tab.click("Pump")
-  point_at_chamber(tab, 5)
+  point_at_chamber(tab, 6)
   tab.pointer_down()
   wait(2s)
-  expect tab.count(css("#hole-0, #patch-5, #hole-6")) == 3
+  expect chambers_with(tab, "hole") == [1, 7] and chambers_with(tab, "patch") == [6]
   expect tab.count(css(".hole")) == 2 and tab.count(css(".jet")) == 2
 }
 
 test "a patch with no hole, or a pin in an old one, gets an explanation" {
   tab = open_page()
   tab.click("Patch")
-  click_chamber(tab, 2)
-  expect tab.is_visible("Chamber 3 has no hole to patch.") and tab.count(css("#patch-2")) == 0
+  click_chamber(tab, 3)
+  expect tab.is_visible("Chamber 3 has no hole to patch.")
+    and chambers_with(tab, "patch").is_empty()
   tab.click("Pin")
-  click_chamber(tab, 6)
+  click_chamber(tab, 7)
   expect tab.is_visible("Chamber 7 has a hole already.") and tab.count(css(".hole")) == 1
 }
 
 test "a patch that just misses a hole goes on it" {
   tab = open_page()
   tab.click("Patch")
-  point_at_chamber(tab, 7)
+  point_at_chamber(tab, 8)
   expect tab.has_text(css("#reading"), "Chamber 7:")
-  click_chamber(tab, 7)
-  expect tab.count(css("#patch-6")) == 1
+  click_chamber(tab, 8)
+  expect chambers_with(tab, "patch") == [7]
 }
 
 test "once a hole is patched, the patch is shown over the one that another click would close" {
   tab = open_page()
   tab.click("Pin")
-  click_chamber(tab, 7)
+  click_chamber(tab, 8)
   tab.click("Patch")
-  click_chamber(tab, 6)
-  expect tab.count(css("#patch-6")) == 1 and tab.has_text(css("#reading"), "Chamber 8:")
+  click_chamber(tab, 7)
+  expect chambers_with(tab, "patch") == [7] and tab.has_text(css("#reading"), "Chamber 8:")
   click_here(tab)
-  expect tab.count(css("#patch-7")) == 1
+  expect chambers_with(tab, "patch") == [7, 8]
 }
 
 test "each hole is drawn on its own chamber, and hisses only while air is getting out" {
@@ -79,12 +81,12 @@ test "each hole is drawn on its own chamber, and hisses only while air is gettin
   tab = open_page()
   tab.click("Pin")
   tab.press_in("Chamber", "home")
-  for chamber in 0..12 {
+  for chamber in 1..=12 {
     for key in ["space", "right"] { tab.press(key) }
 
     // A hole is a little way back from the cut, so perspective draws it toward the middle.
-    x = numbers_in(tab, "#hole-{chamber}", "transform")[0]
-    expect x.is_near(215.0 + 70.0 * F64(chamber), 11.0)
+    x = numbers_in(tab, selector_of("hole", chamber), "transform")[0]
+    expect x.is_near(chamber_x(chamber), 11.0)
   }
 
   expect tab.count(css(".jet")) == 12
