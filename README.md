@@ -1,35 +1,154 @@
 # The Sinking Air Mattress
 
-A guest bed, cut open to show its twelve chambers. It has a slow leak, and it's ten at night. By the
-small hours it will have folded around its sleepers and rolled them into the middle, unless you do
-something. At seven, everyone who has been in it reviews their stay.
+This page is a toy for anyone who has slept on a guest bed. It shows an air mattress, cut open so that
+you can see the air move between its twelve chambers. It has a slow leak, and it's ten at night. By
+the small hours it will have folded around its sleepers and rolled them into the middle, unless you
+do something. At seven, everyone who has been in it reviews their stay.
 
-- **Hand:** press the mattress, and hold or slide. On an empty, full bed, the chamber that you press
-  goes lowest. Drag a sleeper up to drop them, or down to lift the others.
-- **Pin** and **Patch:** pick a chamber. Each can have one hole, and a pin goes through a patch. A
-  patch that the pointer puts one chamber from a hole goes on the hole.
-- **Gus, Mabel, Pip** and **Biscuit** the dog: drop them on the bed, or send them off.
-- **Pump:** press the button for a stroke, or hold the pump in the picture.
-- **Hurry,** or the clock on the wall: the night takes 36 seconds in place of nine minutes.
-- **Weekend:** host three nights that can be won or lost, as described below.
-- **Keys:** Tab to the mattress, choose a chamber with the arrows, and use the tool with Space. Tab
-  to a sleeper, and carry them with the arrows. They drop when the last arrow is let go.
+## Starting it
+
+You need Stet, and node 22.15 or later. Run this in the project's folder, and then open the address
+that it prints.
+
+    stet run --watch
+
+### A first night
+
+1. The clock starts as the page opens, so press **Restart** when you're ready. It's 10:00 pm, Gus and
+   Mabel are asleep, and a hole in chamber 7 says "psss". The chambers have their numbers under them.
+2. Within half a minute, press **Patch** and click chamber 7. The hiss stops, the figure for escaped
+   air stops climbing, and the diary says "Chamber 7 is patched."
+3. Press **Hand**, and click chamber 7 once more. A fist dents the bed, and the air that it pushes
+   aside lifts Gus and Mabel for a moment.
+4. Press **Hurry**, and wait. Within 40 seconds it's 7:00 am, and the guest book opens. Both guests
+   give five stars, and Gus writes "Slept like a log. Where can I buy one?"
+
+To see what you saved them from, press **Stay another night**. Wait a second, press **Hurry**, and
+leave the hole alone. They roll into the middle, and Gus writes "You have a beautiful floor. I got to
+know it well."
+
+## How to play
+
+The page opens in free play, where nothing is at stake.
+
+- **Hand** presses the mattress, and you can hold or slide it. On an empty, full bed, the chamber that
+  you press goes lowest. Drag a sleeper up to drop them, or down to lift the others.
+- **Pin** pricks the chamber that you pick, and **Patch** patches it. A patch that the pointer puts
+  one chamber from a hole goes on the hole. A tool stays chosen until you choose another.
+- **Gus, Mabel, Pip** and **Biscuit** the dog each have a button that drops them on the bed or sends
+  them off. Biscuit's basket does the same for him.
+- **Pump** gives one stroke. The pump in the picture works for as long as you hold it.
+- **Hurry** speeds up the night, and so does the clock on the wall. At seven the button becomes
+  **Reviews**, which opens the guest book at once.
+- **Restart** starts a new night with whoever is in bed, as the book's **Stay another night** does.
+  In a weekend, it goes back to Friday.
+- **Weekend** starts weekend 1, which is three nights that can be won or lost. Pressing it again goes
+  back to a fresh night of free play with Gus and Mabel.
+
+To play by the keys, Tab to the mattress, choose a chamber with the arrows, and use the tool with
+Space. Tab to a sleeper, and carry them with the arrows. They drop when the last arrow is let go.
 
 A phone on its side has the whole picture and all eleven buttons on its first screen. The air's figures
 and the diary are below, and a swipe scrolls to them unless it has taken hold of something.
 
-It's written in Stet, whose pages are experimental. It has been tried only in Chromium.
+## The rules
 
-    stet run --watch    # serves the page
-    stet prove          # proves the claims
-    stet test           # runs the tests, some of them in Chromium
+These hold in free play and in a weekend, except where they say otherwise.
 
-## Presses
+### The clock and the diary
 
-The page can't know which presses are meant, so it keeps these rules, in free play and in a weekend.
+- A night goes forward in *ticks*, sixty to a real second. Each tick adds a second to the bedroom's
+  clock, or fifteen in a hurry, so a night takes nine minutes or 36 seconds. The times in these rules
+  are by that clock, except for those under Presses.
+- The diary tells of each turn and each touch of the floor, and of no others. Coming back to the floor
+  within five minutes, without a turn, counts as the same touch. No entry is ever changed or lost.
+- At seven the clock stops, and the diary gets its last entry. From then on nobody turns or loses
+  sleep, no hole opens by itself, and nothing changes the book. Holes go on leaking, and you can still
+  pump and patch.
 
-- **The book opens by itself** only when 1.5 seconds have passed since seven, and since the host's last
-  click, tap, key or hold ended, anywhere on the page. Reviews opens it at once.
+### The air
+
+- Air is counted in whole units, and what's inside always equals what was pumped in minus what escaped.
+  The air that a mattress starts with counts as pumped in, and neither figure ever goes down.
+- The air that fits in a chamber follows its whole shape. It's 10,000 units times the chamber's mean
+  height over its full height, to the nearest unit. A chamber's pressure is the air that it holds
+  beyond that, and the room's pressure is 0.
+- Air flows only from higher pressure to lower, and in only three ways.
+  - Through an opening between two chambers, it never overshoots. Some always goes if their pressures
+    differ by more than 1.
+  - Through a hole, it leaves exactly when the chamber's pressure is above the room's.
+  - While the pump blows or tops up, it comes in exactly when the pump's pressure is above the
+    chamber's.
+- The openings and the holes take turns, and no tick skips one. Each goes by the pressures as its turn
+  comes.
+
+### Holes and patches
+
+- A chamber can have one hole. A pin opens one, even through a patch, and only a patch closes one.
+  Each works on the chamber that it's given, and on no other.
+- A night of free play starts with a hole in chamber 7, and patches never run out. Only a weekend's
+  seams and peeling open a hole without a pin.
+
+### The sleepers
+
+- A sleeper turns over only while some part of them touches the floor, and each turn needs an earlier
+  touch of its own. The dog keeps the same rule. Touching means being within the fabric's thickness of
+  the floor, which is 1/160 of the mattress's height.
+- Between ticks, nothing that you do turns, moves or replaces a sleeper who stays in bed.
+- A sleeper faces the side that they're lying on, except while they swing over in a turn.
+- Rolling into the middle tips a sleeper by less than 45 degrees, and leaves their head and feet tilted
+  toward the side that they're lying on.
+- A guest who gets up and comes back starts on their first side again, as everyone does on a new night.
+  That's a new stay, and not a turn.
+
+### The reviews
+
+- Everyone who was in bed before seven writes exactly one review, which covers all of their stays that
+  night. Nobody else writes one, and the order is Gus, Mabel, Pip, Biscuit.
+- A guest gives stars if their stays add up to an hour or more. The floor costs them some of the five,
+  and more the more often they turned. After a shorter time, their review says "Too short a stay to
+  rate", and still says whether they met the floor.
+- A guest who is out of bed at seven adds when they last left, as in "Left at 6:45 am."
+- The line about the sofa is only for a night when nobody was in bed at all.
+
+### A weekend
+
+Free play has none of these rules.
+
+- **There are three nights.** Friday has Gus and Mabel, Saturday adds Pip, and Sunday adds Biscuit.
+  Nobody can be dropped in or sent off. Friday's mattress is full and whole.
+- **There's one mattress.** The book leads on to the next night, which takes the air, the holes, the
+  patches and the tin as they stand at that moment, though air moves between the chambers as the guests
+  settle. That night starts at 10:00 pm with a new diary, the pump at rest and nobody woken. Earlier
+  reviews and stars don't change.
+- **Top up and go on** is in Friday's and Saturday's books. It first fills the mattress back up to
+  Friday's 128,400 units or a little over, to at most 131,400, and changes nothing else. It's instant,
+  lets no air escape, and works however flat the mattress is and however many holes are open. The new
+  air counts as pumped in. A mattress that's fuller already keeps what it has.
+- **Two seams give way each night,** at different whole minutes from 10:10 pm to 3:00 am. The six are
+  in six different chambers. The weekend's number alone decides where and when, and each weekend differs
+  from the last. A seam opens a hole even through a patch. Where there's one already, nothing happens.
+- **The tin has three patches** for the whole weekend. You can close any hole until it's empty, and
+  only that uses one. A patch that's pricked, split or peeled is lost, so the patches in the tin, on the
+  mattress and lost always add up to three.
+- **A patch strains** while its chamber's pressure is above 1,200, which is marked on the pressure
+  scale. It peels off after five unbroken minutes of that. A new patch starts with no strain, and so
+  does a new night.
+- **Guests can be woken.** Everyone is awake while the pump blows, and so is a guest who's being held.
+  They sleep 20 minutes after that ends, and overlaps count once. A review gives the whole minutes awake,
+  if there are any, and each full hour takes off a star, down to one.
+- **Hurry ends** when a seam gives way, a patch peels or the pump blows.
+- **The stars add up.** The top of the picture shows the weekend's number, the day, the tin and the
+  stars so far, which count from seven each morning. Sunday's book has the verdict, which is each night's
+  stars and their total out of 45. From there you can try the same weekend again, or go on to the next.
+- **The caption gives the goal** in place of Hand's hint, for Friday's first ten minutes.
+
+### Presses
+
+The page can't know which presses are meant, so it keeps these rules.
+
+- **The book opens by itself** once a night, when 1.5 seconds have passed since seven, and since your
+  last click, tap, key or hold ended, anywhere on the page.
 - **For 0.75 seconds after the book opens or closes,** however that came about, a click, a tap, Enter
   or Space does nothing, anywhere on the page. It isn't saved for later, even if it's held for longer.
   Tab, Escape and scrolling still work, and the night runs on.
@@ -43,170 +162,40 @@ The page can't know which presses are meant, so it keeps these rules, in free pl
   in the caption, or on the bedroom's left wall if the caption is below the window. A narrow caption
   makes room by giving just its chamber's number.
 
-## A weekend
+## What's proved and what's only tested
 
-The page opens in free play, where nothing is at stake. **Weekend** starts weekend 1, and pressing it
-again goes back to a fresh night of free play with Gus and Mabel. These rules are only for weekends.
+The proofs are about the simulation. **What the page draws and what a click does are only tested.**
+That takes in the controls, the layout, the rules under Presses, and all of the motion.
 
-- **Three nights.** Friday has Gus and Mabel, Saturday adds Pip, and Sunday adds Biscuit. Nobody can
-  be dropped in or sent off. Friday's mattress is full and whole, and Restart goes back to it.
-- **One mattress.** The book leads on to the next night, which takes the mattress as it stands at
-  that moment, with a new diary and its guests settled. Until then the host can still pump and patch.
-- **Top up and go on,** in Friday's and Saturday's books, first fills the mattress back up to Friday's
-  128,400 units, or a little over. It's instant, and works however flat the mattress is and however
-  many holes are open. It changes no hole, patch, review or star, takes nothing from the tin and costs
-  nobody any sleep. The new air counts as pumped in. A mattress that's fuller already keeps what it has.
-- **Seams.** Two give way each night, at different whole minutes from 10:10 pm to 3:00 am, and in six
-  different chambers. The weekend's number alone decides where and when, and each weekend differs
-  from the last. A seam opens a hole even through a patch. Where there's one already, nothing happens.
-- **The tin** has three patches for the whole weekend, and closing a hole uses one. A patch that's
-  pricked, split or peeled is lost.
-- **Peeling.** A patch strains while its chamber's pressure is above 1,200, and peels off after five
-  unbroken minutes of that in one night. A new patch starts from nothing. None peels at seven or after.
-- **Waking.** Everyone is awake while the pump blows, and so is a guest who's being held. They sleep
-  20 minutes after that ends. Overlaps count once, and nothing counts after seven. A review gives the
-  whole minutes awake, if there are any, and each full hour takes off a star, down to one.
-- **Hurry** ends when a seam gives way, a patch peels or the pump blows.
-- **The verdict** is in Sunday's book: each night's stars, and their total out of 45. From there the
-  host can try the same weekend again, or go on to the next.
+| Subject | These are proved | These are only tested |
+|-|-|-|
+| The clock | It gains what it should. At seven it stops, as do turns, seams, peeling and changes to the book, while leaks go on. | A seam or a peel ends Hurry. |
+| The diary | No entry is changed or lost, and none follows the morning's. | It has the right entries, including the morning's, in the right words. |
+| The air | Every rule holds. The one for what fits assumes a skin between the floor and a million units up. | The skin stays there, and air moves at the right speed. |
+| Holes | Only a pin, a seam or a peel opens one, and only a patch closes one. A tool changes just its own chamber. | Free play starts with its hole. |
+| The sleepers | Every rule holds for one stay in bed. | They do turn, at the right time, and they stay on the bed. |
+| The reviews | The right guests write one and give stars, and their time in bed is counted to the second. | The order, the words, the time of leaving and the floor's cost in stars are right. |
+| A weekend | The guests, the tin and the choice of seams keep their rules. Going on keeps what it should, and a top-up adds the right amount. | Weekends 1 and 2 have their own seams, and the stars are added up rightly. A top-up finishes, and leaves the guests still, asleep and off the floor. |
+| Seams, peeling and waking | Each second keeps their rules, and each hour awake costs its star. Free play has none of the three. | Over a whole night, no seam is missed, nothing else clears a strain, and no time awake goes uncounted. |
 
-The top of the picture shows the weekend's number, the day, the tin and the stars so far. A night's
-stars count from seven. The mark at 1,200 on the pressure scale is there only in a weekend.
-
-## The rules
-
-A night goes forward in *ticks*, sixty to a real second. Each tick adds a second to the bedroom's
-clock, or fifteen in a hurry. The times below are by that clock.
-
-**Air is counted in whole units, and what's inside equals what was pumped in minus what escaped.**
-This is proved for every state that the air can be in. The air that it starts with counts as pumped
-in. It's also proved that during a night air comes in only while the pump is blowing, that a
-mattress with no holes loses none, and that neither figure ever goes down.
-
-**Air flows only from higher pressure to lower.** A chamber's pressure is proved to be the air that
-it holds beyond what fits in its present shape, and the room's is 0. Air can move in only three
-ways, and the rule is proved for each:
-
-- Through an opening, it goes toward the lower pressure and never overshoots. Some always goes if
-  the two differ by more than 1.
-- Through a hole, it leaves exactly when the chamber's pressure is above the room's.
-- While the pump is blowing, it comes in exactly when the pump's pressure is above the chamber's. A
-  top-up's air comes in the same way.
-
-The openings and holes take turns, and the rule is about the pressures as each one's turn comes.
-It's proved that no tick skips one.
-
-**The air that fits in a chamber always follows that chamber's whole shape.** It's 10,000 units times
-the chamber's mean height over its full height, to the nearest unit. This is proved for every state
-that the mattress can be in, so long as the chamber's skin is between the floor and a million units
-up. That the skin stays there is only tested.
-
-**A hole opens only by a pin, a seam at its minute, or a patch that has strained for five minutes.
-Only a patch closes one.** These are proved:
-
-- A pin and a patch each do their job on the chamber that they're given, and on no other.
-- In free play nothing else changes a hole or a patch, so it has no seams or peeling.
-- In a weekend, a chamber opens by itself exactly when one of that night's seams is due there, or its
-  patch has been above 1,200 for five minutes running. This is proved for one second at a time.
-- Nothing opens by itself at seven or after.
-- A new patch starts with no strain, and so does a new night.
-- Every weekend has six seams in six chambers, two a night, at different whole minutes from 10:10 pm
-  to 3:00 am. They depend only on its number, and are never the same as the last weekend's.
-
-**In a weekend, the patches in the tin, on the mattress and lost always add up to three.** This is
-proved, and so is that the tin loses one exactly when a hole is closed, and that a hole can be
-patched unless the tin is empty.
-
-**Going on to the next night without a top-up makes or loses no air, hole or patch.** It's proved that
-the air pumped in, escaped and inside stays the same, and so do the tin and every hole and patch. Air
-does move between the chambers as the guests settle.
-
-The rules for air and for turning over are proved for a weekend's nights too. So is who is in bed
-each night, and that Friday's mattress is full and whole.
-
-**Topping up changes no hole, patch, review or star, takes nothing from the tin, and costs nobody any
-sleep.** These are proved of the night that follows a top-up:
-
-- It starts with 128,400 to 131,400 units inside, or with just what there was if that's more than
-  128,400. None has escaped meanwhile.
-- The tin and every hole and patch are the same. Earlier reviews don't change, and each night's total
-  of stars is carried over. Adding up that total is only tested.
-- It starts at 10:00 pm with the pump at rest, and nobody has been woken.
-
-It's only tested that the filling finishes, and that the guests then lie clear of the floor, keep
-still and stay asleep.
-
-**Each full hour awake takes off a star, down to one.** This is proved, and so is that nobody loses
-sleep in free play. In a weekend, a guest is awake while the pump blows or they're held, and for 20
-minutes after, until seven. That's proved for one second at a time.
-
-**A sleeper turns over only after some part of them has touched the floor.** The dog keeps the same
-rule. These are proved:
-
-- Touching means being within the fabric's thickness of the floor, which is 1/160 of the mattress's
-  height.
-- Anyone who turns in a tick is touching the floor, and each turn needs an earlier touch of its own.
-- Between ticks, nothing that a person does turns, moves or replaces a sleeper who stays in bed.
-- A sleeper faces the side that they're lying on, except while they swing over in a turn. Only a turn
-  starts a swing.
-- Rolling into the middle tips a sleeper by less than 45 degrees, and leaves their head and feet
-  tilted toward the side that they're lying on.
-
-These cover one stay in bed. A guest who gets up and comes back starts on their first side again,
-as everyone does on a new night. That's a new stay, and not a turn.
-
-**At seven the clock and the diary stop and nobody turns, but holes go on leaking.** This is proved,
-except that writing the diary's closing entry at seven is only tested. It's proved that nothing is
-written after that entry, and that no entry is ever changed or lost.
-
-**Everyone who was in bed before seven writes exactly one review, and nobody else writes one.**
-
-- A review covers all of its guest's stays that night. The order is Gus, Mabel, Pip, Biscuit.
-- A guest who is out of bed at seven adds when they last left, as in "Left at 6:45 am."
-- The line about the sofa is only for a night when nobody was in bed at all.
-- Nothing done after seven changes the book. The next night starts with whoever is in bed.
-
-**Nobody gives a rating after less than an hour in bed.** That's all of their stays added up, by the
-bedroom's clock. Their review says "Too short a stay to rate" in place of stars, and still says
-whether they met the floor. From exactly an hour, they give stars.
-
-Of these two rules, it's proved who writes a review, that their time in bed is counted to the second,
-who gives a rating, and that nothing after seven changes a review. The rest is only tested.
-
-The proofs are about the simulation, and not about what the page draws or what a click does. Those
-about what stays the same are on the types Air, Mattress, Sleeper and Night, so they cover any method
-that's added later. They don't cover replacing one of those values whole, as Restart does with the
-night. None of these rules relies on a check at run time.
-
-**Only tested:**
-
-- that the rules proved for one second at a time hold over a whole night, hurried or not: no seam is
-  missed, nothing else clears a patch's strain, and no time awake goes uncounted;
-- that the picture and the figures show what the rules hold, including which way each head, foot and
-  arrow points, and a sleeper's swing;
-- the controls, including when the keys let go, when the pump blows, when a night starts over, and
-  which button tops up;
-- the four rules under Presses, with presses, scrolls and windows drawn at random. No screen reader
-  was tried: the test is that a notice comes into a status region;
-- the layout on a laptop and on a phone, upright and on its side, and that no hiss is on a face;
-- weekend 1's own seams, that a seam or a peel ends Hurry, which night each button leads to, and adding
-  up the stars for a night and for the verdict;
-- all of the motion, including the chambers' shapes, a push rising elsewhere, which chamber a press
-  takes lowest, that sleepers stay wholly on the bed, and the roll into the middle;
-- how fast air moves, that sleepers do turn, and how soon;
-- the reviews' order, their words, how many stars the floor costs, and the time of leaving;
-- what the diary says, and that it tells of each touch and turn and no others. Coming back to the
-  floor within five minutes, without a turn, counts as the same touch.
+No proved rule relies on a check at run time. The claims about what stays the same are on the types
+Air, Mattress, Sleeper and Night, so they cover any method that's added later. They don't cover
+replacing one of those values whole, as Restart does with the night.
 
 ## Limits
 
+- Stet's pages are experimental, and this one has been tried only in Chromium, with touch emulated. No
+  screen reader was tried, so the test is only that a notice comes into a status region.
 - The physics is a cartoon's, and is tuned by eye.
+- A very long diary slows the drawing. At 1366 by 768, with a hole leaking, the page drew 60 frames a
+  second with 2 entries, 40 with 100, 25 with 300 and 10 with 1,000. A Sunday that's left alone has
+  about 85.
 - Hurrying speeds up the clock and the leaks, but not the motion, so it can change the ending. Left
   alone, 11 of the 15 sets of guests have someone give one more star when hurried. So a weekend left
   alone earns 11 stars if it's hurried, and 9 if it isn't.
 - A seam or a peel ends Hurry when its tick is over, which is up to 14 seconds later by the clock.
-- A top-up lets no air out. So a mattress that the host has pumped too hard stays so, and its patches
-  may peel five minutes into the night, as they would without one.
+- A top-up lets no air out. So a mattress that you've pumped too hard stays so, and its patches may
+  peel five minutes into the night, as they would without one.
 - Each click of Patch counts, so a double click can patch two neighboring holes.
 - Pin and Patch act as a finger lands, even if it then swipes or pinches.
 - Restart, Weekend and a reload end a weekend without asking.
@@ -217,22 +206,35 @@ night. None of these rules relies on a check at run time.
 
 ## The code
 
-It's all in site/src.
+    stet prove    # proves the claims, in about a minute
+    stet test     # runs the tests, many of them in Chromium, in about ten minutes
+
+The code is all in site/src. A file's tests and styles are beside it, under the same name, and the
+page's frame is styled in site/style.css.
 
 | Files | What they hold |
 |-|-|
-| air, rest | The rules, with their claims |
-| mattress, body, sleeper, hand, pump | The things that move, with claims that they keep the rules |
-| night, hours, guest, diary, visit, review | A whole night, which goes forward in fixed ticks, with its claims |
-| weekend, seams | A weekend's days, limits and seams, which a night follows if it's part of one |
-| play | The page's state, and what a person can do to it |
-| presses | Which presses are down and which count, whatever they're aimed at |
-| app, picture/, panels/ | The views |
+| air, rest | These have the rules for air and for turning over. |
+| mattress, body, sleeper, hand, pump | These are the things that move. |
+| night | This is a whole night and its ticks. Its type lists the claims that every method keeps. |
+| night/ | The night has a part for each subject, with its code and claims: sleepers, holes, wear, waking, records and days. |
+| hours, guest, diary, visit, review | These tell the time, name the guests, and word the diary and the reviews. |
+| weekend, seams | These have a weekend's days, limits and seams. The tests of whole weekends are in weekend.tests. |
+| play, play/ | These keep tonight's night ticking, and pass it what the buttons, the tools and the holds do. |
+| book, presses, notices | These know when the book opens, which presses are down and which count, and what notice is showing. |
+| app, panels/ | These draw the page, the caption, the buttons, the side panels and the guest book. |
+| picture/ | This draws the bedroom, starting from scene. In it, targets decides what gets a click, aim decides what's outlined, and keyboard lets the keys act as a pointer. |
+| helpers.tests, layout.tests, first_night.tests | These have the page tests' shared steps, the tests of the layout, and the first night above. |
 
-Of Stet's own parts, it uses the look, icons, dialog and list_keys. It leaves out:
+Claims, spec functions and the tests' slow models write out their own numbers and steps, such as
+`9 * 3600` for seven o'clock and `1200` for a straining patch, even where the code has a constant or a
+function that looks the same. Please keep them apart. If they shared one, a slip in it would change
+both the code and its check, and nothing would fail.
 
-- toasts, which stacks up to three notices over the page, each with a × to press;
-- shortcuts, which runs a command once for a key, where these keys are held down;
-- extra/gestures, which pans and zooms a whole picture;
-- extra/data_table, since the ledger is one sum and the diary is a list of sentences;
-- tooltips, since every button has its label.
+Of Stet's own parts, the page uses the look, icons, dialog and list_keys. It leaves out these:
+
+- toasts stacks up to three notices over the page, each with a × to press.
+- shortcuts runs a command once for a key, and these keys are held down.
+- extra/gestures pans and zooms a whole picture, and this one stays put.
+- extra/data_table isn't needed, since the ledger is one sum and the diary is a list of sentences.
+- tooltips isn't needed, since every button has its label.
