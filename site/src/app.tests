@@ -1,5 +1,8 @@
 import test_tabs { css, wait }
-import ./helpers { chamber_height, click_chamber, click_here, diary_lines, figure, gap_under, open_page, point, point_at_chamber, spot_of }
+import ./helpers {
+  chamber_height, click_chamber, click_here, diary_lines, figure, gap_under, open_page, point,
+  point_at_chamber, spot_of,
+}
 
 with test_tabs
 

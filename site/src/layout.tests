@@ -1,6 +1,9 @@
 // How the page fits a laptop, and a phone that's upright or on its side.
 import test_tabs { becomes_true, css, wait }
-import ./helpers { chambers_with, click_chamber, diary_lines, figure, hurry_to_book, is_on_screen, open_on_phone, open_page, open_weekend, point_at_chamber, spot_of, standing_of, swipe_up, wait_out_pause }
+import ./helpers {
+  chambers_with, click_chamber, diary_lines, figure, hurry_to_book, is_on_screen, open_on_phone,
+  open_page, open_weekend, point_at_chamber, spot_of, standing_of, swipe_up, wait_out_pause,
+}
 
 with test_tabs
 

@@ -1,5 +1,8 @@
 import test_tabs { BrowserTab, css, wait }
-import ./helpers { chambers_with, click_here, diary_lines, figure, hurry_to_book, is_book_open, next_mishap, open_page, open_weekend, point, standing_of, use_tool, wait_for_book, wait_out_pause }
+import ./helpers {
+  chambers_with, click_here, diary_lines, figure, hurry_to_book, is_book_open, next_mishap,
+  open_page, open_weekend, point, standing_of, use_tool, wait_for_book, wait_out_pause,
+}
 
 with test_tabs
 

@@ -1,6 +1,11 @@
 import random
 import test_tabs { BrowserTab, css, wait }
-import ./helpers { chambers_with, click_here, diary_lines, figure, finger_down_in_window, hurry_to_book, hurry_to_seven, is_book_open, middle_of, next_mishap, open_on_phone, open_page, open_weekend, point_in_window, selector_of, standing_of, swipe_up, tap_in_window, use_tool, wait_for_book, wait_out_pause }
+import ./helpers {
+  chambers_with, click_here, diary_lines, figure, finger_down_in_window, hurry_to_book,
+  hurry_to_seven, is_book_open, middle_of, next_mishap, open_on_phone, open_page, open_weekend,
+  point_in_window, selector_of, standing_of, swipe_up, tap_in_window, use_tool, wait_for_book,
+  wait_out_pause,
+}
 
 with test_tabs
 

@@ -1,7 +1,11 @@
 import random
 import test_tabs { BrowserTab, css, role, wait }
 import ../guest { Guest }
-import ../helpers { click_here, diary_lines, hurry_to_book, is_on_screen, middle_of, open_on_phone, open_page, open_weekend, point, point_at_chamber, scroll_to, selector_of, spot_of, standing_of, tap_in_window, use_tool, wait_out_pause }
+import ../helpers {
+  click_here, diary_lines, hurry_to_book, is_on_screen, middle_of, open_on_phone, open_page,
+  open_weekend, point, point_at_chamber, scroll_to, selector_of, spot_of, standing_of,
+  tap_in_window, use_tool, wait_out_pause,
+}
 
 with test_tabs
 

@@ -1,5 +1,7 @@
 import test_tabs { css, wait }
-import ../helpers { diary_lines, hurry_to_book, hurry_to_seven, is_book_open, open_page, wait_out_pause }
+import ../helpers {
+  diary_lines, hurry_to_book, hurry_to_seven, is_book_open, open_page, wait_out_pause,
+}
 
 with test_tabs
 

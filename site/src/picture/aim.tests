@@ -1,6 +1,10 @@
 import random
 import test_tabs { BrowserTab, css, wait }
-import ../helpers { chamber_x, chambers_with, click_here, diary_lines, hurry_to_book, next_mishap, numbers_in, open_page, open_weekend, point, point_at_chamber, point_in_window, scroll_to, selector_of, spot_of, use_tool }
+import ../helpers {
+  chamber_x, chambers_with, click_here, diary_lines, hurry_to_book, next_mishap, numbers_in,
+  open_page, open_weekend, point, point_at_chamber, point_in_window, scroll_to, selector_of,
+  spot_of, use_tool,
+}
 
 with test_tabs
 

@@ -1,6 +1,8 @@
 import random
 import test_tabs { css, wait }
-import ../helpers { chamber_height, chambers_with, diary_lines, gap_under, open_page, point_at_chamber, spot_of }
+import ../helpers {
+  chamber_height, chambers_with, diary_lines, gap_under, open_page, point_at_chamber, spot_of,
+}
 
 with test_tabs
 

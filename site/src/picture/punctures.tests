@@ -1,5 +1,8 @@
 import test_tabs { css, wait }
-import ../helpers { chamber_x, chambers_with, click_chamber, click_here, figure, numbers_in, open_page, point, point_at_chamber, selector_of, spot_of }
+import ../helpers {
+  chamber_x, chambers_with, click_chamber, click_here, figure, numbers_in, open_page, point,
+  point_at_chamber, selector_of, spot_of,
+}
 
 with test_tabs
 
